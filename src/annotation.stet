@@ -2,6 +2,8 @@
 // breaks those rules.
 import ./problems { Problem }
 
+part annotation_claims
+
 // Far more than the length of any known chromosome.
 pub const max_position = 1_000_000_000_000
 
@@ -34,6 +36,7 @@ pub type Gene {
   pub readonly location: Location,
   pub readonly transcripts: List<Transcript> = [],
 }
+  claim every transcript in @transcripts { is_sound(transcript.coding, @location) }
 
 pub fn Gene.new(take id: Text, take name: Text?, line: Int, take location: Location) -> Gene {
   Gene { id, name, line, location }
@@ -41,6 +44,14 @@ pub fn Gene.new(take id: Text, take name: Text?, line: Int, take location: Locat
 
 // Adds the transcript if it breaks no rule, and otherwise returns what it breaks.
 pub fn Gene.add(edit self, take transcript: Transcript) -> List<Problem> {
+  claim @location == old @location
+  claim if not result.is_empty() { identical(self, old self) }
+  claim if result.is_empty() {
+    @transcripts.last() is some(added)
+      and @transcripts == old @transcripts + [added]
+      and is_permutation(added.coding, (old transcript).coding)
+  }
+
   strand = @location.strand
   transcript.exons.sort_by(exon => exon.location.first_read(strand))
   sort_for_reading(edit transcript.coding, strand)
@@ -67,8 +78,12 @@ pub fn sort_for_reading(edit coding: List<CodingSegment>, strand: Strand) {
 }
 
 pub fn misplaced(coding: [CodingSegment], gene: Location) -> List<Problem> {
+  claim result.is_empty() == are_nested(coding, gene)
+
   var found = List<Problem>()
-  for segment in coding {
+  for at, segment in coding {
+    invariant found.is_empty() == are_nested(coding[..at], gene)
+
     CodingSegment { line, location, .. } = segment
     if location.sequence != gene.sequence { found.push(Problem { line, rule: :wrong_sequence }) }
     if location.strand != gene.strand { found.push(Problem { line, rule: :wrong_strand }) }
@@ -82,9 +97,16 @@ pub fn misplaced(coding: [CodingSegment], gene: Location) -> List<Problem> {
 
 // Names every segment that shares a base with another. `coding` is in reading order.
 pub fn overlapping(coding: [CodingSegment], strand: Strand) -> List<Problem> {
+  claim result.is_empty() == are_apart(coding, strand)
+
   var found = List<Problem>()
   var furthest = Int.min_value()  // A long segment can reach past several that start after it.
   for at, segment in coding {
+    invariant found.is_empty() == are_apart(coding[..min(at + 1, coding.size)], strand)
+    invariant if found.is_empty() and at < coding.size {
+      furthest < coding[at].location.first_read(strand)
+    }
+
     last = segment.location.last_read(strand)
     meets_earlier = segment.location.first_read(strand) <= furthest
     meets_later = at + 1 < coding.size and coding[at + 1].location.first_read(strand) <= last
@@ -99,9 +121,14 @@ pub fn overlapping(coding: [CodingSegment], strand: Strand) -> List<Problem> {
 // phase is judged by the lengths before it, so one wrong phase doesn't put the rest in the report.
 // `coding` is in reading order.
 pub fn out_of_frame(transcript_line: Int, coding: [CodingSegment]) -> List<Problem> {
+  claim result.is_empty() == are_in_frame(coding)
+
   var found = List<Problem>()
   var needed = 0  // The bases that would complete the open codon.
-  for segment in coding {
+  for at, segment in coding {
+    invariant found.is_empty() == are_in_phase(coding[..at])
+    invariant if found.is_empty() { needed == needed_after(coding[..at]) }
+
     if segment.phase != needed {
       found.push(Problem { line: segment.line, rule: :wrong_phase })
     }

@@ -1,0 +1,99 @@
+// What the claims in annotation.stet mean. Nothing here shares a helper with the code it judges.
+part of annotation
+
+// The store tests Gene's claim on each row that it reads. So this compares each segment only with
+// the one before it, which is quick, and `every_gene_keeps_the_rules` shows that it's enough.
+spec fn is_sound(coding: [CodingSegment], gene: Location) -> Bool {
+  are_nested(coding, gene) and are_apart(coding, gene.strand) and are_in_frame(coding)
+}
+
+spec fn are_nested(coding: [CodingSegment], gene: Location) -> Bool {
+  every segment in coding {
+    segment.location.sequence == gene.sequence
+      and segment.location.strand == gene.strand
+      and gene.start <= segment.location.start
+      and segment.location.end <= gene.end
+  }
+}
+
+spec fn is_read_before(earlier: CodingSegment, later: CodingSegment, strand: Strand) -> Bool {
+  match strand {
+    :plus => earlier.location.end < later.location.start
+    :minus => later.location.end < earlier.location.start
+  }
+}
+
+spec fn are_apart(coding: [CodingSegment], strand: Strand) -> Bool {
+  every i in 1..coding.size { is_read_before(coding[i - 1], coding[i], strand) }
+}
+
+spec fn bases_in(segment: CodingSegment) -> Int {
+  segment.location.end - segment.location.start + 1
+}
+
+// The bases that complete the codon left open by `coding`, going by its last segment's phase.
+spec fn needed_after(coding: [CodingSegment]) -> Int {
+  last = coding.last() else return 0
+  ((last.phase else 0) + 2 * bases_in(last)) % 3
+}
+
+spec fn are_in_phase(coding: [CodingSegment]) -> Bool {
+  every i in 0..coding.size {
+    coding[i].phase is some(phase) and phase == needed_after(coding[..i])
+  }
+}
+
+spec fn are_in_frame(coding: [CodingSegment]) -> Bool {
+  are_in_phase(coding) and needed_after(coding) == 0
+}
+
+spec fn joined_length(coding: [CodingSegment]) -> Int { coding.sum(segment => bases_in(segment)) }
+
+// SPEC.md's rules, in its own words.
+pub proof fn every_gene_keeps_the_rules(gene: Gene, transcript: Transcript) {
+  require gene.transcripts.has(transcript)
+
+  spec coding = transcript.coding
+
+  // Every coding segment lies within its gene's coordinates and on the same strand.
+  claim are_nested(coding, gene.location)
+
+  // No two overlap, and they're listed in the order that they're read in.
+  claim every j in 0..coding.size {
+    every i in 0..j { is_read_before(coding[i], coding[j], gene.location.strand) }
+  }
+
+  // Their joined length is a multiple of three.
+  claim joined_length(coding) % 3 == 0
+
+  // Each phase is the number of bases that complete the codon left open by the segments before it.
+  claim every i in 0..coding.size {
+    coding[i].phase is some(phase) and phase < 3 and (joined_length(coding[..i]) + phase) % 3 == 0
+  }
+
+  prove every j in 0..coding.size {
+    every i in 0..j { is_read_before(coding[i], coding[j], gene.location.strand) }
+  } by {
+    order_carries(coding, gene.location.strand, j)
+  }
+
+  prove every i in 0..=coding.size {
+    (joined_length(coding[..i]) + needed_after(coding[..i])) % 3 == 0
+  } by {
+    phase_carries(coding, i)
+  }
+}
+
+proof fn order_carries(coding: [CodingSegment], strand: Strand, j: Int) {
+  require are_apart(coding, strand), 0 <= j < coding.size
+  claim every i in 0..j { is_read_before(coding[i], coding[j], strand) }
+
+  if j > 0 { order_carries(coding, strand, j - 1) }
+}
+
+proof fn phase_carries(coding: [CodingSegment], count: Int) {
+  require are_in_phase(coding), 0 <= count <= coding.size
+  claim (joined_length(coding[..count]) + needed_after(coding[..count])) % 3 == 0
+
+  if count > 0 { phase_carries(coding, count - 1) }
+}
