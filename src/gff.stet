@@ -1,0 +1,140 @@
+// Reads one line of a GFF3 file. It reads as much of a bad line as it can, so that the report can
+// give all of its faults, and so that its children aren't blamed for them.
+import ./annotation { Location, Phase, Position, Strand }
+import ./problems { Rule }
+
+const max_name_bytes = 255
+
+pub type Kind = gene | transcript | exon | coding
+
+// A part is none if it's absent or unreadable. Only a gene or a transcript has an `id` and a
+// `name`, and only a coding segment has a `phase`.
+pub data Feature {
+  kind: Kind? = none,
+  id: Text? = none,
+  name: Text? = none,
+  parents: List<Text> = [],
+  location: Location? = none,
+  phase: Phase? = none,
+  broken: List<Rule> = [],
+}
+
+// Returns none for a comment, a directive or a blank line.
+pub fn parse_line(line: [u8]) -> Feature? {
+  if line.starts_with("#") or line.trim().is_empty() { return none }
+
+  [sequence, _source, kind_column, start, end, _score, strand, phase, attributes] = line.split('\t')
+      .list()
+    else return Feature { broken: [:wrong_column_count] }
+
+  var feature = Feature { kind: parse_kind(kind_column) }
+  feature.read_location(sequence, start, end, strand)
+  kind = feature.kind else {
+    feature.broken.push(:unknown_type)
+    return feature
+  }
+
+  if kind is :coding {
+    feature.phase = parse_phase(phase)
+    if feature.phase is none { feature.broken.push(:wrong_phase) }
+  }
+
+  feature.read_attributes(kind, attributes)
+  feature
+}
+
+fn parse_kind(column: [u8]) -> Kind? {
+  match try column.utf8() {
+    "gene" => :gene
+    "mRNA" | "transcript" => :transcript
+    "exon" => :exon
+    "CDS" => :coding
+    else => none
+  }
+}
+
+fn parse_position(column: [u8]) -> Position? { Position.of(try Int.of(try column.to_u64())) }
+
+fn parse_strand(column: [u8]) -> Strand? {
+  match column {
+    ['+'] => :plus
+    ['-'] => :minus
+    else => none
+  }
+}
+
+fn parse_phase(column: [u8]) -> Phase? {
+  [digit] = column else return none
+  Phase.of(Int(digit) - Int('0'))
+}
+
+// Undoes GFF3's percent escapes.
+fn parse_name(escaped: [u8]) -> Text? {
+  name = try (try escaped.utf8()).percent_decode()
+  is_printable = name.bytes.all(byte => byte >= ' ' and byte != 0x7f)
+  if 1 <= name.size <= max_name_bytes and is_printable { name } else { none }
+}
+
+fn parse_span(start_column: [u8], end_column: [u8]) -> (Position, Position)? {
+  (start, end) = (try parse_position(start_column), try parse_position(end_column))
+  if start <= end { (start, end) } else { none }
+}
+
+fn Feature.read_location(
+  edit self,
+  sequence_column: [u8],
+  start_column: [u8],
+  end_column: [u8],
+  strand_column: [u8],
+) {
+  sequence = parse_name(sequence_column)
+  span = parse_span(start_column, end_column)
+  strand = parse_strand(strand_column)
+  if sequence is none { @broken.push(:bad_sequence) }
+  if span is none { @broken.push(:bad_coordinates) }
+  if strand is none { @broken.push(:bad_strand) }
+
+  (start, end) = span else return
+  @location = Location { sequence: sequence else return, start, end, strand: strand else return }
+}
+
+// Attributes that aren't stored aren't checked. They stay in the original file.
+fn Feature.read_attributes(edit self, kind: Kind, column: [u8]) {
+  is_named = kind is :gene | :transcript
+  var has_id = false, has_name = false, has_parent = false
+  for attribute in column.split(';') {
+    (tag, after) = attribute.trim().cut('=')
+    value = after else continue
+    if tag == "ID" and is_named {
+      @id = @read_name(value, is_repeat: has_id) else @id
+      has_id = true
+    } else if tag == "Name" and is_named {
+      @name = @read_name(value, is_repeat: has_name) else @name
+      has_name = true
+    } else if tag == "Parent" {
+      for parent in value.split(',') {
+        if @read_name(parent, is_repeat: has_parent) is some(id) { @parents.push(id) }
+      }
+
+      has_parent = true
+    }
+  }
+
+  @parents.sort()
+  @parents.dedup()
+  if is_named and not has_id { @broken.push(:missing_id) }
+
+  has_right_parents = match kind {
+    :gene => not has_parent
+    :transcript => has_parent and @parents.size <= 1
+    :exon | :coding => has_parent
+  }
+
+  if not has_right_parents { @broken.push(:wrong_parent_count) }
+}
+
+fn Feature.read_name(edit self, escaped: [u8], is_repeat: Bool) -> Text? {
+  name = if is_repeat { none } else { parse_name(escaped) }
+  if name is none { @broken.push_unique(:bad_attribute) }
+  name
+}

@@ -1,0 +1,94 @@
+// Spaces stand for tabs.
+fn parse(line: Str) -> Feature {
+  parse_line(line.replace(" ", "\t")) else panic("it's a feature")
+}
+
+fn broken(line: Str) -> List<Rule> { parse(line).broken }
+
+test "comments, directives and blank lines aren't features" {
+  expect parse_line(each("##gff-version 3", "# a note", "###", "", " \t")) is none
+}
+
+test "a gene is read with its escapes undone, and other attributes are ignored" {
+  expect parse_line("chr%201\tlab\tgene\t5\t9\t.\t-\t.\tID=g%3B1; Name=Adh 2;Note=100%;odd;")
+    == Feature {
+      kind: :gene,
+      id: "g;1",
+      name: "Adh 2",
+      location: Location { sequence: "chr 1", start: 5, end: 9, strand: :minus },
+    }
+}
+
+test "a coding segment has a phase, and may belong to several transcripts" {
+  expect parse("c . CDS 7 7 . + 2 ID=;Parent=t2,t%2C1,t2") == Feature {
+    kind: :coding,
+    parents: ["t,1", "t2"],
+    location: Location { sequence: "c", start: 7, end: 7, strand: :plus },
+    phase: 2,
+  }
+}
+
+test "a feature has nine columns" {
+  expect broken(each("c", "c . gene 1 9 . + .", "c . gene 1 9 . + . ID=g more"))
+    == [:wrong_column_count]
+}
+
+test "only the spec's kinds of feature are known" {
+  expect parse("c . {each("mRNA", "transcript")} 1 9 . + . ID=t;Parent=g").kind == :transcript
+  expect broken("c . {each("cds", "five_prime_UTR", "")} 1 9 . + 0 Parent=t") == [:unknown_type]
+}
+
+test "coordinates are in order and in range" {
+  expect broken("c . gene 1 1000000000000 . + . ID=g").is_empty()
+  span =
+    each("0 9", "9 8", "-1 9", "+1 9", "1 9.0", " 9", "1 1000000000001", "1 18446744073709551615")
+  expect broken("c . gene {span} . + . ID=g") == [:bad_coordinates]
+}
+
+test "a coding segment's phase is 0, 1 or 2" {
+  expect broken("c . CDS 1 9 . + {each(".", "3", "/", "00", "")} Parent=t") == [:wrong_phase]
+}
+
+test "a name is printable, not too long and given once" {
+  expect broken("c . gene 1 9 . + . ID={"g".repeat(255)}").is_empty()
+  id = each("", "g%", "g%FF", "g%0A", "g".repeat(256), "g;ID=h", "g;Name=a;Name=b")
+  expect broken("c . gene 1 9 . + . ID={id}") == [:bad_attribute]
+  expect broken("c . exon 1 9 . + . Parent={each("t,", "t;Parent=u")}") == [:bad_attribute]
+}
+
+test "each kind has its number of parents" {
+  (kind, attributes) = each(
+    ("gene", "ID=g;Parent=x"),
+    ("mRNA", "ID=t"),
+    ("mRNA", "ID=t;Parent=g,h"),
+    ("exon", "."),
+    ("CDS", "."),
+  )
+  expect broken("c . {kind} 1 9 . + 0 {attributes}") == [:wrong_parent_count]
+}
+
+test "all of a line's faults are given, and the rest of it is still read" {
+  feature = parse(" . mRNA 9 1 . ? . Parent=g")
+  expect feature.broken == [:bad_sequence, :bad_coordinates, :bad_strand, :missing_id]
+  expect feature.parents == ["g"] and feature.location is none
+}
+
+test "a line without faults has all that its kind needs" (kind: Kind, attributes: List<u8>) {
+  word = match kind {
+    :gene => "gene"
+    :transcript => "mRNA"
+    :exon => "exon"
+    :coding => "CDS"
+  }
+
+  line = concat([
+    "c\t.\t{word}\t1\t9\t.\t+\t0\t{each("", "ID=", "Parent=", "ID=t;Parent=")}",
+    attributes,
+  ])
+  feature = parse_line(line) else panic("it's a feature")
+  if not feature.broken.is_empty() { return }
+
+  expect feature.location is not none
+  expect (feature.id is not none) == (kind is :gene | :transcript)
+  expect feature.parents.is_empty() == (kind is :gene)
+}
