@@ -2,6 +2,9 @@
 
 // A report shows each rule's name, which pipelines may match on, and its explanation.
 pub table Rule       | explanation: Str {
+  no_genes           | "A release must have at least one gene."
+  too_many_features  | "A release may have at most 5,000,000 features. The rest of the file wasn't checked."
+  line_too_long      | "A line may take at most 1 MiB."
   wrong_column_count | "A feature must have nine columns, separated by tabs."
   bad_sequence       | "A sequence's name must be 1 to 255 bytes of printable UTF-8."
   unknown_type       | "The type must be gene, mRNA, transcript, exon or CDS."
@@ -10,6 +13,9 @@ pub table Rule       | explanation: Str {
   bad_attribute      | "ID, Name and Parent must be given at most once, as 1 to 255 bytes of printable UTF-8."
   missing_id         | "A gene or a transcript must have an ID."
   wrong_parent_count | "A gene must have no Parent, a transcript one, and an exon or a CDS at least one."
+  duplicate_id       | "An earlier gene or transcript has this ID."
+  unknown_parent     | "A transcript's Parent must be a gene in the file, and an exon's or a CDS's a transcript."
+  gene_too_large     | "A gene may have at most 50,000 transcripts, exons and coding segments."
   wrong_sequence     | "A coding segment must be on its gene's sequence."
   wrong_strand       | "A coding segment must be on its gene's strand."
   outside_gene       | "A coding segment must lie within its gene's coordinates."
@@ -20,3 +26,10 @@ pub table Rule       | explanation: Str {
 
 // Lines are counted from 1, including comments and blank lines.
 pub data Problem { line: Int, rule: Rule }
+
+// Sorts by line and then by rule. A line that has several parents can break a rule in each, and
+// that's kept once.
+pub fn put_in_order(edit found: List<Problem>) {
+  found.sort_by_int(problem => problem.line * Rule.all.size + Int(problem.rule))
+  found.dedup()
+}

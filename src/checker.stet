@@ -1,0 +1,207 @@
+// Checks a whole file. Its lines may come in any order, so they're all gathered before any gene is
+// judged. Only what would be stored is held in memory, and not the file's text.
+import error
+import streams
+import ./annotation { CodingSegment, Exon, Gene, Location, Transcript }
+import ./gff { Feature }
+import ./problems { Problem, Rule }
+
+// These bound a check's memory and a stored gene's size. The explanations in problems.stet give the
+// same numbers. A line counts as a feature once for each of its parents.
+pub data Limits {
+  features: Size = 5_000_000,
+  features_per_gene: Size = 50_000,
+  line_bytes: Size = 1 << 20,
+}
+
+pub type Verdict = sound(List<Gene>) | faulty(List<Problem>)
+
+const byte_order_mark: [u8] = [0xef, 0xbb, 0xbf]
+
+// `source` returns the file's next chunk, or none at its end. `pause` is called often, so that a
+// long check can let other work run, or be stopped by its failure.
+pub fn check(
+  source: fn() -> List<u8>? fails error.Error,
+  pause: fn() fails error.Error,
+  limits: Limits = Limits {},
+) -> Verdict {
+  var draft = Draft { limits }, lines = streams.LineReader.new(limits.line_bytes), features = 0
+  loop {
+    var feature = next_feature(edit lines, () => {
+      pause()
+      source()
+    }) else break
+
+    features += max(feature.parents.size, 1)
+    if features > limits.features {
+      // No gene can be judged, since the rest of it may be further on.
+      return :faulty(draft.problems + [Problem { line: lines.number, rule: :too_many_features }])
+    }
+
+    draft.add(lines.number, feature)
+  }
+
+  if features == 0 { return :faulty([Problem { line: 1, rule: :no_genes }]) }
+  draft.judge(pause)
+}
+
+fn next_feature(
+  edit lines: streams.LineReader,
+  source: fn() -> List<u8>? fails error.Error,
+) -> Feature? {
+  loop {
+    has_line = lines.next(source) catch streams.LineTooLong(_) {
+      return Feature { broken: [:line_too_long] }
+    }
+
+    if not has_line { return none }
+
+    line = lines.line()
+    text = if lines.number == 1 { line.strip_prefix(byte_order_mark) else line } else { line }
+    if gff.parse_line(text) is some(feature) { return feature }
+  }
+}
+
+// A gene's or a transcript's own line. Its location is none if that's unreadable.
+data Heading { id: Text, name: Text?, line: Int, location: Location? }
+
+// The exons and coding segments that name one parent.
+data Parts {
+  exons: List<Exon> = [],
+  coding: List<CodingSegment> = [],
+  unreadable_lines: List<Int> = [],  // Those that have no location.
+  lacks_coding: Bool = false,        // Whether one of those is a coding segment.
+}
+
+fn Parts.size(self) -> Int { @exons.size + @coding.size + @unreadable_lines.size }
+
+type Draft {
+  limits: Limits,
+  ids: Set<Text> = Set(),
+  genes: List<Heading> = [],
+  transcripts: Map<Text, List<Heading>> = Map(),  // by gene
+  strays: List<Heading> = [],                     // Transcripts that don't name exactly one gene.
+  parts: Map<Text, Parts> = Map(),                // by transcript
+  problems: List<Problem> = [],
+}
+
+fn Draft.report(edit self, line: Int, rule: Rule) { @problems.push(Problem { line, rule }) }
+
+fn Draft.add(edit self, line: Int, take feature: Feature) {
+  for rule in feature.broken { @report(line, rule) }
+  match feature.kind else return {
+    :gene | :transcript => @add_heading(line, feature)
+    :exon | :coding => @add_part(line, feature)
+  }
+}
+
+fn Draft.add_heading(edit self, line: Int, take feature: Feature) {
+  Feature { kind, id: given_id, name, parents, location, .. } = take feature
+  id = given_id else return
+  if not @ids.add(id) { return @report(line, :duplicate_id) }
+
+  heading = Heading { id, name, line, location }
+  if kind == :gene {
+    @genes.push(heading)
+  } else if parents is [gene] {
+    @transcripts.get_or_insert(gene, []).push(heading)
+  } else {
+    @strays.push(heading)
+  }
+}
+
+fn Draft.add_part(edit self, line: Int, feature: Feature) {
+  is_coding = feature.kind == :coding
+  for parent in feature.parents {
+    edit parts = @parts.get_or_insert(parent, Parts {})
+    location = feature.location else {
+      parts.unreadable_lines.push(line)
+      if is_coding { parts.lacks_coding = true }
+      continue
+    }
+
+    if is_coding {
+      parts.coding.push(CodingSegment { line, location, phase: feature.phase })
+    } else {
+      parts.exons.push(Exon { line, location })
+    }
+  }
+}
+
+fn Draft.judge(edit self, pause: fn() fails error.Error) -> Verdict {
+  @ids = Set()
+  var genes = List<Gene>()
+  for heading in take replace(edit @genes, []) {
+    pause()
+    if @judge_gene(heading) is some(gene) { genes.push(gene) }
+  }
+
+  // Each gene has taken its own transcripts and their parts, so what's left has no gene.
+  for _, headings in replace(edit @transcripts, Map()) {
+    for heading in headings { @report(heading.line, :unknown_parent) }
+    @strays.extend(headings)
+  }
+
+  for heading in replace(edit @strays, []) {
+    pause()
+    @judge_what_is_readable(none, heading, @take_parts(heading.id))
+  }
+
+  for _, parts in replace(edit @parts, Map()) {
+    for exon in parts.exons { @report(exon.line, :unknown_parent) }
+    for segment in parts.coding { @report(segment.line, :unknown_parent) }
+    for line in parts.unreadable_lines { @report(line, :unknown_parent) }
+  }
+
+  if @problems.is_empty() { return :sound(genes) }
+  problems.put_in_order(edit @problems)
+  :faulty(replace(edit @problems, []))
+}
+
+fn Draft.take_parts(edit self, transcript: Str) -> Parts {
+  @parts.swap_remove(transcript) else Parts {}
+}
+
+// Whatever is left out of the result has been reported, here or when its line was read.
+fn Draft.judge_gene(edit self, heading: Heading) -> Gene? {
+  var gene =
+    heading.location.map(location => Gene(heading.id, heading.name, heading.line, location))
+  var size = 0
+  for transcript in take @transcripts.swap_remove(heading.id) else [] {
+    parts = @take_parts(transcript.id)
+    size += 1 + parts.size()
+    if edit gene is some(whole)
+        and transcript.location is some(location)
+        and not parts.lacks_coding {
+      Parts { exons, coding, .. } = take parts
+      Heading { id, name, line, .. } = transcript
+      @problems.append(whole.add(Transcript { id, name, line, location, exons, coding }))
+    } else {
+      @judge_what_is_readable(heading.location, transcript, parts)
+    }
+  }
+
+  if size > @limits.features_per_gene { @report(heading.line, :gene_too_large) }
+  gene
+}
+
+// Applies the rules that don't depend on a missing or unreadable line, so that the report is as
+// full as it can be without blaming a line that may be right.
+fn Draft.judge_what_is_readable(
+  edit self,
+  gene: Location?,
+  transcript: Heading,
+  take parts: Parts,
+) {
+  if gene is some(location) {
+    @problems.append(annotation.misplaced(parts.coding, location))
+  }
+
+  known_strand = gene?.strand else transcript.location?.strand
+  strand = known_strand else :plus  // Segments overlap in either direction or in neither.
+  annotation.sort_for_reading(edit parts.coding, strand)
+  @problems.append(annotation.overlapping(parts.coding, strand))
+  if known_strand is not none and not parts.lacks_coding {
+    @problems.append(annotation.out_of_frame(transcript.line, parts.coding))
+  }
+}

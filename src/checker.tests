@@ -1,0 +1,105 @@
+// Gives the file to the checker a few bytes at a time.
+pub fn check_text(file: Str, limits: Limits = Limits {}) -> Verdict {
+  var at = 0
+  check(
+    () => {
+      if at == file.size { return none }
+      from = replace(edit at, min(at + 7, file.size))
+      copy file.bytes[from..at]
+    },
+    () => {},
+    limits,
+  )
+}
+
+// Spaces stand for tabs.
+fn report(lines: [Str], limits: Limits = Limits {}) -> List<Text> {
+  :faulty(found) = check_text(lines.join("\n").replace(" ", "\t"), limits) else return []
+  found.map(problem => "{problem.line} {problem.rule.name}")
+}
+
+const gene = "c . gene 100 200 . + . ID=g"
+const mrna = "c . mRNA 100 200 . + . ID=t;Parent=g"
+const cds = "c . CDS 100 102 . + 0 Parent=t"
+
+test "children may come first, and a part may be shared" {
+  lines = [
+    "\u{feff}##gff-version 3",
+    "c . exon 100 150 . + . Parent=t,u",
+    "c . CDS 100 102 . + 0 Parent=t,u",
+    "",
+    "c . transcript 100 200 . + . ID=u;Parent=g",
+    mrna,
+    gene,
+  ]
+  :sound([only]) =
+    check_text(lines.join(each("\n", "\r\n")).replace(" ", "\t")) else panic("one gene")
+  expect only.id == "g" and only.line == 7
+  expect only.transcripts.map(transcript => transcript.id) == ["u", "t"]
+  expect only.transcripts.all(it => it.exons.size == 1 and it.coding.size == 1)
+}
+
+test "a file needs a gene" {
+  expect report([each("", "##gff-version 3")]) == ["1 no_genes"]
+}
+
+test "genes and transcripts share one set of IDs" {
+  expect report([gene, mrna, gene, "c . gene 1 9 . + . ID=t"])
+    == ["3 duplicate_id", "4 duplicate_id"]
+}
+
+test "a parent is in the file, and of the right kind" {
+  lines = [
+    gene,
+    mrna,
+    "c . mRNA 1 9 . + . ID=u;Parent=t",
+    "c . exon 1 9 . + . Parent=g",
+    "c . CDS 1 9 . + 0 Parent=x,y",
+  ]
+  expect report(lines) == ["3 unknown_parent", "4 unknown_parent", "5 unknown_parent"]
+}
+
+test "a bad line's children aren't blamed for it, but are for their own faults" {
+  bad_gene = "c . gene x 200 . + . ID=g"
+  expect report([bad_gene, mrna, cds]) == ["1 bad_coordinates"]
+  expect report([bad_gene, mrna, "c . CDS 100 103 . + 1 Parent=t"])
+    == ["1 bad_coordinates", "2 incomplete_codon", "3 wrong_phase"]
+  expect report([gene, "c . mRNA 100 200 . ? . ID=t;Parent=g", "c . CDS 1 3 . + 0 Parent=t"])
+    == ["2 bad_strand", "3 outside_gene"]
+  expect report(["c . mRNA 100 200 . + . ID=t", cds, cds])
+    == ["1 wrong_parent_count", "2 overlap", "3 overlap"]
+}
+
+test "a frame isn't judged if a coding segment's place is unreadable" {
+  expect report([gene, mrna, "c . CDS 100 x . + 0 Parent=t", "c . CDS 199 202 . + 1 Parent=t"])
+    == ["3 bad_coordinates", "4 outside_gene"]
+}
+
+test "a frame is still judged if a phase or an exon is unreadable" {
+  lines = [
+    gene,
+    mrna,
+    "c . exon 9 1 . + . Parent=t",
+    "c . CDS 100 103 . + . Parent=t",
+    "c . CDS 110 113 . + 0 Parent=t",
+  ]
+  expect report(lines)
+    == ["2 incomplete_codon", "3 bad_coordinates", "4 wrong_phase", "5 wrong_phase"]
+}
+
+test "a long line is reported, and the check goes on" {
+  expect report([gene, "x".repeat(100), "x"], Limits { line_bytes: 50 })
+    == ["2 line_too_long", "3 wrong_column_count"]
+}
+
+test "a gene's size is limited" {
+  expect report([gene, mrna, cds], Limits { features_per_gene: 2 }).is_empty()
+  expect report([gene, mrna, cds], Limits { features_per_gene: 1 }) == ["1 gene_too_large"]
+}
+
+test "a file's features are limited, counting each parent but no comment" {
+  limits = Limits { features: 3 }
+  expect report([gene, "#", mrna, cds], limits).is_empty()
+  expect report(["x", mrna, "{cds},u", gene], limits)
+    == ["1 wrong_column_count", "3 too_many_features"]
+}
