@@ -1,5 +1,5 @@
 // Gives the file to the checker a few bytes at a time.
-pub fn check_text(file: Str, limits: Limits = Limits {}) -> Verdict {
+fn check_text(file: Str, limits: Limits = Limits {}) -> Verdict {
   var at = 0
   check(
     () => {
