@@ -3,7 +3,8 @@ import server/account
 import server/http { Anyone, NoLimit, Request, Response, SignedIn }
 import server/members
 import server/verbs { Verbs }
-import ./state { database }
+import ./access { Admin }
+import ./state { database, State }
 
 pub fn add_routes(edit router: http.Router<Text>) {
   router.write("POST /logout", log_out)
@@ -14,6 +15,10 @@ pub fn add_routes(edit router: http.Router<Text>) {
     group.write("POST /login", log_in)
     group.write("DELETE /me", leave)
   })
+
+  router.write("PUT /curators/:member", appoint_curator)
+  router.write("DELETE /curators/:member", dismiss_curator)
+  members.on_removed(edit router, database, State.remove_member)
 }
 
 // server/members limits the rate of these two itself.
@@ -33,4 +38,19 @@ fn log_out(caller: SignedIn<Text>, request: Request) -> Response {
 fn leave(caller: SignedIn<Text>, request: Request) -> Response {
   password = account.password_if_sent(request)
   members.delete_account(request, caller, password, database, password_grace: 10m)
+}
+
+fn appoint_curator(admin: Admin, request: Request, member: Str) -> Response {
+  set_role(admin, request, member, access.curator_role)
+}
+
+fn dismiss_curator(admin: Admin, request: Request, member: Str) -> Response {
+  set_role(admin, request, member, 0)
+}
+
+fn set_role(admin: Admin, request: Request, member: Str, role: Int) -> Response {
+  database.write(request, admin, (_, tx) => {
+    members.set_role(edit tx, member, role, members.as_staff(admin), database)
+    http.empty(204)
+  })
 }

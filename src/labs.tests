@@ -1,5 +1,5 @@
-import server/scenarios { anonymous, kill, start }
-import ./scenes { log_in, sign_up, with_server }
+import server/scenarios { anonymous, becomes_true, stored_rows }
+import ./scenes { add_curator, add_lab, log_in, sign_up, with_server }
 
 with scenarios
 
@@ -7,8 +7,47 @@ test "only an admin adds a lab" {
   with_server(() => {
     lab = `{"name":"Sanger"}`
     expect anonymous().post("/labs", lab).status() == 401
-    expect sign_up("ann").post("/labs", lab).status() == 403
+    expect sign_up("ann").client.post("/labs", lab).status() == 403
     expect log_in("admin").post("/labs", lab).text_at("name") == "Sanger"
     expect log_in("admin").post("/labs", `{"name":" "}`).status() == 400
+  })
+}
+
+test "staff see their own lab until they're removed from it" {
+  with_server(() => {
+    (lab, other) = (add_lab("ann"), add_lab("bo"))
+    ann = lab.staff.client
+    expect ann.get("/labs").json_at("items") == "[\{\"id\":\"{lab.id}\",\"name\":\"ann lab\"}]"
+    expect ann.get("/labs/{lab.id}/staff").text_at("items.0.name") == "ann"
+    expect ann.get("/labs/{other.id}/staff").status() == 404
+    expect ann.put("/labs/{other.id}/staff/{lab.staff.id}", "").status() == 403
+
+    expect log_in("admin").delete("/labs/{lab.id}/staff/{lab.staff.id}").status() == 204
+    expect ann.get("/labs").int_at("items.size") == 0
+    expect ann.get("/labs/{lab.id}/staff").status() == 404
+  })
+}
+
+test "a post needs a lab and a member, and ends with their account" {
+  with_server(() => {
+    (lab, admin) = (add_lab("ann"), log_in("admin"))
+    expect admin.put("/labs/{lab.id}/staff/nobody", "").status() == 404
+    expect admin.put("/labs/nowhere/staff/{lab.staff.id}", "").status() == 404
+
+    expect stored_rows("staff").size == 1
+    expect lab.staff.client.delete("/me").status() == 204
+    expect becomes_true(1m, () => stored_rows("staff").is_empty())
+  })
+}
+
+test "a curator sees every lab until they're dismissed, but manages none" {
+  with_server(() => {
+    (lab, cy) = (add_lab("ann"), add_curator("cy"))
+    expect cy.client.get("/labs").int_at("items.size") == 1
+    expect cy.client.get("/labs/{lab.id}/staff").status() == 404
+    expect cy.client.put("/curators/{lab.staff.id}", "").status() == 403
+
+    expect log_in("admin").delete("/curators/{cy.id}").status() == 204
+    expect cy.client.get("/labs").int_at("items.size") == 0
   })
 }

@@ -6,11 +6,30 @@ pub fn with_server(scene: fn()) {
   scenarios.run(main.main, settings: ["ADMIN_NAME=admin", "ADMIN_PASSWORD=admin password"], scene)
 }
 
-pub fn sign_up(name: Str) -> TestClient {
-  as_user(name).with_login(anonymous().post("/join", "name={name}&password={name}+password", :form))
+pub data Person { id: Text, client: TestClient }
+
+pub fn sign_up(name: Str) -> Person {
+  joined = anonymous().post("/join", "name={name}&password={name}+password", :form)
+  Person { id: joined.text_at("id"), client: as_user(name).with_login(joined) }
 }
 
 pub fn log_in(name: Str) -> TestClient {
   as_user(name)
     .with_login(anonymous().post("/login", "name={name}&password={name}+password", :form))
+}
+
+pub data TestLab { id: Text, staff: Person }
+
+// Adds a lab with one member of staff, who is also called `name`.
+pub fn add_lab(name: Str) -> TestLab {
+  (admin, staff) = (log_in("admin"), sign_up(name))
+  id = admin.post("/labs", "\{\"name\":\"{name} lab\"}").text_at("id")
+  expect admin.put("/labs/{id}/staff/{staff.id}", "").status() == 204
+  TestLab { id, staff }
+}
+
+pub fn add_curator(name: Str) -> Person {
+  curator = sign_up(name)
+  expect log_in("admin").put("/curators/{curator.id}", "").status() == 204
+  curator
 }
