@@ -1,7 +1,8 @@
 // Who may do what. Handlers don't test the caller themselves.
 import error
+import server/api_keys
 import server/http { SignedIn }
-import ./state { State }
+import ./state { database, State }
 
 pub const curator_role = 1
 pub const admin_role = 2
@@ -19,6 +20,16 @@ pub fn permit_managing(state: State, caller: SignedIn<Text>, lab: Str) {
   if not manages(state, caller, lab) { fail error.not_found() }
 }
 
-pub fn sees_lab(state: State, caller: SignedIn<Text>, lab: Str) -> Bool {
-  caller.role >= curator_role or manages(state, caller, lab)
+// A pipeline's key works only on the routes under these options.
+pub const people_and_pipelines = http.Options { caller_kinds: ["_", "team_key"] }
+
+// Who is reading: a member, or a lab's pipeline.
+pub check Viewer { caller: SignedIn<Text>, key_lab: Text? }
+
+pub fn viewer_for(caller: SignedIn<Text>) -> Viewer {
+  Viewer { caller, key_lab: api_keys.team_of(database.members(), caller) }
+}
+
+pub fn Viewer.sees_lab(self, state: State, lab: Str) -> Bool {
+  @key_lab == lab or @caller.role >= curator_role or manages(state, @caller, lab)
 }

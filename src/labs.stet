@@ -9,7 +9,7 @@ import ./state { database, Lab, LabName, Post }
 
 pub fn add_routes(edit router: http.Router<Text>) {
   router.write("POST /labs", create)
-  router.read("GET /labs", list)
+  router.with(access.people_and_pipelines, group => group.read("GET /labs", list))
   router.read("GET /labs/:lab/staff", list_staff)
   router.write("PUT /labs/:lab/staff/:member", add_staff)
   router.write("DELETE /labs/:lab/staff/:member", remove_staff)
@@ -28,9 +28,10 @@ fn create(admin: Admin, request: Request, new: NewLab) -> Response {
 }
 
 fn list(caller: SignedIn<Text>, request: Request, wanted: Wanted) -> Page<LabView> {
+  viewer = access.viewer_for(caller)
   database.read(request, state => {
     paging.reply(state.labs.all().page(wanted.from, wanted.limit, (id, lab) => {
-      if access.sees_lab(state, caller, id) { LabView { id, name: lab.name } } else { none }
+      if viewer.sees_lab(state, id) { LabView { id, name: lab.name } } else { none }
     }))
   })
 }

@@ -12,11 +12,13 @@ import server/saved_state
 import ./access
 import ./accounts
 import ./labs
+import ./pipeline_keys
 import ./state { database }
 
 fn add_routes(edit router: http.Router<Text>) {
   accounts.add_routes(edit router)
   labs.add_routes(edit router)
+  pipeline_keys.add_routes(edit router)
   router.health("/healthz", () => true)
 }
 
@@ -31,7 +33,7 @@ fn main() {
   http_config = http.Config {
     max_body: 65_536,
     staff_role: access.admin_role,
-    logged_params: ["lab", "member"],
+    logged_params: ["lab", "member", "key"],
   }
 
   // Check the settings first, since opening the data may upgrade it, and that can't be undone.

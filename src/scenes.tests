@@ -1,5 +1,6 @@
 // Helpers for the tests that run the real server on a simulated network, disk and clock.
-import server/scenarios { TestClient, anonymous, as_user }
+import json
+import server/scenarios { Reply, TestClient, anonymous, as_user }
 import ./main
 
 pub fn with_server(scene: fn()) {
@@ -32,4 +33,20 @@ pub fn add_curator(name: Str) -> Person {
   curator = sign_up(name)
   expect log_in("admin").put("/curators/{curator.id}", "").status() == 204
   curator
+}
+
+pub fn ask_for_key(client: TestClient, lab: Str, replaces: Str? = none) -> Reply {
+  var body =
+    json.object().put("label", "{client.name}'s key").put("password", "{client.name} password")
+  if replaces is some(old_key) { body = body.put("replaces", old_key) }
+  client.post("/labs/{lab}/keys", body.finish())
+}
+
+pub data Pipeline { key_id: Text, client: TestClient }
+
+pub fn TestLab.new_key(self, replaces: Str? = none) -> Pipeline {
+  made = ask_for_key(@staff.client, @id, replaces)
+  client = as_user("{@staff.client.name} pipeline")
+    .with_header("authorization", "Bearer {made.text_at("key")}")
+  Pipeline { key_id: made.text_at("id"), client }
 }

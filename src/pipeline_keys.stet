@@ -1,0 +1,55 @@
+// The keys that pipelines sign in with. A key belongs to its lab, and not to whoever made it.
+import json { Json }
+import server/account
+import server/api_keys
+import server/auth
+import server/http { Request, Response, SignedIn }
+import server/members
+import server/verbs { Verbs }
+import ./access
+import ./state { database }
+
+pub fn add_routes(edit router: http.Router<Text>) {
+  router.with(members.slow, group => group.write("POST /labs/:lab/keys", create))
+  router.read("GET /labs/:lab/keys", list)
+  router.write("DELETE /labs/:lab/keys/:key", revoke)
+}
+
+// To rotate a key, send its id as `replaces`, which ends it. A key outlasts the session that makes
+// it, so this always takes the member's password.
+data NewKey is Json { label: Text, password: account.Password, replaces: Text? = none }
+data KeyList is Json { items: List<api_keys.Key> }
+
+fn create(caller: SignedIn<Text>, request: Request, lab: Str, new: NewKey) -> Response {
+  // This is checked first too, or the library's refusals would tell a stranger about the lab's
+  // keys.
+  database.read(request, state => access.permit_managing(state, caller, lab))
+  api_keys.create(
+    request,
+    caller,
+    new.password,
+    new.label,
+    database,
+    password_grace: 0s,
+    rights: :team(lab),
+    replaces: new.replaces.map(id => auth.Replaces { id }),
+    prefix: "lab_",
+    (state, _, key) => {
+      access.permit_managing(state, caller, lab)
+      http.json_of(201, key)
+    },
+  )
+}
+
+fn list(caller: SignedIn<Text>, request: Request, lab: Str) -> KeyList {
+  database.read(request, state => access.permit_managing(state, caller, lab))
+  KeyList { items: api_keys.list(database.members(), :team(lab)) }
+}
+
+fn revoke(caller: SignedIn<Text>, request: Request, lab: Str, key: Str) -> Response {
+  database.write(request, caller, (state, tx) => {
+    access.permit_managing(state, caller, lab)
+    api_keys.revoke(edit tx, :team(lab), key)
+    http.empty(204)
+  })
+}

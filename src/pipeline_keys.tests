@@ -1,0 +1,62 @@
+import server/scenarios { day, wait }
+import ./scenes { add_curator, add_lab, ask_for_key, log_in, with_server }
+
+with scenarios
+
+test "a key works for its own lab, after whoever made it has left" {
+  with_server(() => {
+    (lab, _) = (add_lab("ann"), add_lab("bo"))
+    pipeline = lab.new_key().client
+    expect log_in("admin").delete("/labs/{lab.id}/staff/{lab.staff.id}").status() == 204
+    expect ask_for_key(lab.staff.client, lab.id).status() == 404
+    expect lab.staff.client.delete("/me").status() == 204
+    wait(day * 60, jumps: 5)
+
+    labs = pipeline.get("/labs")
+    expect labs.int_at("items.size") == 1 and labs.text_at("items.0.id") == lab.id
+  })
+}
+
+test "a key ends when it's replaced or revoked" {
+  with_server(() => {
+    lab = add_lab("ann")
+    first = lab.new_key()
+    second = lab.new_key(replaces: first.key_id)
+    expect first.client.get("/labs").status() == 401
+    expect second.client.get("/labs").status() == 200
+
+    expect lab.staff.client.delete("/labs/{lab.id}/keys/{second.key_id}").status() == 204
+    expect second.client.get("/labs").status() == 401
+  })
+}
+
+test "a lab can go on rotating past its limit of 100 keys" {
+  with_server(() => {
+    lab = add_lab("ann")
+    var key = lab.new_key()
+    for _ in 0..110 { key = lab.new_key(replaces: key.key_id) }
+    expect key.client.get("/labs").status() == 200
+  })
+}
+
+test "only a lab's staff and an admin manage its keys" {
+  with_server(() => {
+    (lab, other) = (add_lab("ann"), add_lab("bo"))
+    key = lab.new_key()
+    for stranger in [other.staff.client, add_curator("cy").client] {
+      expect ask_for_key(stranger, lab.id).status() == 404
+      expect stranger.get("/labs/{lab.id}/keys").status() == 404
+      expect stranger.delete("/labs/{lab.id}/keys/{key.key_id}").status() == 404
+    }
+
+    expect ask_for_key(other.staff.client, other.id, replaces: key.key_id).status() == 404
+    expect ask_for_key(key.client, lab.id).status() == 401
+    expect lab.staff.client.post("/labs/{lab.id}/keys", `{"label":"x","password":"a guess"}`)
+        .status()
+      == 403
+
+    expect ask_for_key(log_in("admin"), lab.id).status() == 201
+    expect lab.staff.client.get("/labs/{lab.id}/keys").int_at("items.size") == 2
+    expect key.client.get("/labs").status() == 200
+  })
+}
