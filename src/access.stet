@@ -2,7 +2,7 @@
 import error
 import server/api_keys
 import server/http { SignedIn }
-import ./state { database, State }
+import ./state { database, State, Upload }
 
 pub const curator_role = 1
 pub const admin_role = 2
@@ -20,8 +20,15 @@ pub fn permit_managing(state: State, caller: SignedIn<Text>, lab: Str) {
   if not manages(state, caller, lab) { fail error.not_found() }
 }
 
-// A pipeline's key works only on the routes under these options.
+// A pipeline's key works only on the routes under one of these two.
 pub const people_and_pipelines = http.Options { caller_kinds: ["_", "team_key"] }
+
+pub const pipelines_only = http.Options { caller_kinds: ["team_key"] }
+
+// The lab whose pipeline is calling.
+pub fn sending_lab(caller: SignedIn<Text>) -> Text {
+  api_keys.team_of(database.members(), caller) else fail error.new(401, code: "bad_key")
+}
 
 // Who is reading: a member, or a lab's pipeline.
 pub check Viewer { caller: SignedIn<Text>, key_lab: Text? }
@@ -32,4 +39,15 @@ pub fn viewer_for(caller: SignedIn<Text>) -> Viewer {
 
 pub fn Viewer.sees_lab(self, state: State, lab: Str) -> Bool {
   @key_lab == lab or @caller.role >= curator_role or manages(state, @caller, lab)
+}
+
+// Uploads and their reports are the lab's own business, so a curator doesn't see them.
+pub fn Viewer.permit_uploads(self, state: State, lab: Str) {
+  if @key_lab != lab { permit_managing(state, @caller, lab) }
+}
+
+pub fn Viewer.upload(self, state: State, id: Str) -> Upload {
+  found = error.found(state.uploads.get(id))
+  @permit_uploads(state, found.lab)
+  found
 }

@@ -1,5 +1,6 @@
 // Helpers for the tests that run the real server on a simulated network, disk and clock.
 import json
+import multipart
 import server/scenarios { Reply, TestClient, anonymous, as_user }
 import ./main
 
@@ -49,4 +50,28 @@ pub fn TestLab.new_key(self, replaces: Str? = none) -> Pipeline {
   client = as_user("{@staff.client.name} pipeline")
     .with_header("authorization", "Bearer {made.text_at("key")}")
   Pipeline { key_id: made.text_at("id"), client }
+}
+
+// Returns a file of these lines, in which spaces stand for tabs.
+pub fn gff(lines: [Str]) -> Text { lines.map(line => line.replace(" ", "\t") + "\n").join("") }
+
+pub fn sound_file(gene: Str = "g1") -> Text {
+  gff([
+    "##gff-version 3",
+    "chr1 . gene 100 200 . - . ID={gene};Name=Adh",
+    "chr1 . mRNA 100 200 . - . ID=t1;Parent={gene}",
+    "chr1 . exon 100 200 . - . Parent=t1",
+    "chr1 . CDS 100 103 . - 1 Parent=t1",
+    "chr1 . CDS 110 114 . - 0 Parent=t1",
+  ])
+}
+
+pub fn Pipeline.send_form(self, release: Str, parts: [multipart.Part]) -> Reply {
+  form = multipart.encode(parts)
+  @client.with_header("content-type", form.content_type)
+    .call_with_bytes("POST", "/uploads?release={release}", form.body)
+}
+
+pub fn Pipeline.upload(self, release: Str, file: Str) -> Reply {
+  @send_form(release, [:file("file", "genes.gff3", "text/plain", file.bytes)])
 }

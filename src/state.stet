@@ -1,4 +1,5 @@
 // The stored data, and the rules that every change to it follows.
+import server/attachments { File }
 import server/saved_state { Tx }
 import server/store
 
@@ -13,9 +14,48 @@ pub PostIndexes is store.Indexes<(Text, Text), Post> {
   fn add_keys(edit self, key: (Text, Text), _post: Post) { @member.add(key.1) }
 }
 
+pub type ReleaseName = Text
+  where is_release_name(it), "must be 1 to 100 letters, digits, dots, dashes or underscores"
+
+const release_name_letters =
+  ascii_set_where(c => c is 'a'..='z' | 'A'..='Z' | '0'..='9' | '.' | '-' | '_')
+
+fn is_release_name(name: Str) -> Bool {
+  1 <= name.size <= 100 and name.bytes.all(byte => release_name_letters.has(byte))
+}
+
+pub type Status = checking(File)
+
+// One file that a lab sent as one of its releases.
+pub data Upload {
+  lab: Text,
+  release: ReleaseName,
+  sha256: Text,
+  size: Int,
+  received_at: Moment,
+  status: Status,
+}
+
+pub data UploadIndexes {
+  lab: store.Index<Text>,
+  // A retry has the same lab, release and hash. It doesn't matter which key sent it, or when.
+  content: store.Index<(Text, Text, Text)>,
+  // The upload that has taken a lab's name for a release.
+  release: store.Index<(Text, Text)>,
+}
+
+pub UploadIndexes is store.Indexes<Text, Upload> {
+  fn add_keys(edit self, _id: Text, upload: Upload) {
+    @lab.add(upload.lab)
+    @content.add_unique((upload.lab, upload.release, upload.sha256))
+    @release.add_unique((upload.lab, upload.release))
+  }
+}
+
 pub type State {
   pub labs: store.Table<Text, Lab> = store.Table(),
   pub staff: store.Table<(Text, Text), Post, store.InMemory, PostIndexes> = store.Table(),
+  pub uploads: store.Table<Text, Upload, store.InMemory, UploadIndexes> = store.Table(),
 }
 
 pub State is store.Tables
@@ -29,11 +69,12 @@ pub fn State.remove_member(edit self, edit _tx: Tx, member: Str) {
 
 pub State is saved_state.Stored {
   keeps_members = true
+  keeps_files = true
 
   // This runs after every change. If a rule is broken, nothing is saved.
   fn rules(before: State, after: State, edit tx: Tx) {
     // A new table won't compile until it's listed here.
-    State { labs, staff: _ } = after
+    State { labs, staff: _, uploads: _ } = after
 
     labs_stay = labs.all_changes(before.labs, (_, _, lab) => lab is not none)
     tx.guard_rule("a lab is never removed", labs_stay)

@@ -1,0 +1,114 @@
+// Takes in a pipeline's file, and tells its lab what became of it.
+import error
+import json { Json }
+import multipart
+import server/attachments { File }
+import server/http { Request, Response, SignedIn }
+import server/saved_state { Tx }
+import server/verbs { Verbs }
+import ./access
+import ./paging { Page, Wanted }
+import ./state { database, ReleaseName, State, Upload }
+
+const max_file_bytes = 2 << 30
+const max_form_bytes = max_file_bytes + (2 << 20)
+const max_bytes_per_lab = 1 << 40
+
+const large_body = http.Options {
+  max_body: max_form_bytes,
+  stream_body: true,
+  time_limit: 4h,
+  cpu: 60s,
+}
+
+pub fn add_routes(edit router: http.Router<Text>) {
+  router.with(access.pipelines_only, pipelines => {
+    pipelines.with(large_body, group => group.write_stream("POST /uploads", receive))
+  })
+
+  router.with(access.people_and_pipelines, group => {
+    group.read("GET /uploads/:upload", show)
+    group.read("GET /labs/:lab/uploads", list)
+  })
+}
+
+data UploadView is Json {
+  id: Text,
+  lab: Text,
+  release: Text,
+  sha256: Text,
+  size: Int,
+  received_at: Moment,
+  status: Text,
+}
+
+fn view_of(id: Str, upload: Upload) -> UploadView {
+  Upload { lab, release, sha256, size, received_at, .. } = upload
+  UploadView { id, lab, release, sha256, size, received_at, status: "checking" }
+}
+
+data Naming is http.Query { release: ReleaseName }
+
+fn receive(caller: SignedIn<Text>, edit out: http.Stream, request: Request, naming: Naming) {
+  lab = access.sending_lab(caller)
+  var form = multipart.form(request.header("content-type"), max_files: 1)
+  header = form.next_file(() => out.next_chunk(request))
+  if header?.field_name != "file" {
+    fail error.bad_request("the form needs a file called `file`")
+  }
+
+  // The file's last chunk comes only once the form has ended properly, so no part of one is saved.
+  response = attachments.create(
+    caller,
+    lab,
+    database.upload_folder(),
+    max_file_bytes,
+    () => form.next_chunk(() => out.next_chunk(request)),
+    database,
+    (state, tx, file) => record(edit state, edit tx, lab, naming.release, file),
+  )
+  out.send(response)
+}
+
+// A file that isn't put in a row is deleted.
+fn record(edit state: State, edit tx: Tx, lab: Str, release: ReleaseName, file: File) -> Response {
+  if state.uploads.find(it => it.content, (lab, release, file.sha256)) is some((id, earlier)) {
+    return http.json_of(200, view_of(id, earlier))
+  }
+
+  if state.uploads.find(it => it.release, (lab, release)) is not none {
+    fail error.conflict("another file was sent as this release", code: "release_taken")
+  }
+
+  if file.blob.size > max_bytes_per_lab - tx.files.bytes_used_by(lab) {
+    fail error.forbidden("the lab has no room for this file", code: "over_quota")
+  }
+
+  id = tx.new_id()
+  upload = Upload {
+    lab,
+    release,
+    sha256: file.sha256,
+    size: file.blob.size,
+    received_at: tx.now,
+    status: :checking(file),
+  }
+
+  state.uploads.insert(id, upload)
+  http.json_of(202, view_of(id, upload))
+}
+
+fn show(caller: SignedIn<Text>, request: Request, upload: Str) -> UploadView {
+  viewer = access.viewer_for(caller)
+  database.read(request, state => view_of(upload, viewer.upload(state, upload)))
+}
+
+// The newest comes first.
+fn list(caller: SignedIn<Text>, request: Request, lab: Str, wanted: Wanted) -> Page<UploadView> {
+  viewer = access.viewer_for(caller)
+  database.read(request, state => {
+    viewer.permit_uploads(state, lab)
+    rows = state.uploads.all_with_key(it => it.lab, lab).reversed()
+    paging.reply(rows.page(wanted.from, wanted.limit, (id, upload) => some(view_of(id, upload))))
+  })
+}

@@ -1,0 +1,108 @@
+import multipart
+import tasks
+import server/scenarios { count_files_containing, day, kill, start, stored_rows, wait }
+import ./scenes { add_curator, add_lab, sound_file, with_server }
+
+with scenarios
+
+test "a retry finds the first upload, even days later with a new key" {
+  with_server(() => {
+    lab = add_lab("ann")
+    old_key = lab.new_key()
+    first = old_key.upload("v1", sound_file())
+    expect first.status() == 202 and first.int_at("size") == sound_file().size
+
+    kill()
+    start([])
+    wait(day * 3, jumps: 5)
+    new_key = lab.new_key(replaces: old_key.key_id)
+    expect old_key.upload("v1", sound_file()).status() == 401
+    for key in [new_key, lab.new_key()] {
+      retry = key.upload("v1", sound_file())
+      expect retry.status() == 200 and retry.text_at("id") == first.text_at("id")
+    }
+
+    wait(1m)
+    expect stored_rows("uploads").size == 1 and count_files_containing("ID=g1;Name=Adh") == 1
+  })
+}
+
+test "a release's name is one file's, within one lab" {
+  with_server(() => {
+    (ann, bo) = (add_lab("ann").new_key(), add_lab("bo").new_key())
+    expect ann.upload("v1", sound_file()).status() == 202
+    expect ann.upload("v1", sound_file("g2")).text_at("error") == "release_taken"
+    expect ann.upload("v2", sound_file()).status() == 202
+    expect bo.upload("v1", sound_file()).status() == 202
+  })
+}
+
+test "of uploads that race for a release, one is saved" {
+  with_server(() => {
+    lab = add_lab("ann")
+    keys = [lab.new_key(), lab.new_key()]
+    replies = simulate(
+      only: [],
+      () => tasks.map_index(4, i => keys[i % 2].upload("v1", sound_file("g{i / 2}"))),
+    )
+    expect replies.map(reply => reply.status()).sorted() == [200, 202, 409, 409]
+    expect stored_rows("uploads").size == 1
+  })
+}
+
+test "a request that isn't a whole form with one file saves nothing" {
+  with_server(() => {
+    key = add_lab("ann").new_key()
+    file = sound_file()
+    part: multipart.Part = :file("file", "a.gff3", "", file.bytes)
+    expect key.upload(each("", "a%2Fb", "v".repeat(101)), file).status() == 400
+    expect key.client.post("/uploads?release=v1", file, :text).status() == 415
+    expect key.send_form("v1", [:field("file", file)]).status() == 400
+    expect key.send_form("v1", [:file("other", "a.gff3", "", file.bytes)]).status() == 400
+    expect key.send_form("v1", [part, part]).status() == 413
+
+    form = multipart.encode([part])
+    cut_off = key.client.with_header("content-type", form.content_type)
+      .call_with_bytes("POST", "/uploads?release=v1", form.body[..form.body.size - 10])
+    expect cut_off.status() == 400
+
+    wait(1m)
+    expect stored_rows("uploads").is_empty() and count_files_containing("ID=g1") == 0
+  })
+}
+
+test "a key that's revoked during an upload saves nothing" {
+  with_server(() => {
+    lab = add_lab("ann")
+    key = lab.new_key()
+    slow = scenes.Pipeline { ..key, client: key.client.with_slow_body(10s) }
+    (reply, _) = tasks.all(
+      () => slow.upload("v1", sound_file()),
+      () => {
+        wait(5s)
+        lab.new_key(replaces: key.key_id)
+      },
+    )
+    expect reply.status() == 401 and stored_rows("uploads").is_empty()
+  })
+}
+
+test "only a pipeline uploads, and only its lab sees what it sent" {
+  with_server(() => {
+    (lab, other) = (add_lab("ann"), add_lab("bo"))
+    key = lab.new_key()
+    expect scenes.Pipeline { ..key, client: lab.staff.client }.upload("v1", sound_file()).status()
+      == 401
+
+    id = key.upload("v1", sound_file()).text_at("id")
+    for client in [key.client, lab.staff.client] {
+      expect client.get("/uploads/{id}").text_at("release") == "v1"
+      expect client.get("/labs/{lab.id}/uploads").text_at("items.0.id") == id
+    }
+
+    for client in [other.new_key().client, other.staff.client, add_curator("cy").client] {
+      expect client.get("/uploads/{id}").status() == 404
+      expect client.get("/labs/{lab.id}/uploads").status() == 404
+    }
+  })
+}
