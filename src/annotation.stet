@@ -1,5 +1,6 @@
 // Genes, and the rules about their coding segments. Only this module can make a Gene, and no Gene
 // breaks those rules.
+import server/store
 import ./problems { Problem }
 
 part annotation_claims
@@ -38,8 +39,15 @@ pub type Gene {
 }
   claim every transcript in @transcripts { is_sound(transcript.coding, @location) }
 
+pub Gene is store.Row
+
 pub fn Gene.new(take id: Text, take name: Text?, line: Int, take location: Location) -> Gene {
   Gene { id, name, line, location }
+}
+
+// Counts the gene itself too.
+pub fn Gene.feature_count(self) -> Int {
+  1 + @transcripts.sum(transcript => 1 + transcript.exons.size + transcript.coding.size)
 }
 
 // Adds the transcript if it breaks no rule, and otherwise returns what it breaks.

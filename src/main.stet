@@ -10,11 +10,13 @@ import server/config
 import server/http
 import server/members
 import server/saved_state
+import server/saved_state_disk
 import ./access
 import ./accounts
 import ./labs
 import ./pipeline_keys
 import ./state { database }
+import ./turns
 import ./uploads
 
 fn add_routes(edit router: http.Router<Text>) {
@@ -22,6 +24,7 @@ fn add_routes(edit router: http.Router<Text>) {
   labs.add_routes(edit router)
   pipeline_keys.add_routes(edit router)
   uploads.add_routes(edit router)
+  router.background(turns.check_uploads)
   router.health("/healthz", () => true)
 }
 
@@ -46,7 +49,7 @@ fn main() {
 
   // Check the settings first, since opening the data may upgrade it, and that can't be undone.
   http_config.validate(host)
-  with saved_state.Store = database.open(store_options) {
+  with saved_state.Store = saved_state_disk.open(database, store_options) {
     members.add_admin_from_env("ADMIN_NAME", "ADMIN_PASSWORD", database, role: access.admin_role)
     cores.each(config.core_count(port), _ => {
       http.serve(

@@ -33,3 +33,7 @@ pub fn put_in_order(edit found: List<Problem>) {
   found.sort_by_int(problem => problem.line * Rule.all.size + Int(problem.rule))
   found.dedup()
 }
+
+pub const report_header = "line\trule\texplanation\n"
+
+pub fn Problem.report_row(self) -> Text { "{@line}\t{@rule.name}\t{@rule.explanation}\n" }

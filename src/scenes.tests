@@ -1,7 +1,7 @@
 // Helpers for the tests that run the real server on a simulated network, disk and clock.
 import json
 import multipart
-import server/scenarios { Reply, TestClient, anonymous, as_user }
+import server/scenarios { Reply, TestClient, anonymous, as_user, becomes_true }
 import ./main
 
 pub fn with_server(scene: fn()) {
@@ -74,4 +74,18 @@ pub fn Pipeline.send_form(self, release: Str, parts: [multipart.Part]) -> Reply 
 
 pub fn Pipeline.upload(self, release: Str, file: Str) -> Reply {
   @send_form(release, [:file("file", "genes.gff3", "text/plain", file.bytes)])
+}
+
+// Its second coding segment, on line 6, has the wrong phase.
+pub fn faulty_file() -> Text { sound_file().replace("-\t0", "-\t2") }
+
+// Waits for the upload's check to end, and returns what its lab is then told.
+pub fn Pipeline.outcome_of(self, sent: Reply) -> Reply {
+  path = "/uploads/{sent.text_at("id")}"
+  expect becomes_true(1h, () => @client.get(path).text_at("status") != "checking")
+  @client.get(path)
+}
+
+pub fn Pipeline.submit(self, release: Str, file: Str) -> Reply {
+  @outcome_of(@upload(release, file))
 }

@@ -2,6 +2,7 @@
 import server/attachments { File }
 import server/saved_state { Tx }
 import server/store
+import ./annotation { Gene }
 
 pub type LabName = Text where 1 <= it.size <= 200 and not it.is_blank()
 pub data Lab { name: LabName }
@@ -24,7 +25,11 @@ fn is_release_name(name: Str) -> Bool {
   1 <= name.size <= 100 and name.bytes.all(byte => release_name_letters.has(byte))
 }
 
-pub type Status = checking(File)
+pub data Acceptance { original: File, gene_count: Int, at: Moment }
+pub data Rejection { report: File, problem_count: Int, at: Moment }
+
+// An upload's file is deleted when it's rejected, since nothing holds it then.
+pub type Status = checking(File) | accepted(Acceptance) | rejected(Rejection)
 
 // One file that a lab sent as one of its releases.
 pub data Upload {
@@ -42,13 +47,18 @@ pub data UploadIndexes {
   content: store.Index<(Text, Text, Text)>,
   // The upload that has taken a lab's name for a release.
   release: store.Index<(Text, Text)>,
+  waiting_by_lab: store.Index<Text>,
 }
 
 pub UploadIndexes is store.Indexes<Text, Upload> {
   fn add_keys(edit self, _id: Text, upload: Upload) {
     @lab.add(upload.lab)
     @content.add_unique((upload.lab, upload.release, upload.sha256))
-    @release.add_unique((upload.lab, upload.release))
+    if upload.status is :checking(_) | :accepted(_) {
+      @release.add_unique((upload.lab, upload.release))
+    }
+
+    if upload.status is :checking(_) { @waiting_by_lab.add(upload.lab) }
   }
 }
 
@@ -56,11 +66,18 @@ pub type State {
   pub labs: store.Table<Text, Lab> = store.Table(),
   pub staff: store.Table<(Text, Text), Post, store.InMemory, PostIndexes> = store.Table(),
   pub uploads: store.Table<Text, Upload, store.InMemory, UploadIndexes> = store.Table(),
+  // By upload and gene. A release is too large for one change, so its genes are saved while it's
+  // still `checking`, and count only once it's `accepted`.
+  pub genes: store.Table<(Text, Text), Gene, store.OnDisk> = store.Table(),
 }
 
 pub State is store.Tables
 
 pub const database = saved_state.Database<State>.new()
+
+pub fn State.is_checking(self, upload: Str) -> Bool {
+  @uploads.get(upload)?.status is some(:checking(_))
+}
 
 // A member who deletes their account leaves every lab. What they set up stays with the lab.
 pub fn State.remove_member(edit self, edit _tx: Tx, member: Str) {
@@ -74,7 +91,7 @@ pub State is saved_state.Stored {
   // This runs after every change. If a rule is broken, nothing is saved.
   fn rules(before: State, after: State, edit tx: Tx) {
     // A new table won't compile until it's listed here.
-    State { labs, staff: _, uploads: _ } = after
+    State { labs, staff: _, uploads: _, genes: _ } = after
 
     labs_stay = labs.all_changes(before.labs, (_, _, lab) => lab is not none)
     tx.guard_rule("a lab is never removed", labs_stay)

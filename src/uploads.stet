@@ -28,6 +28,7 @@ pub fn add_routes(edit router: http.Router<Text>) {
 
   router.with(access.people_and_pipelines, group => {
     group.read("GET /uploads/:upload", show)
+    group.stream("GET /uploads/:upload/report", send_report)
     group.read("GET /labs/:lab/uploads", list)
   })
 }
@@ -39,12 +40,32 @@ data UploadView is Json {
   sha256: Text,
   size: Int,
   received_at: Moment,
-  status: Text,
+  status: StatusView = :checking,
+  decided_at: Moment? = none,
+  gene_count: Int? = none,
+  problem_count: Int? = none,
 }
 
+type StatusView = checking | accepted | rejected
+
 fn view_of(id: Str, upload: Upload) -> UploadView {
-  Upload { lab, release, sha256, size, received_at, .. } = upload
-  UploadView { id, lab, release, sha256, size, received_at, status: "checking" }
+  Upload { lab, release, sha256, size, received_at, status } = upload
+  view = UploadView { id, lab, release, sha256, size, received_at }
+  match status {
+    :checking(_) => view
+    :accepted(how) => UploadView {
+      ..view,
+      status: :accepted,
+      decided_at: how.at,
+      gene_count: how.gene_count,
+    }
+    :rejected(how) => UploadView {
+      ..view,
+      status: :rejected,
+      decided_at: how.at,
+      problem_count: how.problem_count,
+    }
+  }
 }
 
 data Naming is http.Query { release: ReleaseName }
@@ -101,6 +122,22 @@ fn record(edit state: State, edit tx: Tx, lab: Str, release: ReleaseName, file: 
 fn show(caller: SignedIn<Text>, request: Request, upload: Str) -> UploadView {
   viewer = access.viewer_for(caller)
   database.read(request, state => view_of(upload, viewer.upload(state, upload)))
+}
+
+fn send_report(caller: SignedIn<Text>, edit out: http.Stream, request: Request, upload: Str) {
+  viewer = access.viewer_for(caller)
+  found = database.read(request, state => viewer.upload(state, upload))
+  :rejected(rejection) =
+    found.status else fail error.not_found("only a rejected upload has a report")
+  name = "{found.release}.report.tsv"
+  attachments.send(
+    request,
+    database.upload_folder(),
+    rejection.report,
+    "text/tab-separated-values",
+    name,
+    edit out,
+  )
 }
 
 // The newest comes first.

@@ -1,0 +1,103 @@
+// Checks one upload, and accepts or rejects it. This may be cut off anywhere and run again.
+import error
+import system
+import tasks
+import server/attachments { File }
+import server/blobs
+import server/rules
+import ./annotation { Gene }
+import ./checker
+import ./problems { Problem }
+import ./state { Acceptance, database, Rejection, State, Status }
+
+const chunk_bytes = 1 << 20
+const features_per_change = 5_000
+const report_rows_per_chunk = 1_000
+
+pub fn process(id: Str) {
+  upload = database.state().uploads.get(id) else panic("an upload is never removed")
+  :checking(file) = upload.status else return
+
+  // The whole file is checked before any gene is saved.
+  var at = 0
+  match take checker.check(() => next_chunk(file, edit at), pause) {
+    :sound(genes) => accept(id, file, genes)
+    :faulty(found) => reject(id, upload.lab, found)
+  }
+}
+
+fn pause() {
+  if not tasks.yield_now() { fail error.unavailable("the check was stopped") }
+}
+
+fn next_chunk(file: File, edit at: Int) -> List<u8>? {
+  if at == file.blob.size { return none }
+
+  var chunk = List<u8>()
+  end = min(at + chunk_bytes, file.blob.size)
+  blobs.read(database.upload_folder(), file.blob, at, end, bytes => chunk.extend(bytes))
+  if chunk.size != end - at { fail error.other("an upload's file is cut short") }
+  at = end
+  chunk
+}
+
+fn accept(id: Str, original: File, genes: [Gene]) {
+  var from = 0, features = 0
+  for at, gene in genes {
+    features += gene.feature_count()
+    if features >= features_per_change or at + 1 == genes.size {
+      save_genes(id, genes[from..=at])
+      from = at + 1
+      features = 0
+    }
+  }
+
+  gene_count = genes.size
+  database.change(rules.no_caller(), (state, tx) => {
+    decide(edit state, id, :accepted(Acceptance { original, gene_count, at: tx.now }))
+  })
+}
+
+// An earlier try may have saved some of these already.
+fn save_genes(id: Str, genes: [Gene]) {
+  database.change(rules.no_caller(), (state, _) => {
+    if not state.is_checking(id) { fail already_decided() }
+    for gene in genes { state.genes.put((id, gene.id), gene) }
+  })
+}
+
+fn reject(id: Str, lab: Str, found: [Problem]) {
+  var at = 0
+  attachments.create(
+    rules.no_caller(),
+    lab,
+    database.upload_folder(),
+    system.no_limit,
+    () => next_report_chunk(found, edit at),
+    database,
+    (state, tx, report) => {
+      decide(edit state, id, :rejected(Rejection { report, problem_count: found.size, at: tx.now }))
+    },
+  )
+}
+
+fn next_report_chunk(found: [Problem], edit at: Int) -> List<u8>? {
+  if at == found.size { return none }
+
+  pause()
+  var text: Text = if at == 0 { problems.report_header } else { "" }
+  for problem in found[at..].first_items(report_rows_per_chunk) {
+    text.add(problem.report_row())
+    at += 1
+  }
+
+  text.into_bytes()
+}
+
+fn decide(edit state: State, id: Str, take status: Status) {
+  if not state.is_checking(id) { fail already_decided() }
+  _ = state.uploads.update(id, upload => { upload.status = status })
+}
+
+// A change whose outcome was unknown can turn out to be saved after the next try has begun.
+fn already_decided() -> error.Error { error.conflict("the upload has been decided") }

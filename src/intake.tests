@@ -1,0 +1,59 @@
+import server/scenarios { count_files_containing, wait }
+import ./scenes { add_lab, faulty_file, gff, sound_file, with_server }
+
+with scenarios
+
+test "a sound upload is accepted, and a retry says so" {
+  with_server(() => {
+    key = add_lab("ann").new_key()
+    outcome = key.submit("v1", sound_file())
+    expect outcome.text_at("status") == "accepted" and outcome.int_at("gene_count") == 1
+    expect key.upload("v1", sound_file()).body == outcome.body
+    expect key.upload("v1", sound_file("g2")).status() == 409
+    expect key.client.get("/uploads/{outcome.text_at("id")}/report").status() == 404
+  })
+}
+
+test "a faulty upload gets a report, and its file isn't kept" {
+  with_server(() => {
+    key = add_lab("ann").new_key()
+    outcome = key.submit("v1", faulty_file() + gff(["chr1 . CDS 1 3 . - 0 Parent=t2"]))
+    expect outcome.text_at("status") == "rejected" and outcome.int_at("problem_count") == 2
+
+    path = "/uploads/{outcome.text_at("id")}/report"
+    expect key.client.get(path).body.lines() == [
+      "line\trule\texplanation",
+      "6\twrong_phase\tThe phase must be the number of bases that complete the open codon.",
+      "7\tunknown_parent\tA transcript's Parent must be a gene in the file, and an exon's or a CDS's a transcript.",
+    ]
+    expect add_lab("bo").new_key().client.get(path).status() == 404
+
+    wait(1m)
+    expect count_files_containing("ID=g1;Name=Adh") == 0
+  })
+}
+
+test "a rejected release can be corrected, and a late retry doesn't undo that" {
+  with_server(() => {
+    key = add_lab("ann").new_key()
+    rejected = key.submit("v1", faulty_file())
+    expect key.submit("v1", sound_file()).text_at("status") == "accepted"
+    expect key.upload("v1", faulty_file()).body == rejected.body
+  })
+}
+
+test "an empty file is rejected" {
+  with_server(
+    () => expect add_lab("ann").new_key().submit("v1", "").text_at("status") == "rejected"
+  )
+}
+
+test "a long report has every line" {
+  with_server(() => {
+    key = add_lab("ann").new_key()
+    id = key.submit("v1", "x\n".repeat(2_500)).text_at("id")
+    lines = key.client.get("/uploads/{id}/report").body.lines()
+    expect lines[1..].map(row => row.cut('\t').0.to_int())
+      == List.filled_by(2_500, i => some(i + 1))
+  })
+}
