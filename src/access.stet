@@ -2,6 +2,7 @@
 import error
 import server/api_keys
 import server/http { SignedIn }
+import server/verbs
 import ./state { database, State, Upload }
 
 pub const curator_role = 1
@@ -10,6 +11,9 @@ pub const admin_role = 2
 // Runs the consortium: adds labs, and says who works where. An admin may also do all that a lab's
 // staff or a curator may.
 pub type Admin = http.Staff<Text>
+
+// Browses every lab's accepted releases.
+pub type Curator = verbs.HasRole<Text, curator_role>
 
 fn manages(state: State, caller: SignedIn<Text>, lab: Str) -> Bool {
   state.labs.has(lab) and (caller.role >= admin_role or state.staff.has((lab, caller.id)))

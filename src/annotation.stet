@@ -1,5 +1,6 @@
 // Genes, and the rules about their coding segments. Only this module can make a Gene, and no Gene
 // breaks those rules.
+import json { Json }
 import server/store
 import ./problems { Problem }
 
@@ -40,6 +41,10 @@ pub type Gene {
   claim every transcript in @transcripts { is_sound(transcript.coding, @location) }
 
 pub Gene is store.Row
+
+// Curators see all of a gene.
+pub Gene is Json
+pub Location is Json
 
 pub fn Gene.new(take id: Text, take name: Text?, line: Int, take location: Location) -> Gene {
   Gene { id, name, line, location }

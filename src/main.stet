@@ -15,6 +15,7 @@ import ./access
 import ./accounts
 import ./labs
 import ./pipeline_keys
+import ./releases
 import ./state { database }
 import ./turns
 import ./uploads
@@ -24,6 +25,7 @@ fn add_routes(edit router: http.Router<Text>) {
   labs.add_routes(edit router)
   pipeline_keys.add_routes(edit router)
   uploads.add_routes(edit router)
+  releases.add_routes(edit router)
   router.background(turns.check_uploads)
   router.health("/healthz", () => true)
 }

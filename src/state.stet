@@ -48,6 +48,7 @@ pub data UploadIndexes {
   // The upload that has taken a lab's name for a release.
   release: store.Index<(Text, Text)>,
   waiting_by_lab: store.Index<Text>,
+  accepted_at: store.Index<Moment>,
 }
 
 pub UploadIndexes is store.Indexes<Text, Upload> {
@@ -59,6 +60,16 @@ pub UploadIndexes is store.Indexes<Text, Upload> {
     }
 
     if upload.status is :checking(_) { @waiting_by_lab.add(upload.lab) }
+    if upload.status is :accepted(how) { @accepted_at.add(how.at) }
+  }
+}
+
+pub data GeneIndexes { id_or_name: store.Index<Text> }
+
+pub GeneIndexes is store.Indexes<(Text, Text), Gene> {
+  fn add_keys(edit self, _key: (Text, Text), gene: Gene) {
+    @id_or_name.add(gene.id)
+    if gene.name is some(name) and name != gene.id { @id_or_name.add(name) }
   }
 }
 
@@ -68,7 +79,7 @@ pub type State {
   pub uploads: store.Table<Text, Upload, store.InMemory, UploadIndexes> = store.Table(),
   // By upload and gene. A release is too large for one change, so its genes are saved while it's
   // still `checking`, and count only once it's `accepted`.
-  pub genes: store.Table<(Text, Text), Gene, store.OnDisk> = store.Table(),
+  pub genes: store.Table<(Text, Text), Gene, store.OnDisk, GeneIndexes> = store.Table(),
 }
 
 pub State is store.Tables

@@ -1,0 +1,103 @@
+// What curators browse. A release is an accepted upload, and has the same id.
+import error
+import json { Json }
+import server/attachments
+import server/http { Request }
+import server/verbs { Verbs }
+import ./access { Curator }
+import ./annotation { Gene, Location }
+import ./paging { Page, PageSize, Wanted }
+import ./state { database, State, Upload }
+
+pub fn add_routes(edit router: http.Router<Text>) {
+  router.read("GET /releases", list)
+  router.read("GET /releases/:release", show)
+  router.stream("GET /releases/:release/file", send_original)
+  router.read("GET /releases/:release/genes", list_genes)
+  router.read("GET /releases/:release/genes/:gene*", show_gene)
+  router.read("GET /genes", search)
+}
+
+data Release is Json {
+  id: Text,
+  name: Text,
+  lab: Text,
+  lab_name: Text,
+  accepted_at: Moment,
+  gene_count: Int,
+  size: Int,
+  sha256: Text,
+}
+
+data GeneSummary is Json { id: Text, name: Text?, location: Location, transcript_count: Int }
+data Found is Json { release: Release, gene: GeneSummary }
+
+fn as_release(state: State, id: Str, upload: Upload) -> Release? {
+  Upload { lab, release: name, size, sha256, status, .. } = upload
+  :accepted(how) = status else return none
+  lab_name = state.labs.get(lab)?.name else panic("a lab is never removed")
+  Release { id, name, lab, lab_name, accepted_at: how.at, gene_count: how.gene_count, size, sha256 }
+}
+
+// Every read of a gene has to go through this, since an import that's under way has rows too.
+fn find_release(state: State, id: Str) -> Release? {
+  as_release(state, id, try state.uploads.get(id))
+}
+
+fn summary_of(gene: Gene) -> GeneSummary {
+  GeneSummary {
+    id: gene.id,
+    name: gene.name,
+    location: gene.location,
+    transcript_count: gene.transcripts.size,
+  }
+}
+
+// The newest comes first.
+fn list(_: Curator, request: Request, wanted: Wanted) -> Page<Release> {
+  database.read(request, state => {
+    rows = state.uploads.all_by(it => it.accepted_at).reversed()
+    paging.reply(
+      rows.page(wanted.from, wanted.limit, (id, upload) => as_release(state, id, upload))
+    )
+  })
+}
+
+fn show(_: Curator, request: Request, release: Str) -> Release {
+  database.read(request, state => error.found(find_release(state, release)))
+}
+
+fn send_original(_: Curator, edit out: http.Stream, request: Request, release: Str) {
+  upload = database.read(request, state => error.found(state.uploads.get(release)))
+  :accepted(how) = upload.status else fail error.not_found()
+  name = "{upload.release}.gff3"
+  attachments.send(request, database.upload_folder(), how.original, "text/plain", name, edit out)
+}
+
+// They're in the order of their IDs.
+fn list_genes(_: Curator, request: Request, release: Str, wanted: Wanted) -> Page<GeneSummary> {
+  database.read(request, state => {
+    _ = error.found(find_release(state, release))
+    rows = state.genes.all().under(release)
+    paging.reply(rows.page(wanted.from, wanted.limit, (_, gene) => some(summary_of(gene))))
+  })
+}
+
+fn show_gene(_: Curator, request: Request, release: Str, gene: http.WithSlashes) -> Gene {
+  database.read(request, state => {
+    _ = error.found(find_release(state, release))
+    error.found(state.genes.get((release, gene.text)))
+  })
+}
+
+data Search is http.Query { name: Text, from: Text = "", limit: PageSize = 100 }
+
+// Finds a gene by its ID or its name in every release, with the latest upload first.
+fn search(_: Curator, request: Request, wanted: Search) -> Page<Found> {
+  database.read(request, state => {
+    rows = state.genes.all_with_key(it => it.id_or_name, wanted.name).reversed()
+    paging.reply(rows.page(wanted.from, wanted.limit, ((id, _), gene) => {
+      Found { release: try find_release(state, id), gene: summary_of(gene) }
+    }))
+  })
+}

@@ -1,0 +1,78 @@
+import server/scenarios { anonymous, power_loss, start }
+import server/scenarios_disk { disk_store_rows }
+import ./scenes { add_curator, add_lab, faulty_file, sound_file, with_server }
+
+with scenarios
+
+test "a curator reads an accepted release's genes and its original file, after a power loss" {
+  with_server(() => {
+    cy = add_curator("cy").client
+    id = add_lab("ann").new_key().submit("v1", sound_file("g/1")).text_at("id")
+    power_loss()
+    start([])
+
+    release = cy.get("/releases/{id}")
+    expect release.text_at("name") == "v1" and release.text_at("lab_name") == "ann lab"
+    expect cy.get("/releases").json_at("items.0") == release.body
+    expect cy.get("/releases/{id}/file").body == sound_file("g/1")
+    expect cy.get("/releases/{id}/genes").int_at("items.0.transcript_count") == 1
+    expect cy.get("/releases/{id}/genes/g2").status() == 404
+
+    gene = cy.get("/releases/{id}/genes/g%2F1")
+    expect gene.text_at("name") == "Adh" and gene.int_at("transcripts.0.exons.size") == 1
+    expect gene.json_at("transcripts.0.coding")
+      == `[{"line":6,"location":{"sequence":"chr1","start":110,"end":114,"strand":"minus"},"phase":0},`
+        + `{"line":5,"location":{"sequence":"chr1","start":100,"end":103,"strand":"minus"},"phase":1}]`
+  })
+}
+
+test "a gene is found in every release, by its ID or its name" {
+  with_server(() => {
+    cy = add_curator("cy").client
+    first = add_lab("ann").new_key().submit("v1", sound_file("g1")).text_at("id")
+    second = add_lab("bo").new_key().submit("v1", sound_file("g2")).text_at("id")
+
+    by_id = cy.get("/genes?name=g1")
+    expect by_id.int_at("items.size") == 1 and by_id.text_at("items.0.release.id") == first
+    expect cy.get("/genes?name={each("g", "x".repeat(20_000))}").int_at("items.size") == 0
+
+    page = cy.get("/genes?name=Adh&limit=1")
+    last_page = cy.get("/genes?name=Adh&limit=1&from={page.text_at("next")}")
+    expect page.text_at("items.0.release.id") == second
+    expect last_page.text_at("items.0.gene.id") == "g1" and last_page.json_at("next") == "null"
+  })
+}
+
+test "a rejected upload changes no stored annotation" {
+  with_server(() => {
+    (cy, key) = (add_curator("cy").client, add_lab("ann").new_key())
+    _ = key.submit("v1", sound_file())
+    (genes, releases) = (disk_store_rows("genes"), cy.get("/releases").body)
+    expect genes.size == 1
+
+    id = key.submit("v2", sound_file("g0").replace("t1", "t0") + faulty_file()).text_at("id")
+    expect disk_store_rows("genes") == genes and cy.get("/releases").body == releases
+    for path in ["", "/file", "/genes", "/genes/g0"] {
+      expect cy.get("/releases/{id}{path}").status() == 404
+    }
+  })
+}
+
+test "only curators browse" {
+  with_server(() => {
+    lab = add_lab("ann")
+    key = lab.new_key()
+    release = "/releases/{key.submit("v1", sound_file()).text_at("id")}"
+    for path in [
+      "/releases",
+      "/genes?name=g1",
+      release,
+      "{release}/file",
+      "{release}/genes",
+      "{release}/genes/g1",
+    ] {
+      expect anonymous().get(path).status() == 401 and key.client.get(path).status() == 401
+      expect lab.staff.client.get(path).status() == 403
+    }
+  })
+}
