@@ -5,6 +5,7 @@ import tasks
 import server/attachments { File }
 import server/blobs
 import server/rules
+import server/store
 import ./annotation { Gene }
 import ./checker
 import ./problems { Problem }
@@ -12,6 +13,7 @@ import ./state { Acceptance, database, Rejection, State, Status }
 
 const chunk_bytes = 1 << 20
 const features_per_change = 5_000
+const genes_per_removal = 100
 const report_rows_per_chunk = 1_000
 
 pub fn process(id: Str) {
@@ -67,6 +69,7 @@ fn save_genes(id: Str, genes: [Gene]) {
 }
 
 fn reject(id: Str, lab: Str, found: [Problem]) {
+  discard_genes(id)  // An earlier try, by a build with other rules, may have begun to import it.
   var at = 0
   attachments.create(
     rules.no_caller(),
@@ -92,6 +95,21 @@ fn next_report_chunk(found: [Problem], edit at: Int) -> List<u8>? {
   }
 
   text.into_bytes()
+}
+
+// Ends an upload that can't be checked, which frees its lab to send it again.
+pub fn give_up(id: Str) {
+  discard_genes(id)
+  database.change(rules.no_caller(), (state, _) => decide(edit state, id, :failed))
+}
+
+fn discard_genes(id: Str) {
+  while store.read_state(database.state(), state => state.genes.count_under(id)) > 0 {
+    database.change(rules.no_caller(), (state, _) => {
+      if not state.is_checking(id) { fail already_decided() }
+      _ = state.genes.remove_range(:under(id), limit: genes_per_removal)
+    })
+  }
 }
 
 fn decide(edit state: State, id: Str, take status: Status) {

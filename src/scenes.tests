@@ -89,3 +89,9 @@ pub fn Pipeline.outcome_of(self, sent: Reply) -> Reply {
 pub fn Pipeline.submit(self, release: Str, file: Str) -> Reply {
   @outcome_of(@upload(release, file))
 }
+
+// A sound file whose genes take two changes to save, since the first has 5,000 exons.
+pub fn two_batch_file() -> Text {
+  exons = gff(["chr1 . exon 100 200 . - . Parent=t1"]).repeat(5_000)
+  sound_file() + exons + gff(["chr1 . gene 1 9 . + . ID=g2"])
+}

@@ -28,8 +28,9 @@ fn is_release_name(name: Str) -> Bool {
 pub data Acceptance { original: File, gene_count: Int, at: Moment }
 pub data Rejection { report: File, problem_count: Int, at: Moment }
 
-// An upload's file is deleted when it's rejected, since nothing holds it then.
-pub type Status = checking(File) | accepted(Acceptance) | rejected(Rejection)
+// `failed` means that the service couldn't finish the check, through no fault of the file. The file
+// of a rejected or failed upload is deleted, since nothing holds it then.
+pub type Status = checking(File) | accepted(Acceptance) | rejected(Rejection) | failed
 
 // One file that a lab sent as one of its releases.
 pub data Upload {
@@ -54,7 +55,10 @@ pub data UploadIndexes {
 pub UploadIndexes is store.Indexes<Text, Upload> {
   fn add_keys(edit self, _id: Text, upload: Upload) {
     @lab.add(upload.lab)
-    @content.add_unique((upload.lab, upload.release, upload.sha256))
+    if upload.status is not :failed {
+      @content.add_unique((upload.lab, upload.release, upload.sha256))
+    }
+
     if upload.status is :checking(_) | :accepted(_) {
       @release.add_unique((upload.lab, upload.release))
     }

@@ -3,12 +3,14 @@
 // The work queue is lost at a restart, and would let one lab's backlog take every worker. So the
 // backlog stays in the store, and each lab has a task that hands the queue one upload at a time. A
 // lab then holds at most one worker, and goes to the back of the line after each upload.
+import backoff
 import tasks
 import server/work_queue
 import ./intake
 import ./state { database, State }
 
 const worker_count = 4
+const max_tries = 10
 const max_labs_in_line = 100_000
 
 locked port Checks = work_queue.Queue<Text, ()>
@@ -65,9 +67,21 @@ fn wait_for(find: pure fn(State) -> Text?) -> Text? {
   none
 }
 
+// A check that keeps failing is given up after some minutes, or it would block its lab for good.
 fn see_through(id: Str) {
+  var retries = backoff.Backoff.new(max_attempts: max_tries, first_delay: 1s, max_delay: 5m)
+  while not try_check(id) {
+    if retries.wait() { continue }
+    if tasks.is_canceled() { return }  // The next start takes it up again.
+    return intake.give_up(id) catch e { Log.line("couldn't give up upload {id}: {e}") }
+  }
+}
+
+fn try_check(id: Str) -> Bool {
   work_queue.call(Checks, id) catch e {
     Log.line("couldn't check upload {id}: {e}")
-    _ = tasks.sleep(1s)
+    return false
   }
+
+  true
 }

@@ -46,13 +46,14 @@ data UploadView is Json {
   problem_count: Int? = none,
 }
 
-type StatusView = checking | accepted | rejected
+type StatusView = checking | accepted | rejected | failed
 
 fn view_of(id: Str, upload: Upload) -> UploadView {
   Upload { lab, release, sha256, size, received_at, status } = upload
   view = UploadView { id, lab, release, sha256, size, received_at }
   match status {
     :checking(_) => view
+    :failed => UploadView { ..view, status: :failed }
     :accepted(how) => UploadView {
       ..view,
       status: :accepted,

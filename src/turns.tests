@@ -1,0 +1,80 @@
+import io
+import tasks
+import server/scenarios {
+  becomes_true, kill, power_loss, send_sigterm, set_disk_fault, start, wait,
+}
+import server/scenarios_disk { disk_store_rows }
+import ./scenes { add_curator, add_lab, faulty_file, sound_file, two_batch_file, with_server }
+
+with scenarios
+
+test "whatever fails, each upload is decided once, and a release is whole or unseen" {
+  set_time_limit(5m)
+  with_server(() => {
+    (cy, key) = (add_curator("cy").client, add_lab("ann").new_key())
+    files = [two_batch_file(), faulty_file()]
+    replies = simulate(() => {
+      sent = tasks.map_index(2, i => key.upload("v{i}", files[i]))
+      wait(1s)
+      sent
+    })
+
+    visible = cy.get("/genes?name=g1").int_at("items.size")
+    expect visible <= cy.get("/genes?name=g2").int_at("items.size")
+
+    outcomes = tasks.map_index(2, i => key.submit("v{i}", files[i]))
+    expect outcomes.map(it => it.text_at("status")) == ["accepted", "rejected"]
+    for i, reply in replies {
+      if reply.end is :status(202) { expect reply.text_at("id") == outcomes[i].text_at("id") }
+    }
+
+    expect disk_store_rows("uploads").size == 2 and disk_store_rows("genes").size == 2
+    expect cy.get("/releases/{outcomes[0].text_at("id")}/file").body == files[0]
+    expect key.client.get("/uploads/{outcomes[1].text_at("id")}/report").contains("wrong_phase")
+  })
+}
+
+// Returns once the first of the file's two genes is saved. The slow disk holds up the second.
+fn begin_import(key: scenes.Pipeline) -> scenarios.Reply {
+  set_disk_fault(:slow(1s))
+  sent = key.upload("v1", two_batch_file())
+  expect becomes_true(1m, () => disk_store_rows("genes").size == 1)
+  sent
+}
+
+test "an import that's cut off is hidden, and is finished after a restart" {
+  with_server(() => {
+    (cy, key) = (add_curator("cy").client, add_lab("ann").new_key())
+    sent = begin_import(key)
+    expect cy.get("/releases/{sent.text_at("id")}/genes/g1").status() == 404
+    match each(0..3) {
+      0 => kill()
+      1 => power_loss()
+      else => send_sigterm()
+    }
+
+    set_disk_fault(:ok)
+    start([])
+    expect key.outcome_of(sent).int_at("gene_count") == 2
+    expect cy.get("/releases/{sent.text_at("id")}/genes").int_at("items.size") == 2
+  })
+}
+
+test "an upload whose file is lost fails, leaves no genes, and can be sent again" {
+  with_server(() => {
+    key = add_lab("ann").new_key()
+    sent = begin_import(key)
+    kill()
+    set_disk_fault(:ok)
+    for entry in io.walk("data/blobs", _ => true) {
+      if entry.stat.kind is :file { io.remove(entry.path) }
+    }
+
+    start([])
+
+    wait(30m)
+    expect key.outcome_of(sent).text_at("status") == "failed"
+    expect disk_store_rows("genes").is_empty()
+    expect key.submit("v1", two_batch_file()).text_at("status") == "accepted"
+  })
+}
