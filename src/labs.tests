@@ -46,7 +46,9 @@ test "a curator sees every lab until they're dismissed, but manages none" {
     (lab, cy) = (add_lab("ann"), add_curator("cy"))
     expect cy.client.get("/labs").int_at("items.size") == 1
     expect cy.client.get("/labs/{lab.id}/staff").status() == 404
-    expect cy.client.put("/curators/{lab.staff.id}", "").status() == 403
+    for client in [cy.client, lab.staff.client] {
+      expect client.put("/curators/{lab.staff.id}", "").status() == 403
+    }
 
     expect log_in("admin").delete("/curators/{cy.id}").status() == 204
     expect cy.client.get("/labs").int_at("items.size") == 0

@@ -67,7 +67,7 @@ pub fn sound_file(gene: Str = "g1") -> Text {
 }
 
 pub fn Pipeline.send_form(self, release: Str, parts: [multipart.Part]) -> Reply {
-  form = multipart.encode(parts)
+  form = multipart.encode(parts) catch e { panic("the test made a bad form: {e}") }
   @client.with_header("content-type", form.content_type)
     .call_with_bytes("POST", "/uploads?release={release}", form.body)
 }

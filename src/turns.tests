@@ -78,3 +78,34 @@ test "an upload whose file is lost fails, leaves no genes, and can be sent again
     expect key.submit("v1", two_batch_file()).text_at("status") == "accepted"
   })
 }
+
+test "a lab's huge release and its backlog take one worker, and don't stall another lab" {
+  set_time_limit(2m)
+  with_server(() => {
+    (ann, bo) = (add_lab("ann").new_key(), add_lab("bo").new_key())
+    exons = scenes.gff(["chr1 . exon 1 9 . + . Parent=T"]).repeat(5_000)
+    gene = scenes.gff(["chr1 . gene 1 9 . + . ID=G", "chr1 . mRNA 1 9 . + . ID=T;Parent=G"]) + exons
+    huge = List.filled_by(40, i => gene.replace("=G", "=g{i}").replace("=T", "=t{i}")).join("")
+
+    set_disk_fault(:slow(100ms))  // Computing takes no simulated time, but saving 40 batches does.
+    backlog = [ann.upload("huge", huge)] + tasks.map_index(4, i => ann.upload("v{i}", sound_file()))
+    expect bo.submit("v1", sound_file()).text_at("status") == "accepted"
+    for sent in backlog {
+      expect ann.client.get("/uploads/{sent.text_at("id")}").text_at("status") == "checking"
+    }
+
+    expect backlog.all(sent => ann.outcome_of(sent).text_at("status") == "accepted")
+  })
+}
+
+test "more labs than workers all get their answers, each in the order that it sent" {
+  with_server(() => {
+    keys = List.filled_by(6, i => add_lab("lab{i}").new_key())
+    set_disk_fault(:slow(10ms))
+    _ = tasks.map(keys, key => {
+      sent = [key.upload("v1", two_batch_file()), key.upload("v2", sound_file())]
+      expect key.outcome_of(sent[1]).text_at("status") == "accepted"
+      expect key.client.get("/uploads/{sent[0].text_at("id")}").text_at("status") == "accepted"
+    })
+  })
+}

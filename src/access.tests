@@ -1,0 +1,51 @@
+// These find each route by themselves, including any that's added later.
+import server/access_test { Customer }
+import server/request_search
+import server/scenarios
+import ./scenes { add_curator, add_lab, faulty_file, log_in, sound_file, with_server }
+
+with scenarios
+
+// A customer is a lab. Admins and curators serve them all.
+fn set_up_lab(name: Str) -> Customer {
+  (admin, lab) = (log_in("admin"), add_lab(name))
+  (pipeline, old_pipeline) = (lab.new_key(), lab.new_key())
+  _ = pipeline.submit("{name}-1", sound_file("{name}-gene"))
+  _ = pipeline.submit("{name}-2", faulty_file())
+
+  leaver = scenes.sign_up("{name}-leaver")
+  post = "/labs/{lab.id}/staff/{leaver.id}"
+  _ = admin.put(post, "")
+
+  staff = lab.staff.client
+  Customer {
+    people: [staff, pipeline.client],
+    staff: [admin, add_curator("{name}-curator").client],
+    staff_only: [
+      "POST /labs",
+      "PUT DELETE /labs/:lab/staff/:member",
+      "/curators/*",
+      "/releases/*",
+      "/genes",
+    ],
+    leavers: [
+      (leaver.client, admin.new_request("DELETE", post, "")),
+      (
+        old_pipeline.client,
+        staff.new_request("DELETE", "/labs/{lab.id}/keys/{old_pipeline.key_id}", ""),
+      ),
+    ],
+  }
+}
+
+test "each route keeps labs apart" {
+  set_time_limit(5m)
+
+  // An admin may make anyone a curator, even someone who then leaves their lab, and that would
+  // look like a leak. labs.tests tries that route instead.
+  access_test.run(with_server, set_up_lab, [:untested("PUT /curators/:member")])
+}
+
+test "no sequence of requests breaks a rule, panics or gets a 500" (seed: request_search.Seed) {
+  request_search.run(with_server, seed, set_up_lab)
+}
