@@ -106,9 +106,38 @@ pub State is saved_state.Stored {
   // This runs after every change. If a rule is broken, nothing is saved.
   fn rules(before: State, after: State, edit tx: Tx) {
     // A new table won't compile until it's listed here.
-    State { labs, staff: _, uploads: _, genes: _ } = after
+    State { labs, staff: _, uploads, genes } = after
 
     labs_stay = labs.all_changes(before.labs, (_, _, lab) => lab is not none)
     tx.guard_rule("a lab is never removed", labs_stay)
+
+    decided_once =
+      uploads.all_changes(before.uploads, (_, earlier, later) => may_become(earlier, later))
+    tx.guard_rule("an upload is decided once, and is never altered or removed", decided_once)
+
+    only_imports = genes.all_changes(before.genes, ((upload, _), _, _) => {
+      before.is_checking(upload) and after.is_checking(upload)
+    })
+
+    tx.guard_rule("only an undecided upload's genes change", only_imports)
+
+    all_or_none = uploads.all_changes(before.uploads, (id, _, later) => match later?.status {
+      some(:accepted(how)) => genes.count_under(id) == how.gene_count
+      some(:rejected(_) | :failed) => genes.count_under(id) == 0
+      some(:checking(_)) | none => true
+    })
+
+    tx.guard_rule(
+      "an accepted upload has all of its genes, and a refused one has none",
+      all_or_none,
+    )
   }
+}
+
+fn may_become(earlier: Upload?, later: Upload?) -> Bool {
+  now = later else return false
+  was = earlier else return now.status is :checking(_)
+  :checking(file) = was.status else return now == was
+  if now.status is :accepted(how) and how.original != file { return false }
+  now == Upload { ..was, status: now.status }
 }

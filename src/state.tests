@@ -1,0 +1,73 @@
+// These break each rule in `State.rules` on purpose. The server never does, so nothing else would
+// notice if one were weakened.
+import ./annotation { Location }
+
+fn accepted(gene_count: Int, contents: Str = "genes") -> Status {
+  :accepted(Acceptance {
+    original: attachments.fake_file(contents),
+    gene_count,
+    at: Moment.epoch(),
+  })
+}
+
+fn rejected() -> Status {
+  :rejected(Rejection { report: attachments.fake_file(), problem_count: 1, at: Moment.epoch() })
+}
+
+fn checking() -> Status { :checking(attachments.fake_file("genes")) }
+
+fn State.set(edit self, take status: Status, id: Str = "u", release: ReleaseName = "v1") {
+  @uploads.put(id, Upload {
+    lab: "lab",
+    release,
+    sha256: "",
+    size: 5,
+    received_at: Moment.epoch(),
+    status,
+  })
+}
+
+fn State.add_gene(edit self, id: Str) {
+  @genes.put(("u", id), Gene(id, none, 1, Location {
+    sequence: "c",
+    start: 1,
+    end: 9,
+    strand: :plus,
+  }))
+}
+
+// Returns whether the rules allow this edit of a State with one upload, which has one gene.
+fn is_allowed(take status: Status, make_edit: fn(edit State)) -> Bool {
+  var before = State {}
+  before.labs.put("lab", Lab { name: "lab" })
+  before.set(status)
+  before.add_gene("g")
+  var after = copy before, tx = saved_state.fake_tx("", Moment.epoch())
+  make_edit(edit after)
+  saved_state.run_rules(before, after, edit tx)
+  tx.broken_rule is none
+}
+
+test "a lab is never removed" {
+  expect not is_allowed(checking(), state => state.labs.remove("lab"))
+}
+
+test "an upload is decided once, and is never altered or removed" {
+  expect is_allowed(checking(), state => state.set(checking(), "u2", "v2"))
+  expect not is_allowed(checking(), state => state.set(accepted(0), "u2", "v2"))
+  expect not is_allowed(checking(), state => state.set(checking(), release: "v2"))
+  expect not is_allowed(checking(), state => state.set(accepted(1, "another file")))
+  expect not is_allowed(checking(), state => state.uploads.remove("u"))
+  expect not is_allowed(accepted(1), state => state.set(checking()))
+}
+
+test "only an undecided upload's genes change" {
+  expect is_allowed(checking(), state => state.add_gene("h"))
+  expect not is_allowed(each(accepted(1), rejected()), state => state.add_gene("h"))
+  expect not is_allowed(accepted(1), state => state.genes.remove(("u", "g")))
+}
+
+test "an accepted upload has all of its genes, and a refused one has none" {
+  expect is_allowed(checking(), state => state.set(accepted(1)))
+  expect not is_allowed(checking(), state => state.set(each(accepted(2), rejected(), :failed)))
+}
