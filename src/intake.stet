@@ -13,7 +13,6 @@ import ./state { Acceptance, database, Rejection, State, Status }
 
 const chunk_bytes = 1 << 20
 const features_per_change = 5_000
-const genes_per_removal = 100
 const report_rows_per_chunk = 1_000
 
 pub fn process(id: Str) {
@@ -64,7 +63,7 @@ fn accept(id: Str, original: File, genes: [Gene]) {
 fn save_genes(id: Str, genes: [Gene]) {
   database.change(rules.no_caller(), (state, _) => {
     if not state.is_checking(id) { fail already_decided() }
-    for gene in genes { state.genes.put((id, gene.id), gene) }
+    for gene in genes { state.put_gene(id, gene) }
   })
 }
 
@@ -104,12 +103,23 @@ pub fn give_up(id: Str) {
 }
 
 fn discard_genes(id: Str) {
-  while store.read_state(database.state(), state => state.genes.count_under(id)) > 0 {
+  while store.read_state(database.state(), state => state.summaries.count_under(id)) > 0 {
     database.change(rules.no_caller(), (state, _) => {
       if not state.is_checking(id) { fail already_decided() }
-      _ = state.genes.remove_range(:under(id), limit: genes_per_removal)
+      for key in first_batch(state, id) { state.remove_gene(key) }
     })
   }
+}
+
+fn first_batch(state: State, id: Str) -> List<(Text, Text)> {
+  var keys = List<(Text, Text)>(), features = 0
+  for row in state.summaries.all().under(id) {
+    keys.push(row.key())
+    features += row.value().feature_count
+    if features >= features_per_change { break }
+  }
+
+  keys
 }
 
 fn decide(edit state: State, id: Str, take status: Status) {

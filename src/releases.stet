@@ -7,15 +7,20 @@ import server/verbs { Verbs }
 import ./access { Curator }
 import ./annotation { Gene, Location }
 import ./paging { Page, PageSize, Wanted }
-import ./state { database, State, Upload }
+import ./state { database, State, Summary, Upload }
 
 pub fn add_routes(edit router: http.Router<Text>) {
   router.read("GET /releases", list)
   router.read("GET /releases/:release", show)
   router.stream("GET /releases/:release/file", send_original)
   router.read("GET /releases/:release/genes", list_genes)
-  router.read("GET /releases/:release/genes/:gene*", show_gene)
   router.read("GET /genes", search)
+
+  // The largest gene is about 80 MB of JSON.
+  router.with(
+    http.Options { cpu: 5s },
+    group => group.read("GET /releases/:release/genes/:gene*", show_gene),
+  )
 }
 
 data Release is Json {
@@ -29,8 +34,8 @@ data Release is Json {
   sha256: Text,
 }
 
-data GeneSummary is Json { id: Text, name: Text?, location: Location, transcript_count: Int }
-data Found is Json { release: Release, gene: GeneSummary }
+data GeneView is Json { id: Text, name: Text?, location: Location, transcript_count: Int }
+data Found is Json { release: Release, gene: GeneView }
 
 fn as_release(state: State, id: Str, upload: Upload) -> Release? {
   Upload { lab, release: name, size, sha256, status, .. } = upload
@@ -44,13 +49,9 @@ fn find_release(state: State, id: Str) -> Release? {
   as_release(state, id, try state.uploads.get(id))
 }
 
-fn summary_of(gene: Gene) -> GeneSummary {
-  GeneSummary {
-    id: gene.id,
-    name: gene.name,
-    location: gene.location,
-    transcript_count: gene.transcripts.size,
-  }
+fn view_of(id: Str, summary: Summary) -> GeneView {
+  Summary { name, location, transcript_count, .. } = summary
+  GeneView { id, name, location, transcript_count }
 }
 
 // The newest comes first.
@@ -75,11 +76,11 @@ fn send_original(_: Curator, edit out: http.Stream, request: Request, release: S
 }
 
 // They're in the order of their IDs.
-fn list_genes(_: Curator, request: Request, release: Str, wanted: Wanted) -> Page<GeneSummary> {
+fn list_genes(_: Curator, request: Request, release: Str, wanted: Wanted) -> Page<GeneView> {
   database.read(request, state => {
     _ = error.found(find_release(state, release))
-    rows = state.genes.all().under(release)
-    paging.reply(rows.page(wanted.from, wanted.limit, (_, gene) => some(summary_of(gene))))
+    rows = state.summaries.all().under(release)
+    paging.reply(rows.page(wanted.from, wanted.limit, ((_, id), gene) => some(view_of(id, gene))))
   })
 }
 
@@ -95,9 +96,9 @@ data Search is http.Query { name: Text, from: Text = "", limit: PageSize = 100 }
 // Finds a gene by its ID or its name in every release, with the latest upload first.
 fn search(_: Curator, request: Request, wanted: Search) -> Page<Found> {
   database.read(request, state => {
-    rows = state.genes.all_with_key(it => it.id_or_name, wanted.name).reversed()
-    paging.reply(rows.page(wanted.from, wanted.limit, ((id, _), gene) => {
-      Found { release: try find_release(state, id), gene: summary_of(gene) }
+    rows = state.summaries.all_with_key(it => it.id_or_name, wanted.name).reversed()
+    paging.reply(rows.page(wanted.from, wanted.limit, ((release, id), gene) => {
+      Found { release: try find_release(state, release), gene: view_of(id, gene) }
     }))
   })
 }

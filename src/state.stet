@@ -2,7 +2,7 @@
 import server/attachments { File }
 import server/saved_state { Tx }
 import server/store
-import ./annotation { Gene }
+import ./annotation { Gene, Location }
 
 pub type LabName = Text where 1 <= it.size <= 200 and not it.is_blank()
 pub data Lab { name: LabName }
@@ -68,12 +68,15 @@ pub UploadIndexes is store.Indexes<Text, Upload> {
   }
 }
 
-pub data GeneIndexes { id_or_name: store.Index<Text> }
+// What a list shows of a gene. A whole gene can take megabytes, so a walk over those could run out
+// of memory.
+pub data Summary { name: Text?, location: Location, transcript_count: Int, feature_count: Int }
+pub data SummaryIndexes { id_or_name: store.Index<Text> }
 
-pub GeneIndexes is store.Indexes<(Text, Text), Gene> {
-  fn add_keys(edit self, _key: (Text, Text), gene: Gene) {
-    @id_or_name.add(gene.id)
-    if gene.name is some(name) and name != gene.id { @id_or_name.add(name) }
+pub SummaryIndexes is store.Indexes<(Text, Text), Summary> {
+  fn add_keys(edit self, key: (Text, Text), summary: Summary) {
+    @id_or_name.add(key.1)
+    if summary.name is some(name) and name != key.1 { @id_or_name.add(name) }
   }
 }
 
@@ -83,7 +86,8 @@ pub type State {
   pub uploads: store.Table<Text, Upload, store.InMemory, UploadIndexes> = store.Table(),
   // By upload and gene. A release is too large for one change, so its genes are saved while it's
   // still `checking`, and count only once it's `accepted`.
-  pub genes: store.Table<(Text, Text), Gene, store.OnDisk, GeneIndexes> = store.Table(),
+  pub genes: store.Table<(Text, Text), Gene, store.OnDisk> = store.Table(),
+  pub summaries: store.Table<(Text, Text), Summary, store.OnDisk, SummaryIndexes> = store.Table(),
 }
 
 pub State is store.Tables
@@ -92,6 +96,21 @@ pub const database = saved_state.Database<State>.new()
 
 pub fn State.is_checking(self, upload: Str) -> Bool {
   @uploads.get(upload)?.status is some(:checking(_))
+}
+
+pub fn State.put_gene(edit self, upload: Str, gene: Gene) {
+  @genes.put((upload, gene.id), gene)
+  @summaries.put((upload, gene.id), Summary {
+    name: gene.name,
+    location: gene.location,
+    transcript_count: gene.transcripts.size,
+    feature_count: gene.feature_count(),
+  })
+}
+
+pub fn State.remove_gene(edit self, key: (Text, Text)) {
+  @genes.remove(key)
+  @summaries.remove(key)
 }
 
 // A member who deletes their account leaves every lab. What they set up stays with the lab.
@@ -106,7 +125,7 @@ pub State is saved_state.Stored {
   // This runs after every change. If a rule is broken, nothing is saved.
   fn rules(before: State, after: State, edit tx: Tx) {
     // A new table won't compile until it's listed here.
-    State { labs, staff: _, uploads, genes } = after
+    State { labs, staff: _, uploads, genes, summaries } = after
 
     labs_stay = labs.all_changes(before.labs, (_, _, lab) => lab is not none)
     tx.guard_rule("a lab is never removed", labs_stay)
@@ -115,15 +134,19 @@ pub State is saved_state.Stored {
       uploads.all_changes(before.uploads, (_, earlier, later) => may_become(earlier, later))
     tx.guard_rule("an upload is decided once, and is never altered or removed", decided_once)
 
-    only_imports = genes.all_changes(before.genes, ((upload, _), _, _) => {
-      before.is_checking(upload) and after.is_checking(upload)
-    })
-
+    only_imports = genes.all_changes(
+      before.genes,
+      (key, _, _) => stays_undecided(before, after, key.0),
+    )
+      and summaries.all_changes(
+        before.summaries,
+        (key, _, _) => stays_undecided(before, after, key.0),
+      )
     tx.guard_rule("only an undecided upload's genes change", only_imports)
 
     all_or_none = uploads.all_changes(before.uploads, (id, _, later) => match later?.status {
-      some(:accepted(how)) => genes.count_under(id) == how.gene_count
-      some(:rejected(_) | :failed) => genes.count_under(id) == 0
+      some(:accepted(how)) => after.has_gene_count(id, how.gene_count)
+      some(:rejected(_) | :failed) => after.has_gene_count(id, 0)
       some(:checking(_)) | none => true
     })
 
@@ -140,4 +163,12 @@ fn may_become(earlier: Upload?, later: Upload?) -> Bool {
   :checking(file) = was.status else return now == was
   if now.status is :accepted(how) and how.original != file { return false }
   now == Upload { ..was, status: now.status }
+}
+
+fn stays_undecided(before: State, after: State, upload: Str) -> Bool {
+  before.is_checking(upload) and after.is_checking(upload)
+}
+
+fn State.has_gene_count(self, upload: Str, count: Int) -> Bool {
+  @genes.count_under(upload) == count and @summaries.count_under(upload) == count
 }

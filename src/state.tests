@@ -1,6 +1,5 @@
 // These break each rule in `State.rules` on purpose. The server never does, so nothing else would
 // notice if one were weakened.
-import ./annotation { Location }
 
 fn accepted(gene_count: Int, contents: Str = "genes") -> Status {
   :accepted(Acceptance {
@@ -28,12 +27,7 @@ fn State.set(edit self, take status: Status, id: Str = "u", release: ReleaseName
 }
 
 fn State.add_gene(edit self, id: Str) {
-  @genes.put(("u", id), Gene(id, none, 1, Location {
-    sequence: "c",
-    start: 1,
-    end: 9,
-    strand: :plus,
-  }))
+  @put_gene("u", Gene(id, none, 1, Location { sequence: "c", start: 1, end: 9, strand: :plus }))
 }
 
 // Returns whether the rules allow this edit of a State with one upload, which has one gene.
@@ -65,6 +59,7 @@ test "only an undecided upload's genes change" {
   expect is_allowed(checking(), state => state.add_gene("h"))
   expect not is_allowed(each(accepted(1), rejected()), state => state.add_gene("h"))
   expect not is_allowed(accepted(1), state => state.genes.remove(("u", "g")))
+  expect not is_allowed(accepted(1), state => state.summaries.remove(("u", "g")))
 }
 
 test "an accepted upload has all of its genes, and a refused one has none" {

@@ -74,7 +74,7 @@ test "an upload whose file is lost fails, leaves no genes, and can be sent again
 
     wait(30m)
     expect key.outcome_of(sent).text_at("status") == "failed"
-    expect disk_store_rows("genes").is_empty()
+    expect disk_store_rows("genes").is_empty() and disk_store_rows("summaries").is_empty()
     expect key.submit("v1", two_batch_file()).text_at("status") == "accepted"
   })
 }
