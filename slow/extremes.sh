@@ -1,0 +1,13 @@
+#!/bin/sh
+set -e
+# Sends the built server the files that cost it most. This takes several minutes, and about 10 GB of
+# disk. Run it with the program's full path in PROGRAM and a free port in PORT.
+script=$(cd "$(dirname "$0")/../test" && pwd)/largest.py
+folder=$(mktemp -d)
+trap 'rm -rf "$folder"' EXIT
+
+for case in ${*:-most_genes largest_genes most_problems too_many_features only_blank_lines \
+  one_long_line one_byte_too_many}; do
+  DATA="$folder/$case" "$script" "$case"
+  rm -rf "${folder:?}/$case"
+done

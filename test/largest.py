@@ -1,0 +1,207 @@
+#!/usr/bin/env python3
+"""Sends the built server the largest files that its limits allow, and prints the times and memory.
+
+With no arguments it sends a release of a usual shape. slow/extremes.sh names the other cases.
+"""
+import hashlib
+import http.client
+import json
+import os
+import subprocess
+import sys
+import time
+
+MAX_FEATURES = 5_000_000
+MAX_GENE_FEATURES = 50_000
+MAX_FILE_BYTES = 2 << 30
+PASSWORD = "a long password"
+
+
+def call(method, path, token, body=None, content_type="application/json"):
+    connection = http.client.HTTPConnection("127.0.0.1", int(os.environ["PORT"]), timeout=300)
+    headers = {"content-type": content_type}
+    if token:
+        headers["authorization"] = f"Bearer {token}"
+    connection.request(method, path, json.dumps(body) if isinstance(body, dict) else body, headers)
+    return connection.getresponse()
+
+
+def ask(method, path, token, body=None):
+    reply = call(method, path, token, body)
+    assert reply.status < 300, (path, reply.status, reply.read())
+    return json.load(reply)
+
+
+def chunks_of(reply):
+    assert reply.status == 200, reply.status
+    return iter(lambda: reply.read(1 << 20), b"")
+
+
+class Server:
+    def __init__(self):
+        self.start()
+        self.admin = ask("POST", "/login", None, {"name": "admin", "password": PASSWORD})["token"]
+
+    def start(self):
+        settings = {**os.environ, "ADMIN_NAME": "admin", "ADMIN_PASSWORD": PASSWORD}
+        self.process = subprocess.Popen([os.environ["PROGRAM"]], env=settings, stdout=subprocess.PIPE)
+        assert self.process.stdout.readline(), "the server didn't start"
+
+    def kill(self):
+        self.process.kill()
+        self.process.wait()
+
+    def new_lab_key(self):
+        lab = ask("POST", "/labs", self.admin, {"name": "a lab"})["id"]
+        return ask("POST", f"/labs/{lab}/keys", self.admin, {"label": "key", "password": PASSWORD})["key"]
+
+    def peak_mib(self):
+        with open(f"/proc/{self.process.pid}/status") as status:
+            return next(int(line.split()[1]) >> 10 for line in status if line.startswith("VmHWM"))
+
+
+def send(key, pieces):
+    def form():
+        buffer = bytearray(b'--edge\r\ncontent-disposition: form-data; name="file"; filename="a"\r\n\r\n')
+        for piece in pieces:
+            buffer += piece.encode()
+            if len(buffer) >= 1 << 20:
+                yield bytes(buffer)
+                buffer.clear()
+        yield bytes(buffer) + b"\r\n--edge--\r\n"
+
+    return call("POST", "/uploads?release=v1", key, form(), "multipart/form-data; boundary=edge")
+
+
+def upload(key, pieces):
+    reply = send(key, pieces)
+    assert reply.status == 202, (reply.status, reply.read())
+    return json.load(reply)["id"]
+
+
+def outcome(key, upload_id):
+    began, slowest = time.time(), 0
+    while time.time() - began < 900:
+        asked = time.time()
+        found = ask("GET", f"/uploads/{upload_id}", key)
+        slowest = max(slowest, time.time() - asked)
+        if found["status"] != "checking":
+            print(f"  {found['status']} after {time.time() - began:.1f} s; slowest poll {slowest:.2f} s")
+            return found
+        time.sleep(0.05)
+    raise AssertionError("the check didn't end")
+
+
+def row(kind, start, end, attributes, phase=".", sequence="chr1", strand="+"):
+    return f"{sequence}\tlab\t{kind}\t{start}\t{end}\t.\t{strand}\t{phase}\t{attributes}\n"
+
+
+def usual_genes(count, note=""):
+    """Each gene takes 100 lines: its own, and 9 transcripts with 5 exons and 5 coding segments."""
+    template = row("gene", 1, 9000, f"ID=gene@;Name=name@{note}")
+    for t in range(9):
+        template += row("mRNA", 1, 9000, f"ID=mrna@.{t};Parent=gene@{note}")
+        for e, (length, phase) in enumerate([(100, 0), (100, 2), (100, 1), (101, 0), (100, 1)]):
+            start = 1 + 1000 * e
+            template += row("exon", start, start + 500, f"Parent=mrna@.{t}{note}")
+            template += row("CDS", start, start + length - 1, f"Parent=mrna@.{t}{note}", phase)
+    return (template.replace("@", f"{g:07}") for g in range(count))
+
+
+def usual(server):
+    """As many features as are allowed, in nearly as many bytes, while a second lab sends a few."""
+    key, other_key, count = server.new_lab_key(), server.new_lab_key(), MAX_FEATURES // 100
+    release = upload(key, usual_genes(count, ";Note=" + "n" * 370))
+    assert outcome(other_key, upload(other_key, usual_genes(10)))["status"] == "accepted"
+    assert ask("GET", f"/uploads/{release}", key)["status"] == "checking"
+    accepted = outcome(key, release)
+    assert accepted["gene_count"] == count and accepted["size"] > MAX_FILE_BYTES * 0.98
+
+    print(f"  peak {server.peak_mib()} MiB before a kill")
+    server.kill()
+    server.start()
+    gene = ask("GET", f"/releases/{release}/genes/gene{count - 1:07}", server.admin)
+    assert [len(transcript["coding"]) for transcript in gene["transcripts"]] == [5] * 9
+    assert len(ask("GET", f"/releases/{release}/genes?limit=1000", server.admin)["items"]) == 1000
+    assert len(ask("GET", "/genes?name=name0000003", server.admin)["items"]) == 2
+    digest = hashlib.sha256()
+    for chunk in chunks_of(call("GET", f"/releases/{release}/file", server.admin)):
+        digest.update(chunk)
+    assert digest.hexdigest() == accepted["sha256"]
+
+
+def expect_accepted(server, pieces):
+    key = server.new_lab_key()
+    found = outcome(key, upload(key, pieces))
+    assert found["status"] == "accepted", found
+    return found["id"]
+
+
+def expect_problems(server, pieces, count):
+    key = server.new_lab_key()
+    found = outcome(key, upload(key, pieces))
+    assert found.get("problem_count") == count, found
+    report = chunks_of(call("GET", f"/uploads/{found['id']}/report", key))
+    assert sum(chunk.count(b"\n") for chunk in report) == count + 1
+
+
+def most_genes(server):
+    scattered = (g * 2654435761 % (1 << 32) for g in range(MAX_FEATURES))
+    expect_accepted(server, (row("gene", 1, 9, f"ID=g{g:0180};Name=n{g:0180}") for g in scattered))
+
+
+def largest_genes(server):
+    def long(name):
+        return name.ljust(255, '"')
+
+    def pieces():
+        for g in range(30):
+            yield row("gene", 1, 9, f"ID=g{g}")
+            for t in range(MAX_GENE_FEATURES):
+                attributes = f"ID={long(f'{g}.{t}')};Name={long('')};Parent=g{g}"
+                yield row("mRNA", 1, 9, attributes, sequence=long(""))
+
+    release = expect_accepted(server, pieces())
+    assert len(ask("GET", f"/releases/{release}/genes/g0", server.admin)["transcripts"]) == MAX_GENE_FEATURES
+    assert len(ask("GET", f"/releases/{release}/genes", server.admin)["items"]) == 30
+
+
+def most_problems(server):
+    """Every coding segment is in one transcript, out of order, and breaks five rules."""
+    head = [row("gene", 1, 9, "ID=g"), row("mRNA", 1, 9, "ID=t;Parent=g")]
+    count = MAX_FEATURES - 2
+    starts = (10 + c * 2654435761 % 1000003 for c in range(count))
+    coding = (row("CDS", start, start + 29, "Parent=t", 1, "c" * 255, "-") for start in starts)
+    expect_problems(server, (piece for part in (head, coding) for piece in part), 5 * count + 1)
+
+
+def too_many_features(server):
+    expect_problems(server, ["x\n" * (MAX_FEATURES + 10)], MAX_FEATURES + 1)
+
+
+def only_blank_lines(server):
+    expect_problems(server, ("\n" * (1 << 20) for _ in range(MAX_FILE_BYTES >> 20)), 1)
+
+
+def one_long_line(server):
+    expect_problems(server, ("x" * (1 << 20) for _ in range(MAX_FILE_BYTES >> 20)), 1)
+
+
+def one_byte_too_many(server):
+    assert send(server.new_lab_key(), ["x" * (1 << 20)] * (MAX_FILE_BYTES >> 20) + ["x"]).status == 413
+
+
+def main():
+    case = sys.argv[1] if len(sys.argv) > 1 else "usual"
+    print(case, flush=True)
+    server = Server()
+    try:
+        globals()[case](server)
+        print(f"  peak {server.peak_mib()} MiB")
+        server.process.terminate()
+        assert server.process.wait(60) == 0, "the server didn't stop cleanly"
+    finally:
+        server.kill()
+
+
+main()
