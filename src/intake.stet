@@ -22,7 +22,7 @@ pub fn process(id: Str) {
   // The whole file is checked before any gene is saved.
   var at = 0
   match take checker.check(() => next_chunk(file, edit at), pause) {
-    :sound(genes) => accept(id, file, genes)
+    :sound(genes) => accept(id, genes)
     :faulty(found) => reject(id, upload.lab, found)
   }
 }
@@ -42,7 +42,7 @@ fn next_chunk(file: File, edit at: Int) -> List<u8>? {
   chunk
 }
 
-fn accept(id: Str, original: File, genes: [Gene]) {
+fn accept(id: Str, genes: [Gene]) {
   var from = 0, features = 0
   for at, gene in genes {
     features += gene.feature_count()
@@ -55,6 +55,7 @@ fn accept(id: Str, original: File, genes: [Gene]) {
 
   gene_count = genes.size
   database.change(rules.no_caller(), (state, tx) => {
+    some(:checking(original)) = state.uploads.get(id)?.status else fail already_decided()
     decide(edit state, id, :accepted(Acceptance { original, gene_count, at: tx.now }))
   })
 }
@@ -106,20 +107,20 @@ fn discard_genes(id: Str) {
   while store.read_state(database.state(), state => state.summaries.count_under(id)) > 0 {
     database.change(rules.no_caller(), (state, _) => {
       if not state.is_checking(id) { fail already_decided() }
-      for key in first_batch(state, id) { state.remove_gene(key) }
+      for gene in first_batch(state, id) { state.remove_gene(id, gene) }
     })
   }
 }
 
-fn first_batch(state: State, id: Str) -> List<(Text, Text)> {
-  var keys = List<(Text, Text)>(), features = 0
+fn first_batch(state: State, id: Str) -> List<Text> {
+  var genes = List<Text>(), features = 0
   for row in state.summaries.all().under(id) {
-    keys.push(row.key())
+    genes.push(row.key().1)
     features += row.value().feature_count
     if features >= features_per_change { break }
   }
 
-  keys
+  genes
 }
 
 fn decide(edit state: State, id: Str, take status: Status) {

@@ -108,9 +108,9 @@ pub fn State.put_gene(edit self, upload: Str, gene: Gene) {
   })
 }
 
-pub fn State.remove_gene(edit self, key: (Text, Text)) {
-  @genes.remove(key)
-  @summaries.remove(key)
+pub fn State.remove_gene(edit self, upload: Str, gene: Str) {
+  @genes.remove((upload, gene))
+  @summaries.remove((upload, gene))
 }
 
 // A member who deletes their account leaves every lab. What they set up stays with the lab.
@@ -132,7 +132,9 @@ pub State is saved_state.Stored {
 
     decided_once =
       uploads.all_changes(before.uploads, (_, earlier, later) => may_become(earlier, later))
-    tx.guard_rule("an upload is decided once, and is never altered or removed", decided_once)
+    kept_decided_once =
+      tx.keeps_rule("an upload is decided once, and is never altered or removed", decided_once)
+    proved require kept_decided_once
 
     only_imports = genes.all_changes(
       before.genes,
@@ -142,7 +144,8 @@ pub State is saved_state.Stored {
         before.summaries,
         (key, _, _) => stays_undecided(before, after, key.0),
       )
-    tx.guard_rule("only an undecided upload's genes change", only_imports)
+    kept_only_imports = tx.keeps_rule("only an undecided upload's genes change", only_imports)
+    proved require kept_only_imports
 
     all_or_none = uploads.all_changes(before.uploads, (id, _, later) => match later?.status {
       some(:accepted(how)) => after.has_gene_count(id, how.gene_count)
