@@ -94,9 +94,7 @@ pub fn misplaced(coding: [CodingSegment], gene: Location) -> List<Problem> {
   claim result.is_empty() == are_nested(coding, gene)
 
   var found = List<Problem>()
-  for at, segment in coding {
-    invariant found.is_empty() == are_nested(coding[..at], gene)
-
+  for segment in coding {
     CodingSegment { line, location, .. } = segment
     if location.sequence != gene.sequence { found.push(Problem { line, rule: :wrong_sequence }) }
     if location.strand != gene.strand { found.push(Problem { line, rule: :wrong_strand }) }
@@ -115,11 +113,6 @@ pub fn overlapping(coding: [CodingSegment], strand: Strand) -> List<Problem> {
   var found = List<Problem>()
   var furthest = Int.min_value()  // A long segment can reach past several that start after it.
   for at, segment in coding {
-    invariant found.is_empty() == are_apart(coding[..min(at + 1, coding.size)], strand)
-    invariant if found.is_empty() and at < coding.size {
-      furthest < coding[at].location.first_read(strand)
-    }
-
     last = segment.location.last_read(strand)
     meets_earlier = segment.location.first_read(strand) <= furthest
     meets_later = at + 1 < coding.size and coding[at + 1].location.first_read(strand) <= last

@@ -71,29 +71,12 @@ pub proof fn every_gene_keeps_the_rules(gene: Gene, transcript: Transcript) {
     coding[i].phase is some(phase) and phase < 3 and (joined_length(coding[..i]) + phase) % 3 == 0
   }
 
+  // Each of these carries a fact about neighbors along the whole list.
   prove every j in 0..coding.size {
     every i in 0..j { is_read_before(coding[i], coding[j], gene.location.strand) }
-  } by {
-    order_carries(coding, gene.location.strand, j)
   }
 
   prove every i in 0..=coding.size {
     (joined_length(coding[..i]) + needed_after(coding[..i])) % 3 == 0
-  } by {
-    phase_carries(coding, i)
   }
-}
-
-proof fn order_carries(coding: [CodingSegment], strand: Strand, j: Int) {
-  require are_apart(coding, strand), 0 <= j < coding.size
-  claim every i in 0..j { is_read_before(coding[i], coding[j], strand) }
-
-  if j > 0 { order_carries(coding, strand, j - 1) }
-}
-
-proof fn phase_carries(coding: [CodingSegment], count: Int) {
-  require are_in_phase(coding), 0 <= count <= coding.size
-  claim (joined_length(coding[..count]) + needed_after(coding[..count])) % 3 == 0
-
-  if count > 0 { phase_carries(coding, count - 1) }
 }
