@@ -93,7 +93,14 @@ fn receive(caller: SignedIn<Text>, edit out: http.Stream, request: Request, nami
 }
 
 // A file that isn't put in a row is deleted.
-fn record(edit state: State, edit tx: Tx, lab: Str, release: ReleaseName, file: File) -> Response {
+fn record(
+  edit state: State,
+  edit tx: Tx,
+  lab: Str,
+  release: ReleaseName,
+  file: File,
+  quota: Int = max_bytes_per_lab,
+) -> Response {
   if state.uploads.find(it => it.content, (lab, release, file.sha256)) is some((id, earlier)) {
     return http.json_of(200, view_of(id, earlier))
   }
@@ -102,7 +109,7 @@ fn record(edit state: State, edit tx: Tx, lab: Str, release: ReleaseName, file: 
     fail error.conflict("another file was sent as this release", code: "release_taken")
   }
 
-  if file.blob.size > max_bytes_per_lab - tx.files.bytes_used_by(lab) {
+  if file.blob.size > quota - tx.files.bytes_used_by(lab) {
     fail error.forbidden("the lab has no room for this file", code: "over_quota")
   }
 

@@ -1,5 +1,7 @@
 import multipart
 import tasks
+import server/attachments
+import server/saved_state
 import server/scenarios { count_files_containing, day, kill, start, wait }
 import server/scenarios_disk { disk_store_rows }
 import ./scenes { add_curator, add_lab, sound_file, with_server }
@@ -106,4 +108,16 @@ test "only a pipeline uploads, and only its lab sees what it sent" {
       expect client.get("/labs/{lab.id}/uploads").status() == 404
     }
   })
+}
+
+test "a file past the lab's quota is refused, but a retry isn't" {
+  var state = State {}, tx = saved_state.fake_tx("", Moment.epoch())
+  file = attachments.fake_file("12345")
+  expect record(edit state, edit tx, "lab", "v1", file, quota: 4) fails error.Error {
+    status: 403,
+    ..,
+  }
+
+  expect record(edit state, edit tx, "lab", "v1", file, quota: 5).status == 202
+  expect record(edit state, edit tx, "lab", "v1", file, quota: 0).status == 200
 }
