@@ -24,3 +24,29 @@
 6. Every upload that was acknowledged gets an answer, and one lab's huge release doesn't stall
    another's.
 7. A lab's key works until it's replaced or revoked, whoever leaves, and only for that lab.
+
+## Other rules
+- Anyone may sign up, but an account can do nothing until an admin makes it staff or a curator.
+  There's no way to change or reset a password.
+- A key can't make or rotate keys. Replacing one ends it at once, even during an upload, which then
+  has to be sent again.
+- Only curators and admins browse releases. Only a lab and admins see its uploads and reports.
+- A release's name is 1 to 100 letters, digits, dots, dashes or underscores, and is the lab's own.
+  Another file under it gets 409 `release_taken`, unless the earlier ones were rejected or failed.
+- The same file under another name is another release.
+- A lab's uploads are checked one at a time, in the order that they arrived. If four labs are being
+  checked, a fifth waits until one of those uploads is done.
+- A check that can't finish, as for lack of memory, is tried ten times over some minutes. The upload
+  is then `failed`, and sending it again starts afresh.
+- A rejected or failed upload's file is deleted. Reports are kept for good.
+- A lab's files and reports may take 1 TiB. Past that, an upload gets 403 `over_quota`.
+- A report is in the order of its lines, which count from 1 and include comments. It names every
+  segment of an overlap, the transcript's line for a length that isn't a multiple of three, the later
+  line of a duplicate ID, and line 1 for a file with no features.
+- Segments are read in their gene's direction. A phase is judged by the lengths before it, and not by
+  their phases.
+- If a line's sequence, coordinates or strand can't be read, it's reported, and the rules that depend
+  on it wait for the corrected file. If it can't be split into columns, or its type or Parent can't be
+  read, it counts as absent, so its children or its transcript may be reported too.
+- Of a feature's attributes, only Parent, and a gene's or a transcript's ID and Name, are checked and
+  stored. The rest, and the source and score, are only in the original file.

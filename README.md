@@ -1,3 +1,84 @@
 # Genome Annotation Intake
 
-An HTTP service that checks and keeps the gene annotations of a consortium's labs. See SPEC.md.
+An HTTP service that takes in gene annotations from a consortium's labs. A lab's pipeline uploads a
+GFF3 file, and the service checks it in the background. It either accepts the release whole and keeps
+the original file, or gives a report of every offending line. Curators browse what's accepted.
+
+## Running it
+    stet build
+    ADMIN_NAME=admin ADMIN_PASSWORD='a long password' tmp/main
+
+It listens on `HOST` and `PORT` (127.0.0.1:8080), and keeps its data in `DATA` (data/). In another
+shell, add a lab, make its key, upload a release and look at a gene:
+
+    url=http://127.0.0.1:8080
+    field() { python3 -c "import json, sys; print(json.load(sys.stdin)['$1'])"; }
+
+    admin="Authorization: Bearer $(curl -s $url/login \
+      --json '{"name": "admin", "password": "a long password"}' | field token)"
+    lab=$(curl -s $url/labs -H "$admin" --json '{"name": "Fly lab"}' | field id)
+    pipeline="Authorization: Bearer $(curl -s $url/labs/$lab/keys -H "$admin" \
+      --json '{"label": "r6.1", "password": "a long password"}' | field key)"
+
+    upload=$(curl -s "$url/uploads?release=r6.1" -H "$pipeline" -F file=@example.gff3 | field id)
+    sleep 1
+    curl $url/uploads/$upload -H "$pipeline"
+    curl "$url/genes?name=Adh" -H "$admin"
+    curl $url/releases/$upload/genes/gene1 -H "$admin"
+
+## Routes
+An admin may also do all that staff and curators may. A list has `items`. Apart from a lab's keys, it
+takes `limit` (up to 1,000) and `from`, which is the previous page's `next`.
+
+| Route | Who | What |
+|-|-|-|
+| `POST /join`, `/login` | anyone | Takes `name` and `password`, and gives the member's `id` and a `token` |
+| `POST /logout`, `DELETE /me` | a member | Ends the session, or the account |
+| `POST /labs` | admin | Adds a lab with a `name` |
+| `PUT`, `DELETE /labs/:lab/staff/:member` | admin | Adds a member to a lab's staff, or removes them |
+| `PUT`, `DELETE /curators/:member` | admin | The same for curators |
+| `GET /labs` | a member, a pipeline | Their own labs, or all of them for a curator |
+| `GET /labs/:lab/staff`, `/labs/:lab/keys` | staff | The lab's people, and its keys |
+| `POST /labs/:lab/keys` | staff | Takes `label` and `password`, and shows the new `key` once. To rotate, add the old key's id as `replaces` |
+| `DELETE /labs/:lab/keys/:key` | staff | Revokes a key |
+| `POST /uploads?release=NAME` | a pipeline | Takes a multipart form with one `file`. It answers 202, or 200 to a retry |
+| `GET /uploads/:upload`, `/labs/:lab/uploads` | staff, a pipeline | `status` is `checking`, `accepted`, `rejected` or `failed` |
+| `GET /uploads/:upload/report` | staff, a pipeline | A rejection's line numbers, rules and explanations, separated by tabs |
+| `GET /releases`, `/releases/:release` | curator | Accepted releases. Each has its upload's id |
+| `GET /releases/:release/file` | curator | The original file |
+| `GET /releases/:release/genes`, `…/genes/:gene` | curator | Its genes, and one gene in full |
+| `GET /genes?name=NAME` | curator | The genes with exactly that ID or name, in every release |
+
+A retry is the same file, from the same lab, under the same release name. It gets the first upload's
+status, whichever key sends it and however much later.
+
+## The file
+It's GFF3 with the types `gene`, `mRNA` or `transcript`, `exon` and `CDS`, in any order, as in
+example.gff3. An exon or a CDS may have several parents. src/problems.stet lists every rule that a
+report can name.
+
+A file may have 2 GiB and 5,000,000 features, with 50,000 under one gene. On a four-core machine, one
+of that size and a usual shape took 8 s and 0.9 GB of memory to check and import. The costliest that
+was tried, 5,000,000 genes with long names, took 210 s and 5.5 GB. Four checks can run at once.
+
+## What's proved, and what isn't
+**Proved**
+- In every gene that can be stored, each coding segment is within the gene, on its sequence and
+  strand. A transcript's segments don't overlap, their joined length is a multiple of three, and each
+  phase completes the codon left open before it.
+- An upload is accepted, rejected or failed at most once, and no stored gene of it changes after that.
+  An accepted upload holds the file that it was received with. This assumes that the store's library
+  works.
+
+**Checked on every change to the data**
+- An accepted upload has as many stored genes as its check found, and a rejected or failed one has
+  none.
+- A lab has at most one accepted or waiting upload under each release name.
+
+**Only tested**
+- Reading the file, accepting one that's sound, and storing all that it has. A report names every
+  offending line. These are compared with a base-by-base model on generated files.
+- A retry isn't imported twice, and curators never see part of a release, through races, crashes,
+  power losses and a full disk.
+- Labs take turns, keys outlast staff, and each caller reaches only what the table above says.
+- The sizes above. test/largest.py sends the usual shape, and slow/extremes.sh the others.
