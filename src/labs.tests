@@ -1,5 +1,4 @@
-import server/scenarios { anonymous, becomes_true }
-import server/scenarios_disk { disk_store_rows }
+import server/scenarios { anonymous, wait }
 import ./scenes { add_curator, add_lab, log_in, sign_up, with_server }
 
 with scenarios
@@ -35,9 +34,9 @@ test "a post needs a lab and a member, and ends with their account" {
     expect admin.put("/labs/{lab.id}/staff/nobody", "").status() == 404
     expect admin.put("/labs/nowhere/staff/{lab.staff.id}", "").status() == 404
 
-    expect disk_store_rows("staff").size == 1
     expect lab.staff.client.delete("/me").status() == 204
-    expect becomes_true(1m, () => disk_store_rows("staff").is_empty())
+    wait(1m)
+    expect admin.delete("/labs/{lab.id}/staff/{lab.staff.id}").status() == 404
   })
 }
 

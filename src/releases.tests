@@ -1,5 +1,4 @@
 import server/scenarios { anonymous, power_loss, start }
-import server/scenarios_disk { disk_store_rows }
 import ./scenes { add_curator, add_lab, faulty_file, sound_file, with_server }
 
 with scenarios
@@ -46,12 +45,12 @@ test "a gene is found in every release, by its ID or its name" {
 test "a rejected upload changes no stored annotation" {
   with_server(() => {
     (cy, key) = (add_curator("cy").client, add_lab("ann").new_key())
-    _ = key.submit("v1", sound_file())
-    (genes, releases) = (disk_store_rows("genes"), cy.get("/releases").body)
-    expect genes.size == 1
+    first = key.submit("v1", sound_file()).text_at("id")
+    paths = ["/releases", "/genes?name=Adh", "/releases/{first}/genes/g1"]
+    before = paths.map(path => cy.get(path).body)
 
     id = key.submit("v2", sound_file("g0").replace("t1", "t0") + faulty_file()).text_at("id")
-    expect disk_store_rows("genes") == genes and cy.get("/releases").body == releases
+    expect paths.map(path => cy.get(path).body) == before
     for path in ["", "/file", "/genes", "/genes/g0"] {
       expect cy.get("/releases/{id}{path}").status() == 404
     }

@@ -95,3 +95,9 @@ pub fn two_batch_file() -> Text {
   exons = gff(["chr1 . exon 100 200 . - . Parent=t1"]).repeat(5_000)
   sound_file() + exons + gff(["chr1 . gene 1 9 . + . ID=g2"])
 }
+
+// Counts all that the pipeline's lab has sent.
+pub fn Pipeline.upload_count(self) -> Int {
+  lab = @client.get("/labs").text_at("items.0.id")
+  @client.get("/labs/{lab}/uploads").int_at("items.size")
+}

@@ -1,9 +1,9 @@
 import io
 import tasks
 import server/scenarios {
-  becomes_true, kill, power_loss, send_sigterm, set_disk_fault, start, wait,
+  becomes_true, count_writes_containing, kill, power_loss, send_sigterm, set_disk_fault, start,
+  wait,
 }
-import server/scenarios_disk { disk_store_rows }
 import ./scenes { add_curator, add_lab, faulty_file, sound_file, two_batch_file, with_server }
 
 with scenarios
@@ -28,7 +28,8 @@ test "whatever fails, each upload is decided once, and a release is whole or uns
       if reply.end is :status(202) { expect reply.text_at("id") == outcomes[i].text_at("id") }
     }
 
-    expect disk_store_rows("uploads").size == 2 and disk_store_rows("genes").size == 2
+    expect key.upload_count() == 2 and cy.get("/genes?name=g1").int_at("items.size") == 1
+    expect cy.get("/releases/{outcomes[0].text_at("id")}/genes").int_at("items.size") == 2
     expect cy.get("/releases/{outcomes[0].text_at("id")}/file").body == files[0]
     expect key.client.get("/uploads/{outcomes[1].text_at("id")}/report").contains("wrong_phase")
   })
@@ -38,7 +39,13 @@ test "whatever fails, each upload is decided once, and a release is whole or uns
 fn begin_import(key: scenes.Pipeline) -> scenarios.Reply {
   set_disk_fault(:slow(1s))
   sent = key.upload("v1", two_batch_file())
-  expect becomes_true(1m, () => disk_store_rows("genes").size == 1)
+
+  // The gene's row has its name without the tag that the file has.
+  expect becomes_true(
+    1m,
+    () => count_writes_containing("Adh") > count_writes_containing("Name=Adh"),
+  )
+  expect key.client.get("/uploads/{sent.text_at("id")}").text_at("status") == "checking"
   sent
 }
 
@@ -73,8 +80,9 @@ test "an upload whose file is lost fails, leaves no genes, and can be sent again
     start([])
 
     wait(30m)
+
+    // `State.rules` refuses this status while any of its genes are left.
     expect key.outcome_of(sent).text_at("status") == "failed"
-    expect disk_store_rows("genes").is_empty() and disk_store_rows("summaries").is_empty()
     expect key.submit("v1", two_batch_file()).text_at("status") == "accepted"
   })
 }

@@ -3,7 +3,6 @@ import tasks
 import server/attachments
 import server/saved_state
 import server/scenarios { count_files_containing, day, kill, start, wait }
-import server/scenarios_disk { disk_store_rows }
 import ./scenes { add_curator, add_lab, sound_file, with_server }
 
 with scenarios
@@ -26,7 +25,7 @@ test "a retry finds the first upload, even days later with a new key" {
     }
 
     wait(1m)
-    expect disk_store_rows("uploads").size == 1 and count_files_containing("ID=g1;Name=Adh") == 1
+    expect new_key.upload_count() == 1 and count_files_containing("ID=g1;Name=Adh") == 1
   })
 }
 
@@ -49,7 +48,7 @@ test "of uploads that race for a release, one is saved" {
       () => tasks.map_index(4, i => keys[i % 2].upload("v1", sound_file("g{i / 2}"))),
     )
     expect replies.map(reply => reply.status()).sorted() == [200, 202, 409, 409]
-    expect disk_store_rows("uploads").size == 1
+    expect keys[0].upload_count() == 1
   })
 }
 
@@ -70,7 +69,7 @@ test "a request that isn't a whole form with one file saves nothing" {
     expect cut_off.status() == 400
 
     wait(1m)
-    expect disk_store_rows("uploads").is_empty() and count_files_containing("ID=g1") == 0
+    expect key.upload_count() == 0 and count_files_containing("ID=g1") == 0
   })
 }
 
@@ -86,7 +85,7 @@ test "a key that's revoked during an upload saves nothing" {
         lab.new_key(replaces: key.key_id)
       },
     )
-    expect reply.status() == 401 and disk_store_rows("uploads").is_empty()
+    expect reply.status() == 401 and lab.new_key().upload_count() == 0
   })
 }
 
