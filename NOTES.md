@@ -38,6 +38,8 @@
   checked, a fifth waits until one of those uploads is done.
 - A check that can't finish, as for lack of memory, is tried ten times over some minutes. The upload
   is then `failed`, and sending it again starts afresh.
+- An upload takes twice its size on disk until it's decided, since its check reads a working copy.
+  Backups leave that out, so an upload that's restored while waiting ends as `failed`.
 - A rejected or failed upload's file is deleted. Reports are kept for good.
 - A lab's files and reports may take 1 TiB. Past that, an upload gets 403 `over_quota`.
 - A report is in the order of its lines, which count from 1 and include comments. It names every

@@ -2,26 +2,36 @@
 import error
 import system
 import tasks
-import server/attachments { File }
-import server/blobs
+import server/attachments
 import server/rules
 import server/store
 import ./annotation { Gene }
 import ./checker
 import ./problems { Problem }
-import ./state { Acceptance, database, Rejection, State, Status }
+import ./state { Acceptance, database, Rejection, State, Status, Upload }
+import ./working_copies
 
-const chunk_bytes = 1 << 20
 const features_per_change = 5_000
 const report_rows_per_chunk = 1_000
 
 pub fn process(id: Str) {
-  upload = database.state().uploads.get(id) else panic("an upload is never removed")
-  :checking(file) = upload.status else return
+  upload = find_upload(id)
+  if upload.status is :checking(_) { check(id, upload) }
+  working_copies.remove(upload.working_copy)
+}
 
-  // The whole file is checked before any gene is saved.
-  var at = 0
-  match take checker.check(() => next_chunk(file, edit at), pause) {
+fn find_upload(id: Str) -> Upload {
+  database.state().uploads.get(id) else panic("an upload is never removed")
+}
+
+// The whole file is checked before any gene is saved.
+fn check(id: Str, upload: Upload) {
+  if working_copies.sha256_of(upload.working_copy) != upload.sha256 {
+    fail error.other("the working copy differs from the original")
+  }
+
+  var file = working_copies.open(upload.working_copy)
+  match take checker.check(() => file.next(), pause) {
     :sound(genes) => accept(id, genes)
     :faulty(found) => reject(id, upload.lab, found)
   }
@@ -29,17 +39,6 @@ pub fn process(id: Str) {
 
 fn pause() {
   if not tasks.yield_now() { fail error.unavailable("the check was stopped") }
-}
-
-fn next_chunk(file: File, edit at: Int) -> List<u8>? {
-  if at == file.blob.size { return none }
-
-  var chunk = List<u8>()
-  end = min(at + chunk_bytes, file.blob.size)
-  blobs.read(database.upload_folder(), file.blob, at, end, bytes => chunk.extend(bytes))
-  if chunk.size != end - at { fail error.other("an upload's file is cut short") }
-  at = end
-  chunk
 }
 
 fn accept(id: Str, genes: [Gene]) {
@@ -101,6 +100,7 @@ fn next_report_chunk(found: [Problem], edit at: Int) -> List<u8>? {
 pub fn give_up(id: Str) {
   discard_genes(id)
   database.change(rules.no_caller(), (state, _) => decide(edit state, id, :failed))
+  working_copies.remove(find_upload(id).working_copy)
 }
 
 fn discard_genes(id: Str) {

@@ -19,6 +19,7 @@ import ./releases
 import ./state { database }
 import ./turns
 import ./uploads
+import ./working_copies
 
 fn add_routes(edit router: http.Router<Text>) {
   accounts.add_routes(edit router)
@@ -53,6 +54,7 @@ fn main() {
   http_config.validate(host)
   with saved_state.Store = saved_state_disk.open(database, store_options) {
     members.add_admin_from_env("ADMIN_NAME", "ADMIN_PASSWORD", database, role: access.admin_role)
+    working_copies.prepare()
     cores.each(config.core_count(port), _ => {
       http.serve(
         host,

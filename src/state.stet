@@ -39,6 +39,7 @@ pub data Upload {
   sha256: Text,
   size: Int,
   received_at: Moment,
+  working_copy: Text,  // Its name in working_copies.stet, while it's `checking`.
   status: Status,
 }
 

@@ -20,6 +20,7 @@ fn State.set(edit self, take status: Status, id: Str = "u", release: ReleaseName
     lab: "lab",
     release,
     sha256: "",
+    working_copy: "",
     size: 5,
     received_at: Moment.epoch(),
     status,

@@ -67,14 +67,18 @@ test "an import that's cut off is hidden, and is finished after a restart" {
   })
 }
 
-test "an upload whose file is lost fails, leaves no genes, and can be sent again" {
+test "an upload whose working copy is lost or altered fails, leaves no genes, and can be sent again" {
   with_server(() => {
     key = add_lab("ann").new_key()
     sent = begin_import(key)
     kill()
     set_disk_fault(:ok)
-    for entry in io.walk("data/blobs", _ => true) {
-      if entry.stat.kind is :file { io.remove(entry.path) }
+    for name in io.list_names("data/working") {
+      if each(true, false) {
+        io.remove("data/working/{name}")
+      } else {
+        io.save("data/working/{name}", sound_file())
+      }
     }
 
     start([])

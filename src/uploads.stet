@@ -9,6 +9,7 @@ import server/verbs { Verbs }
 import ./access
 import ./paging { Page, Wanted }
 import ./state { database, ReleaseName, State, Upload }
+import ./working_copies
 
 const max_file_bytes = 2 << 30
 const max_form_bytes = max_file_bytes + (2 << 20)
@@ -49,7 +50,7 @@ data UploadView is Json {
 type StatusView = checking | accepted | rejected | failed
 
 fn view_of(id: Str, upload: Upload) -> UploadView {
-  Upload { lab, release, sha256, size, received_at, status } = upload
+  Upload { lab, release, sha256, size, received_at, status, .. } = upload
   view = UploadView { id, lab, release, sha256, size, received_at }
   match status {
     :checking(_) => view
@@ -80,27 +81,41 @@ fn receive(caller: SignedIn<Text>, edit out: http.Stream, request: Request, nami
   }
 
   // The file's last chunk comes only once the form has ended properly, so no part of one is saved.
-  response = attachments.create(
+  working_copy =
+    working_copies.save(max_file_bytes, () => form.next_chunk(() => out.next_chunk(request)))
+  response = attach(caller, Arrival { lab, release: naming.release, working_copy }) catch e {
+    if e.had_no_effect() { working_copies.remove(working_copy) }
+    fail e
+  }
+
+  if response.status != 202 { working_copies.remove(working_copy) }
+  out.send(response)
+}
+
+data Arrival { lab: Text, release: ReleaseName, working_copy: Text }
+
+fn attach(caller: SignedIn<Text>, arrival: Arrival) -> Response {
+  var reader = working_copies.open(arrival.working_copy)
+  attachments.create(
     caller,
-    lab,
+    arrival.lab,
     database.upload_folder(),
     max_file_bytes,
-    () => form.next_chunk(() => out.next_chunk(request)),
+    () => reader.next(),
     database,
-    (state, tx, file) => record(edit state, edit tx, lab, naming.release, file),
+    (state, tx, file) => record(edit state, edit tx, arrival, file),
   )
-  out.send(response)
 }
 
 // A file that isn't put in a row is deleted.
 fn record(
   edit state: State,
   edit tx: Tx,
-  lab: Str,
-  release: ReleaseName,
+  arrival: Arrival,
   file: File,
   quota: Int = max_bytes_per_lab,
 ) -> Response {
+  Arrival { lab, release, working_copy } = arrival
   if state.uploads.find(it => it.content, (lab, release, file.sha256)) is some((id, earlier)) {
     return http.json_of(200, view_of(id, earlier))
   }
@@ -120,6 +135,7 @@ fn record(
     sha256: file.sha256,
     size: file.blob.size,
     received_at: tx.now,
+    working_copy,
     status: :checking(file),
   }
 

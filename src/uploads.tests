@@ -1,3 +1,4 @@
+import io
 import multipart
 import tasks
 import server/attachments
@@ -112,11 +113,26 @@ test "only a pipeline uploads, and only its lab sees what it sent" {
 test "a file past the lab's quota is refused, but a retry isn't" {
   var state = State {}, tx = saved_state.fake_tx("", Moment.epoch())
   file = attachments.fake_file("12345")
-  expect record(edit state, edit tx, "lab", "v1", file, quota: 4) fails error.Error {
-    status: 403,
-    ..,
-  }
+  arrival = Arrival { lab: "lab", release: "v1", working_copy: "" }
+  expect record(edit state, edit tx, arrival, file, quota: 4) fails error.Error { status: 403, .. }
 
-  expect record(edit state, edit tx, "lab", "v1", file, quota: 5).status == 202
-  expect record(edit state, edit tx, "lab", "v1", file, quota: 0).status == 200
+  expect record(edit state, edit tx, arrival, file, quota: 5).status == 202
+  expect record(edit state, edit tx, arrival, file, quota: 0).status == 200
+}
+
+test "no working copy outlives its check, or a refusal" {
+  with_server(() => {
+    key = add_lab("ann").new_key()
+    _ = key.submit("v1", sound_file())
+    _ = key.submit("v2", scenes.faulty_file())
+    expect key.upload("v1", sound_file()).status() == 200
+    expect key.upload("v1", sound_file("g2")).status() == 409
+    wait(1s)
+    expect io.list_names("data/working").is_empty()
+
+    kill()
+    io.save("data/working/left-by-a-crash", "x")
+    start([])
+    expect io.list_names("data/working").is_empty()
+  })
 }

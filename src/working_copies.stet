@@ -1,0 +1,60 @@
+// A copy of each waiting upload's file, for its check to read. server/attachments keeps the
+// original, but can only send it to a client.
+import codec
+import error
+import io
+import sha256
+import tasks
+import ./state { database }
+
+fn folder() -> Path { "{database.upload_folder().path}/working" }
+fn path_of(name: Str) -> Path { "{folder()}/{name}" }
+
+// Call this before serving. It removes the copies that a crash left without a waiting upload.
+pub fn prepare() {
+  io.make_folders(folder())
+  waiting = database.state().uploads.all_by(it => it.waiting_by_lab).values()
+  needed = Set.of(waiting.map(upload => upload.working_copy))
+  for name in io.list_names(folder()) {
+    if not needed.has(name) { remove(name) }
+  }
+}
+
+// Returns the copy's name once all of it is safely on disk. If `source` fails, nothing is left.
+pub fn save(max_bytes: Int, source: fn() -> List<u8>? fails error.Error) -> Text {
+  name = codec.hex(Random.bytes(16))
+  var room = max_bytes
+  io.save_with(path_of(name), add => {
+    while source() is some(chunk) {
+      if chunk.size > room { fail error.new(413, "the file is too large") }
+      room -= chunk.size
+      add(chunk)
+    }
+  }) catch io.Error(e) {
+    fail e.no_effect_error()
+  }
+
+  name
+}
+
+// A copy that stays behind is removed at the next start.
+pub fn remove(name: Str) {
+  io.remove(path_of(name)) catch e { Log.line("couldn't remove a working copy: {e}") }
+}
+
+pub fn open(name: Str) -> Reader {
+  Reader { file: io.reader(path_of(name)) catch e { fail e.no_effect_error() } }
+}
+
+pub type Reader { file: io.Reader }
+
+pub fn Reader.next(edit self) -> List<u8>? {
+  if not tasks.yield_now() { fail error.unavailable("the read was stopped") }
+  @file.next() catch e { fail e.no_effect_error() }
+}
+
+pub fn sha256_of(name: Str) -> Text {
+  var reader = open(name), hash = sha256.Sha256.new()
+  while reader.next() is some(chunk) { hash.add(chunk) }
+  codec.hex(hash.digest())
+}
