@@ -2,7 +2,7 @@
 // breaks those rules.
 import json { Json }
 import server/store
-import ./problems { Problem }
+import ./problems { Problem, Rule }
 
 part annotation_claims
 
@@ -57,12 +57,21 @@ pub fn Gene.feature_count(self) -> Int {
 
 // Adds the transcript if it breaks no rule, and otherwise returns what it breaks.
 pub fn Gene.add(edit self, take transcript: Transcript) -> List<Problem> {
-  claim @location == old @location
+  claim @id == old @id and @name == old @name and @line == old @line and @location == old @location
   claim if not result.is_empty() { identical(self, old self) }
   claim if result.is_empty() {
     @transcripts.last() is some(added)
       and @transcripts == old @transcripts + [added]
       and is_permutation(added.coding, (old transcript).coding)
+      and is_permutation(added.exons, (old transcript).exons)
+      and added == Transcript { ..old transcript, exons: added.exons, coding: added.coding }
+  }
+
+  // A lab is never refused for a sound transcript, and is told all that's wrong with any other.
+  claim result.is_empty()
+    == is_sound(in_reading_order((old transcript).coding, @location.strand), @location)
+  claim every problem: Problem {
+    result.has(problem) == is_fault(problem, old transcript, @location)
   }
 
   strand = @location.strand
@@ -87,14 +96,30 @@ fn Location.last_read(self, strand: Strand) -> Int {
 }
 
 pub fn sort_for_reading(edit coding: List<CodingSegment>, strand: Strand) {
+  claim coding == in_reading_order(old coding, strand)
+  claim is_permutation(coding, old coding) and are_in_reading_order(coding, strand)
+
   coding.sort_by(segment => segment.location.first_read(strand))
+  proof stable_sorts_agree(
+    coding,
+    in_reading_order(old coding, strand),
+    old coding,
+    (a, b) => begins_at(a, strand) < begins_at(b, strand),
+  )
 }
 
 pub fn misplaced(coding: [CodingSegment], gene: Location) -> List<Problem> {
   claim result.is_empty() == are_nested(coding, gene)
+  claim every problem: Problem {
+    result.has(problem) == is_misplacement(problem, coding, gene)
+  }
 
   var found = List<Problem>()
-  for segment in coding {
+  for at, segment in coding {
+    invariant every problem: Problem {
+      found.has(problem) == is_misplacement(problem, coding[..at], gene)
+    }
+
     CodingSegment { line, location, .. } = segment
     if location.sequence != gene.sequence { found.push(Problem { line, rule: :wrong_sequence }) }
     if location.strand != gene.strand { found.push(Problem { line, rule: :wrong_strand }) }
@@ -106,16 +131,33 @@ pub fn misplaced(coding: [CodingSegment], gene: Location) -> List<Problem> {
   found
 }
 
-// Names every segment that shares a base with another. `coding` is in reading order.
+// Names every segment that shares a base with another.
 pub fn overlapping(coding: [CodingSegment], strand: Strand) -> List<Problem> {
+  proved require are_in_reading_order(coding, strand)
   claim result.is_empty() == are_apart(coding, strand)
+  claim every problem: Problem { result.has(problem) == is_overlap(problem, coding) }
 
   var found = List<Problem>()
   var furthest = Int.min_value()  // A long segment can reach past several that start after it.
   for at, segment in coding {
+    invariant every i in 0..at { coding[i].location.last_read(strand) <= furthest }
+    invariant if at == 0 {
+      furthest == Int.min_value()
+    } else {
+      any i in 0..at { coding[i].location.last_read(strand) == furthest }
+    }
+
+    invariant every problem: Problem {
+      found.has(problem)
+        == (problem.rule is :overlap and any i in 0..at {
+          coding[i].line == problem.line and overlaps_another(coding, i)
+        })
+    }
+
     last = segment.location.last_read(strand)
     meets_earlier = segment.location.first_read(strand) <= furthest
     meets_later = at + 1 < coding.size and coding[at + 1].location.first_read(strand) <= last
+    prove (meets_earlier or meets_later) == overlaps_another(coding, at)
     if meets_earlier or meets_later { found.push(Problem { line: segment.line, rule: :overlap }) }
     furthest = max(furthest, last)
   }
@@ -128,12 +170,22 @@ pub fn overlapping(coding: [CodingSegment], strand: Strand) -> List<Problem> {
 // `coding` is in reading order.
 pub fn out_of_frame(transcript_line: Int, coding: [CodingSegment]) -> List<Problem> {
   claim result.is_empty() == are_in_frame(coding)
+  claim every problem: Problem {
+    result.has(problem) == is_frame_error(problem, transcript_line, coding)
+  }
 
   var found = List<Problem>()
   var needed = 0  // The bases that would complete the open codon.
   for at, segment in coding {
     invariant found.is_empty() == are_in_phase(coding[..at])
     invariant if found.is_empty() { needed == needed_after(coding[..at]) }
+    invariant 0 <= needed < 3 and (joined_length(coding[..at]) + needed) % 3 == 0
+    invariant every problem: Problem {
+      found.has(problem)
+        == (problem.rule is :wrong_phase and any i in 0..at {
+          coding[i].line == problem.line and not has_right_phase(coding, i)
+        })
+    }
 
     if segment.phase != needed {
       found.push(Problem { line: segment.line, rule: :wrong_phase })

@@ -80,3 +80,79 @@ pub proof fn every_gene_keeps_the_rules(gene: Gene, transcript: Transcript) {
     (joined_length(coding[..i]) + needed_after(coding[..i])) % 3 == 0
   }
 }
+
+// The rest says which lines a report should name, and for which rules.
+
+spec fn begins_at(segment: CodingSegment, strand: Strand) -> Int {
+  match strand {
+    :plus => segment.location.start
+    :minus => -segment.location.end
+  }
+}
+
+// Of two segments that begin at the same base, the one that was listed first stays first.
+pub spec fn in_reading_order(coding: [CodingSegment], strand: Strand) -> [CodingSegment] {
+  coding.sorted_by(segment => begins_at(segment, strand))
+}
+
+pub spec fn are_in_reading_order(coding: [CodingSegment], strand: Strand) -> Bool {
+  every j in 0..coding.size {
+    every i in 0..j { begins_at(coding[i], strand) <= begins_at(coding[j], strand) }
+  }
+}
+
+spec fn breaks_nesting(part: Location, gene: Location, rule: Rule) -> Bool {
+  match rule {
+    :wrong_sequence => part.sequence != gene.sequence
+    :wrong_strand => part.strand != gene.strand
+    :outside_gene => not (gene.start <= part.start and part.end <= gene.end)
+    else => false
+  }
+}
+
+pub spec fn is_misplacement(problem: Problem, coding: [CodingSegment], gene: Location) -> Bool {
+  any segment in coding {
+    segment.line == problem.line and breaks_nesting(segment.location, gene, problem.rule)
+  }
+}
+
+spec fn share_a_base(one: Location, other: Location) -> Bool {
+  max(one.start, other.start) <= min(one.end, other.end)
+}
+
+spec fn overlaps_another(coding: [CodingSegment], i: Int) -> Bool {
+  0 <= i < coding.size and any j in 0..coding.size {
+    j != i and share_a_base(coding[i].location, coding[j].location)
+  }
+}
+
+pub spec fn is_overlap(problem: Problem, coding: [CodingSegment]) -> Bool {
+  problem.rule is :overlap and any i in 0..coding.size {
+    coding[i].line == problem.line and overlaps_another(coding, i)
+  }
+}
+
+spec fn has_right_phase(coding: [CodingSegment], i: Int) -> Bool {
+  coding.get(i)?.phase is some(phase) and (joined_length(coding[..i]) + phase) % 3 == 0
+}
+
+pub spec fn is_frame_error(
+  problem: Problem,
+  transcript_line: Int,
+  coding: [CodingSegment],
+) -> Bool {
+  match problem.rule {
+    :wrong_phase => any i in 0..coding.size {
+      coding[i].line == problem.line and not has_right_phase(coding, i)
+    }
+    :incomplete_codon => problem.line == transcript_line and joined_length(coding) % 3 != 0
+    else => false
+  }
+}
+
+pub spec fn is_fault(problem: Problem, transcript: Transcript, gene: Location) -> Bool {
+  coding = in_reading_order(transcript.coding, gene.strand)
+  is_misplacement(problem, coding, gene)
+    or is_overlap(problem, coding)
+    or is_frame_error(problem, transcript.line, coding)
+}
