@@ -193,6 +193,18 @@ fn Draft.judge_what_is_readable(
   transcript: Heading,
   take parts: Parts,
 ) {
+  spec direction = gene?.strand else transcript.location?.strand
+  spec coding = annotation.in_reading_order((old parts).coding, direction else :plus)
+  claim every problem: Problem {
+    @problems.has(problem)
+      == ((old @problems).has(problem)
+        or (gene is some(location) and annotation.is_misplacement(problem, coding, location))
+        or annotation.is_overlap(problem, coding)
+        or (direction is not none
+          and not (old parts).lacks_coding
+          and annotation.is_frame_error(problem, transcript.line, coding)))
+  }
+
   if gene is some(location) {
     @problems.append(annotation.misplaced(parts.coding, location))
   }
