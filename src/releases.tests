@@ -1,4 +1,6 @@
+import random
 import server/scenarios { anonymous, power_loss, start }
+import ./model
 import ./scenes { add_curator, add_lab, faulty_file, sound_file, with_server }
 
 with scenarios
@@ -22,6 +24,37 @@ test "a curator reads an accepted release's genes and its original file, after a
     expect gene.json_at("transcripts.0.coding")
       == `[{"line":6,"location":{"sequence":"chr1","start":110,"end":114,"strand":"minus"},"phase":0},`
         + `{"line":5,"location":{"sequence":"chr1","start":100,"end":103,"strand":"minus"},"phase":1}]`
+  })
+}
+
+test "a release that takes several changes to save is shown just as the model has it" {
+  set_time_limit(2m)
+  var rng = random.new(1), rows = model.sound_release(edit rng, 30)
+  exons = rows.filter(row => row.kind is :exon)
+  for i in 0..11_000 { rows.push(exons[i % exons.size]) }
+  rng.shuffle(edit rows)
+  (file, genes) = (model.file_of(rows), model.genes(rows))
+
+  with_server(() => {
+    cy = add_curator("cy").client
+    id = add_lab("ann").new_key().submit("v1", file).text_at("id")
+    power_loss()
+    start([])
+
+    for (gene, whole) in genes {
+      expect cy.get("/releases/{id}/genes/{gene.percent_encode()}").body == whole
+    }
+
+    var listed = List<Text>(), from = ""
+    loop {
+      page = cy.get("/releases/{id}/genes?limit=7&from={from}")
+      for i in 0..page.int_at("items.size") { listed.push(page.text_at("items.{i}.id")) }
+      if page.json_at("next") == "null" { break }
+      from = page.text_at("next")
+    }
+
+    expect listed == genes.map(((gene, _)) => gene).sorted()
+    expect cy.get("/releases/{id}/file").body == file
   })
 }
 
