@@ -50,5 +50,8 @@
 - If a line's sequence, coordinates or strand can't be read, it's reported, and the rules that depend
   on it wait for the corrected file. If it can't be split into columns, or its type or Parent can't be
   read, it counts as absent, so its children or its transcript may be reported too.
+- A gene or a transcript whose ID is missing, unreadable or taken also counts as absent, so its Parent
+  isn't looked up. If a transcript's gene is absent or has no readable place, its segments are read in
+  the transcript's own direction.
 - Of a feature's attributes, only Parent, and a gene's or a transcript's ID and Name, are checked and
   stored. The rest, and the source and score, are only in the original file.

@@ -1,11 +1,12 @@
 // Compares the checker with the model in model.tests, on generated files.
 import json
 import random
-import ./checker { Verdict }
+import ./checker { Limits, Verdict }
 import ./model { Row }
+import ./problems { Rule }
 
 // Gives the file to the checker in chunks that end anywhere.
-fn verdict_on(edit rng: random.Rng, rows: [Row]) -> Verdict {
+fn verdict_on(edit rng: random.Rng, rows: [Row], limits: Limits = Limits {}) -> Verdict {
   file = model.file_of(rows).replace("\n", ["\n", "\r\n"][rng.below(2)])
   var at = 0
   checker.check(
@@ -15,6 +16,7 @@ fn verdict_on(edit rng: random.Rng, rows: [Row]) -> Verdict {
       copy file.bytes[from..at]
     },
     () => {},
+    limits,
   )
 }
 
@@ -24,14 +26,21 @@ fn compare_one_file(edit rng: random.Rng) -> List<Text> {
   for _ in 0..rng.below(5) { model.damage(edit rng, edit rows) }
   rng.shuffle(edit rows)
 
-  expected = model.report(rows)
-  match verdict_on(edit rng, rows) {
+  // Now and then, a limit is low enough to reach.
+  limits = Limits {
+    features: 1 + rng.below(500),
+    features_per_gene: 1 + rng.below(200),
+    line_bytes: model.max_line_bytes,
+  }
+
+  expected = model.report(rows, limits.features, limits.features_per_gene)
+  match verdict_on(edit rng, rows, limits) {
     :sound(genes) => {
       expect expected.is_empty()
       expect genes.map(gene => (gene.id, json.encode(gene))) == model.genes(rows)
     }
     :faulty(found) => {
-      expect not found.is_empty()
+      expect not found.is_empty() and found.map(it => it.line).is_sorted()
       expect found.map(it => (Int(it.line), "{it.rule.name}")).sorted() == expected
     }
   }
@@ -41,18 +50,39 @@ fn compare_one_file(edit rng: random.Rng) -> List<Text> {
 
 test "the report names just the lines that the model does, and a sound file loses nothing" {
   var rng = random.new(1), accepted = 0, rules_seen = Set<Text>()
-  for _ in 0..3_000 {
+  for _ in 0..10_000 {
     broken = compare_one_file(edit rng)
     if broken.is_empty() { accepted += 1 }
     rules_seen.extend(broken)
   }
 
-  // The generator has to reach both verdicts, and every rule that the model knows.
-  expect accepted > 500 and rules_seen.size == 7
+  // The generator has to reach both verdicts, and every rule, including any that's added.
+  expect accepted > 2_000 and rules_seen.size == Rule.all.size
 }
 
 // Unlike the test above, this gets new files from `stet test --for`.
 test "the checker agrees with the model from any seed" (seed: u32) {
   var rng = random.new(seed)
   _ = compare_one_file(edit rng)
+}
+
+// This doesn't use the model's report, which could share a mistake with the checker.
+test "in a sound file, an unreadable place or phase is blamed on no other line" (seed: u32) {
+  var rng = random.new(seed), rows = model.sound_release(edit rng, 2), spoiled = List<Int>()
+  rng.shuffle(edit rows)
+  for at in 0..rows.size {
+    edit row = rows[at]
+    flaw = [model.Flaw.sequence, :coordinates, :strand, :phase][rng.below(4)]
+    if row.kind is :comment or (flaw is :phase and row.kind is not :cds) { continue }
+    if rng.below(4) != 0 { continue }
+    row.flaws.push(flaw)
+    spoiled.push(at + 1)
+  }
+
+  blamed = match verdict_on(edit rng, rows) {
+    :sound(_) => []
+    :faulty(found) => found.map(it => Int(it.line))
+  }
+
+  expect blamed == spoiled
 }

@@ -5,6 +5,23 @@ import random
 
 pub type Kind = comment | gene | mrna | exon | cds
 
+// A way to make part of a line unreadable, and the rule that it breaks.
+pub table Flaw | rule: Str {
+  length       | "line_too_long"
+  columns      | "wrong_column_count"
+  kind         | "unknown_type"
+  sequence     | "bad_sequence"
+  coordinates  | "bad_coordinates"
+  strand       | "bad_strand"
+  phase        | "wrong_phase"
+  id           | "bad_attribute"
+  name         | "bad_attribute"
+  parent       | "bad_attribute"
+}
+
+// Only a line with the flaw `length` is longer.
+pub const max_line_bytes = 300
+
 // One line of a file.
 pub data Row {
   kind: Kind,
@@ -16,6 +33,7 @@ pub data Row {
   end: Int = 40,
   strand: Text = "+",
   phase: Int = 0,
+  flaws: List<Flaw> = [],
 }
 
 fn Row.text(self) -> Text {
@@ -28,13 +46,30 @@ fn Row.text(self) -> Text {
   }
 
   var tags: List<Text> = ["Note=ID"]
-  if @id is some(id) { tags.push("ID={id.percent_encode()}") }
-  if @name is some(name) { tags.push("Name={name.percent_encode()}") }
-  if not @parents.is_empty() {
-    tags.push("Parent={@parents.map(id => id.percent_encode()).join(",")}")
+  if @id is some(id) { tags.push(@write(:id, "ID={id.percent_encode()}", "ID=")) }
+  if @name is some(name) {
+    tags.push(@write(:name, "Name={name.percent_encode()}", "Name=%"))
   }
 
-  "{@sequence}\tlab\t{kind}\t{@start}\t{@end}\t.\t{@strand}\t{@phase}\t{tags.join(";")}"
+  if not @parents.is_empty() {
+    parents = @parents.map(id => id.percent_encode()).join(",")
+    tags.push(@write(:parent, "Parent={parents}", "Parent=%0A"))
+  }
+
+  [
+    @write(:sequence, @sequence, ""),
+    @write(:columns, "lab", "a\tlab"),
+    @write(:kind, kind, "five_prime_UTR"),
+    @write(:coordinates, "{@start}\t{@end}", "{@end + 1}\t{@start}"),
+    @write(:length, ".", "0".repeat(max_line_bytes)),
+    @write(:strand, @strand, "?"),
+    @write(:phase, "{@phase}", "."),
+    tags.join(";"),
+  ].join("\t")
+}
+
+fn Row.write(self, flaw: Flaw, sound: Str, flawed: Str) -> Text {
+  if @flaws.has(flaw) { flawed } else { sound }
 }
 
 pub fn file_of(rows: [Row]) -> Text { rows.map(row => row.text() + "\n").join("") }
@@ -60,38 +95,124 @@ fn Line.place(self, strand: Str) -> (Int, Int) {
 // A line's number, and the name of a rule that it breaks.
 pub type Fault = (Int, Text)
 
-pub fn report(rows: [Row]) -> List<Fault> {
-  lines = numbered(rows)
-  var found = Set<Fault>()
-  for line in lines {
-    if line.row.kind is :exon | :cds {
-      is_known = line.row.parents.all(id => rows.any(it => it.kind is :mrna and it.id == id))
-      if not is_known { found.add((line.number, "unknown_parent")) }
+pub fn report(rows: [Row], max_features: Int, max_per_gene: Int) -> List<Fault> {
+  var found = Set<Fault>(), present = List<Line>(), features = 0
+  for line in numbered(rows).filter(line => line.row.kind is not :comment) {
+    row = line.row.as_read()
+    features += max(Set.of(row?.parents else []).size, 1)
+    if features > max_features {
+      found.add((line.number, "too_many_features"))
+      return found.keys().sorted()
     }
 
-    if line.row.kind is :gene {
-      for transcript in children(lines, line.row, :mrna) {
-        found.extend(coding_faults(line.row, transcript, children(lines, transcript.row, :cds)))
+    for rule in line.row.own_faults() { found.add((line.number, rule)) }
+    readable = row else continue
+    if readable.kind is :gene | :mrna {
+      id = readable.id else continue
+      if present.any(it => it.row.kind is :gene | :mrna and it.row.id == id) {
+        found.add((line.number, "duplicate_id"))
+        continue
       }
     }
+
+    present.push(Line { number: line.number, row: readable })
   }
 
+  if features == 0 { return [(1, "no_genes")] }
+  for line in present { found.extend(family_faults(present, line, max_per_gene)) }
   found.keys().sorted()
 }
 
-fn coding_faults(gene: Row, transcript: Line, coding: [Line]) -> List<Fault> {
+// Leaves out the attributes that can't be read. A line of no known type counts as absent.
+fn Row.as_read(self) -> Row? {
+  if @flaws.any(flaw => flaw is :length | :columns | :kind) { return none }
+
+  var row = self
+  if @flaws.has(:id) { row.id = none }
+  row.parents = if @flaws.has(:parent) { [] } else { Set.of(@parents).keys() }
+  row
+}
+
+// The rules that a line breaks whatever else is in the file.
+fn Row.own_faults(self) -> List<Text> {
+  if @flaws.has(:length) { return ["line_too_long"] }
+  if @flaws.has(:columns) { return ["wrong_column_count"] }
+
+  (has_type, is_named) = (not @flaws.has(:kind), @kind is :gene | :mrna)
+  checked = @flaws.filter(flaw => match flaw {
+    :phase => has_type and @kind is :cds
+    :id => has_type and is_named and @id is not none
+    :name => has_type and is_named and @name is not none
+    :parent => has_type and not @parents.is_empty()
+    else => true
+  })
+
+  var rules = checked.map(flaw => "{flaw.rule}")
+  row = @as_read() else return rules
+  if is_named and @id is none { rules.push("missing_id") }
+  if @parents.is_empty() != (@kind is :gene) or (@kind is :mrna and row.parents.size > 1) {
+    rules.push("wrong_parent_count")
+  }
+
+  rules
+}
+
+fn Row.has_place(self) -> Bool {
+  not @flaws.any(flaw => flaw is :sequence | :coordinates | :strand)
+}
+
+fn find(lines: [Line], kind: Kind, id: Str) -> Row? {
+  lines.first_where(line => line.row.kind == kind and line.row.id == id)?.row
+}
+
+// The faults that show when a line is set beside its parents and its children.
+fn family_faults(lines: [Line], line: Line, max_per_gene: Int) -> List<Fault> {
+  Line { number, row } = line
+  match row.kind {
+    :comment => []
+    :gene => {
+      transcripts = children(lines, row, :mrna).filter(it => it.row.parents.size == 1)
+      parts =
+        transcripts.flat_map(it => children(lines, it.row, :exon) + children(lines, it.row, :cds))
+      if transcripts.size + parts.size > max_per_gene { [(number, "gene_too_large")] } else { [] }
+    }
+    :mrna => {
+      gene = if row.parents is [id] { find(lines, :gene, id) } else { none }
+      var found = coding_faults(gene, line, children(lines, row, :cds))
+      if row.parents.size == 1 and gene is none { found.push((number, "unknown_parent")) }
+      found
+    }
+    :exon | :cds => {
+      is_known = row.parents.all(id => find(lines, :mrna, id) is not none)
+      if is_known { [] } else { [(number, "unknown_parent")] }
+    }
+  }
+}
+
+// A rule waits for the corrected file if it depends on a place that can't be read.
+fn coding_faults(parent: Row?, transcript: Line, segments: [Line]) -> List<Fault> {
+  coding = segments.filter(line => line.row.has_place())
   var found = List<Fault>()
   for line in coding {
     Line { number, row } = line
-    if row.sequence != gene.sequence { found.push((number, "wrong_sequence")) }
-    if row.strand != gene.strand { found.push((number, "wrong_strand")) }
-    if not row.bases().all(base => gene.bases().has(base)) { found.push((number, "outside_gene")) }
-
     others = coding.filter(other => other.number != number)
     if bases_of(others).any(base => row.bases().has(base)) { found.push((number, "overlap")) }
 
-    earlier = coding.filter(other => other.place(gene.strand) < line.place(gene.strand))
-    if (bases_of(earlier).size + row.phase) % 3 != 0 { found.push((number, "wrong_phase")) }
+    gene = parent else continue
+    if not gene.has_place() { continue }
+    if row.sequence != gene.sequence { found.push((number, "wrong_sequence")) }
+    if row.strand != gene.strand { found.push((number, "wrong_strand")) }
+    if not row.bases().all(base => gene.bases().has(base)) { found.push((number, "outside_gene")) }
+  }
+
+  guide = if parent is some(gene) and gene.has_place() { gene } else { transcript.row }
+  if not guide.has_place() or coding.size < segments.size { return found }
+
+  for line in coding {
+    earlier = coding.filter(other => other.place(guide.strand) < line.place(guide.strand))
+    if (bases_of(earlier).size + line.row.phase) % 3 != 0 {
+      found.push((line.number, "wrong_phase"))
+    }
   }
 
   if bases_of(coding).size % 3 != 0 { found.push((transcript.number, "incomplete_codon")) }
@@ -197,17 +318,27 @@ fn sound_coding(edit rng: random.Rng, like: Row) -> List<Row> {
   rows
 }
 
-// Changes one row. That needn't break a rule.
+// Changes, repeats or drops one row. That needn't break a rule.
 pub fn damage(edit rng: random.Rng, edit rows: List<Row>) {
-  transcript = "t{rng.below(2)},0,0"
-  edit row = rows[rng.below(rows.size)]
-  match rng.below(7) {
+  if rows.is_empty() { return }
+
+  at = rng.below(rows.size)
+  ids = rows.filter_map(row => row.id) + ["nobody"]
+  id = ids[rng.below(ids.size)]
+  var row = rows.remove(at)
+  match rng.below(15) {
     0 => row.start = (row.start + rng.below(7) - 3).clamp(1, row.end)
     1 => row.end = max(row.end + rng.below(13) - 3, row.start)
     2 => row.strand = if row.strand == "+" { "-" } else { "+" }
     3 => row.phase = rng.below(3)
     4 => row.sequence = "chr2"
-    5 => if row.kind is :exon | :cds { row.parents = [transcript] }
-    else => if row.kind is :exon | :cds { row.parents.push(transcript) }
+    5 => row.parents = if rng.below(3) == 0 { [] } else { [id] }
+    6 => row.parents.push(id)
+    7 => row.id = if rng.below(2) == 0 { none } else { id }
+    8 => rows.push(row)
+    9 => return
+    else => for _ in 0..=rng.below(2) { row.flaws.push(Flaw.all[rng.below(Flaw.all.size)]) }
   }
+
+  rows.insert(at, row)
 }
