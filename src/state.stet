@@ -4,6 +4,8 @@ import server/saved_state { Tx }
 import server/store
 import ./annotation { Gene, Location }
 
+part state_claims
+
 pub type LabName = Text where 1 <= it.size <= 200 and not it.is_blank()
 pub data Lab { name: LabName }
 
@@ -129,13 +131,27 @@ pub State is saved_state.Stored {
     State { labs, staff: _, uploads, genes, summaries } = after
 
     labs_stay = labs.all_changes(before.labs, (_, _, lab) => lab is not none)
-    tx.guard_rule("a lab is never removed", labs_stay)
+    kept_labs_stay = tx.keeps_rule("a lab is never removed", labs_stay)
+    proved require kept_labs_stay
 
     decided_once =
       uploads.all_changes(before.uploads, (_, earlier, later) => may_become(earlier, later))
     kept_decided_once =
       tx.keeps_rule("an upload is decided once, and is never altered or removed", decided_once)
     proved require kept_decided_once
+
+    no_repeats = uploads.all_changes(before.uploads, (_, earlier, later) => {
+      if earlier is none and later is some(upload) { after.has_only(upload) } else { true }
+    })
+
+    kept_no_repeats =
+      tx.keeps_rule("a new upload isn't a retry, and its release is free", no_repeats)
+    proved require kept_no_repeats
+
+    // That rule relies on the indexes' keys, and this says the same without them.
+    if not tx.skips_proof {
+      proved require if before.has_no_repeats() { after.has_no_repeats() }
+    }
 
     only_imports = genes.all_changes(
       before.genes,
@@ -163,10 +179,16 @@ pub State is saved_state.Stored {
 
 fn may_become(earlier: Upload?, later: Upload?) -> Bool {
   now = later else return false
-  was = earlier else return now.status is :checking(_)
+  was = earlier else return now.status is :checking(file) and now.sha256 == file.sha256
   :checking(file) = was.status else return now == was
   if now.status is :accepted(how) and how.original != file { return false }
   now == Upload { ..was, status: now.status }
+}
+
+fn State.has_only(self, upload: Upload) -> Bool {
+  Upload { lab, release, sha256, .. } = upload
+  @uploads.count_by(it => it.content, (lab, release, sha256)) == 1
+    and @uploads.count_by(it => it.release, (lab, release)) == 1
 }
 
 fn stays_undecided(before: State, after: State, upload: Str) -> Bool {

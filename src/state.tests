@@ -13,13 +13,20 @@ fn rejected() -> Status {
   :rejected(Rejection { report: attachments.fake_file(), problem_count: 1, at: Moment.epoch() })
 }
 
-fn checking() -> Status { :checking(attachments.fake_file("genes")) }
+fn checking(contents: Str = "genes") -> Status { :checking(attachments.fake_file(contents)) }
 
-fn State.set(edit self, take status: Status, id: Str = "u", release: ReleaseName = "v1") {
+fn State.set(
+  edit self,
+  take status: Status,
+  id: Str = "u",
+  release: ReleaseName = "v1",
+  contents: Str = "genes",
+  lab: Str = "lab",
+) {
   @uploads.put(id, Upload {
-    lab: "lab",
+    lab,
     release,
-    sha256: "",
+    sha256: attachments.fake_file(contents).sha256,
     working_copy: "",
     size: 5,
     received_at: Moment.epoch(),
@@ -50,10 +57,25 @@ test "a lab is never removed" {
 test "an upload is decided once, and is never altered or removed" {
   expect is_allowed(checking(), state => state.set(checking(), "u2", "v2"))
   expect not is_allowed(checking(), state => state.set(accepted(0), "u2", "v2"))
+  expect not is_allowed(checking(), state => state.set(checking("another file"), "u2", "v2"))
   expect not is_allowed(checking(), state => state.set(checking(), release: "v2"))
   expect not is_allowed(checking(), state => state.set(accepted(1, "another file")))
   expect not is_allowed(checking(), state => state.uploads.remove("u"))
   expect not is_allowed(accepted(1), state => state.set(checking()))
+}
+
+test "a new upload isn't a retry, and its release is free" {
+  (first, may_resend, may_correct) = each(
+    (checking(), false, false),
+    (accepted(1), false, false),
+    (rejected(), false, true),
+    (Status.failed, true, true),
+  )
+  expect is_allowed(first, state => state.set(checking(), "u2")) == may_resend
+  expect is_allowed(first, state => state.set(checking("new"), "u2", contents: "new"))
+    == may_correct
+  expect is_allowed(first, state => state.set(checking(), "u2", "v2"))
+  expect is_allowed(first, state => state.set(checking(), "u2", lab: "another lab"))
 }
 
 test "only an undecided upload's genes change" {

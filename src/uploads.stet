@@ -115,6 +115,36 @@ fn record(
   file: File,
   quota: Int = max_bytes_per_lab,
 ) -> Response {
+  spec is_retry = any id: Text {
+    (old state).uploads.row(id) is some(earlier)
+      and earlier.is_repeated_by(arrival.lab, arrival.release, file.sha256)
+  }
+
+  spec is_taken = any id: Text {
+    (old state).uploads.row(id) is some(earlier)
+      and earlier.holds_name(arrival.lab, arrival.release)
+  }
+
+  // A retry is never refused, and saves nothing.
+  claim if is_retry {
+    succeeds and result.status == 200 and identical(state, old state)
+  }
+
+  // Any other file is taken in, unless its name is taken or its lab has no room.
+  claim if not is_retry {
+    fails == (is_taken or file.blob.size + (old tx).files.bytes_used_by(arrival.lab) > quota)
+  }
+
+  claim if not is_retry and succeeds {
+    result.status == 202 and any id: Text {
+      (old state).uploads.row(id) is none
+        and state.uploads.row(id) is some(saved)
+        and saved.lab == arrival.lab
+        and saved.release == arrival.release
+        and saved.status == :checking(file)
+    }
+  }
+
   Arrival { lab, release, working_copy } = arrival
   if state.uploads.find(it => it.content, (lab, release, file.sha256)) is some((id, earlier)) {
     return http.json_of(200, view_of(id, earlier))

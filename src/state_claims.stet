@@ -1,0 +1,43 @@
+// What the claims in state.stet mean. These read the rows themselves, and no index.
+part of state
+
+// Whether the upload has been imported, or still may be.
+pub spec fn Upload.is_live(self) -> Bool { @status is :checking(_) | :accepted(_) }
+
+// Whether sending this file as this release would be a retry of the upload.
+pub spec fn Upload.is_repeated_by(self, lab: Str, release: Str, sha256: Str) -> Bool {
+  @status is not :failed and @lab == lab and @release == release and @sha256 == sha256
+}
+
+pub spec fn Upload.holds_name(self, lab: Str, release: Str) -> Bool {
+  @is_live() and @lab == lab and @release == release
+}
+
+spec fn clash(one: Upload, other: Upload) -> Bool {
+  (one.is_live() and other.holds_name(one.lab, one.release))
+    or (one.status is not :failed and other.is_repeated_by(one.lab, one.release, one.sha256))
+}
+
+spec fn State.has_no_repeats(self) -> Bool {
+  every a: Text, b: Text {
+    if @uploads.row(a) is some(one) and @uploads.row(b) is some(other) and clash(one, other) {
+      a == b
+    }
+  }
+}
+
+pub proof fn a_new_store_has_no_repeats() { claim State {}.has_no_repeats() }
+
+// However often a lab sends a release, and whatever is in it, it's imported at most once.
+pub proof fn no_release_is_imported_twice(state: State, a: Text, b: Text) {
+  require state.has_no_repeats()
+
+  claim if state.uploads.row(a) is some(one)
+      and state.uploads.row(b) is some(other)
+      and one.status is :accepted(_)
+      and other.status is :accepted(_)
+      and one.lab == other.lab
+      and one.release == other.release {
+    a == b
+  }
+}
