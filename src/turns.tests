@@ -91,13 +91,18 @@ test "an upload whose working copy is lost or altered fails, leaves no genes, an
   })
 }
 
+// A sound file that takes this many changes to save.
+fn file_of_batches(count: Size) -> Text {
+  exons = scenes.gff(["chr1 . exon 1 9 . + . Parent=T"]).repeat(5_000)
+  gene = scenes.gff(["chr1 . gene 1 9 . + . ID=G", "chr1 . mRNA 1 9 . + . ID=T;Parent=G"]) + exons
+  List.filled_by(count, i => gene.replace("=G", "=g{i}").replace("=T", "=t{i}")).join("")
+}
+
 test "a lab's huge release and its backlog take one worker, and don't stall another lab" {
   set_time_limit(2m)
   with_server(() => {
     (ann, bo) = (add_lab("ann").new_key(), add_lab("bo").new_key())
-    exons = scenes.gff(["chr1 . exon 1 9 . + . Parent=T"]).repeat(5_000)
-    gene = scenes.gff(["chr1 . gene 1 9 . + . ID=G", "chr1 . mRNA 1 9 . + . ID=T;Parent=G"]) + exons
-    huge = List.filled_by(40, i => gene.replace("=G", "=g{i}").replace("=T", "=t{i}")).join("")
+    huge = file_of_batches(40)
 
     set_disk_fault(:slow(100ms))  // Computing takes no simulated time, but saving 40 batches does.
     backlog = [ann.upload("huge", huge)] + tasks.map_index(4, i => ann.upload("v{i}", sound_file()))
@@ -119,5 +124,56 @@ test "more labs than workers all get their answers, each in the order that it se
       expect key.outcome_of(sent[1]).text_at("status") == "accepted"
       expect key.client.get("/uploads/{sent[0].text_at("id")}").text_at("status") == "accepted"
     })
+  })
+}
+
+fn is_checking(key: scenes.Pipeline, sent: scenarios.Reply) -> Bool {
+  key.client.get("/uploads/{sent.text_at("id")}").text_at("status") == "checking"
+}
+
+test "when every worker is busy, waiting labs go in turn, before another lab's next upload" {
+  set_time_limit(2m)
+  with_server(() => {
+    cy = add_curator("cy").client
+    keys = List.filled_by(6, i => add_lab("lab{i}").new_key())
+    set_disk_fault(:slow(100ms))
+
+    // Labs 0 to 3 take the four workers, and lab 0 will be the first to give one back.
+    busy = tasks.map_index(
+      4,
+      i => keys[i].upload("long{i}", file_of_batches(if i == 0 { 16 } else { 32 })),
+    )
+
+    // Lab 0's next upload arrives before the waiting labs' do, and lab 5 sends before lab 4.
+    next = keys[0].upload("next", sound_file())
+    _ = keys[5].upload("waited", sound_file())
+    _ = keys[4].upload("waited-less", sound_file())
+    for i, sent in busy { expect is_checking(keys[i], sent) }
+
+    // The other three workers are still busy at the end, so the one took these in this order.
+    _ = keys[0].outcome_of(next)
+    releases = cy.get("/releases")
+    newest_first =
+      List.filled_by(releases.int_at("items.size"), i => releases.text_at("items.{i}.name"))
+    expect newest_first.reversed() == ["long0", "waited", "waited-less", "next"]
+  })
+}
+
+test "labs whose checks keep failing hold no worker between tries" {
+  with_server(() => {
+    keys = List.filled_by(5, i => add_lab("lab{i}").new_key())
+    set_disk_fault(:slow(1s))
+    stuck = tasks.map_index(4, i => keys[i].upload("v1", two_batch_file()))
+    kill()
+    set_disk_fault(:ok)
+    for name in io.list_names("data/working") { io.remove("data/working/{name}") }
+    start([])
+
+    wait(10s)
+    expect keys[4].submit("v1", sound_file()).text_at("status") == "accepted"
+    for i, sent in stuck { expect is_checking(keys[i], sent) }
+    for i, sent in stuck {
+      expect keys[i].outcome_of(sent).text_at("status") == "failed"
+    }
   })
 }
