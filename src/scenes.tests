@@ -1,7 +1,10 @@
 // Helpers for the tests that run the real server on a simulated network, disk and clock.
+import io
 import json
 import multipart
-import server/scenarios { Reply, TestClient, anonymous, as_user, becomes_true }
+import server/scenarios {
+  Reply, TestClient, anonymous, as_user, becomes_true, count_writes_containing, set_disk_fault,
+}
 import ./main
 
 pub fn with_server(scene: fn()) {
@@ -100,4 +103,24 @@ pub fn two_batch_file() -> Text {
 pub fn Pipeline.upload_count(self) -> Int {
   lab = @client.get("/labs").text_at("items.0.id")
   @client.get("/labs/{lab}/uploads").int_at("items.size")
+}
+
+// Returns once the first of the file's two genes is saved. The slow disk holds up the second.
+pub fn Pipeline.begin_import(self, file: Str = two_batch_file()) -> Reply {
+  rows_before = gene_rows_written()
+  set_disk_fault(:slow(1s))
+  sent = @upload("v1", file)
+  expect becomes_true(1m, () => gene_rows_written() > rows_before)
+  expect @client.get("/uploads/{sent.text_at("id")}").text_at("status") == "checking"
+  sent
+}
+
+// A gene's row has its name without the tag that the file has.
+fn gene_rows_written() -> Int {
+  count_writes_containing("Adh") - count_writes_containing("Name=Adh")
+}
+
+// Each waiting upload's check then fails for some minutes, until it's given up.
+pub fn lose_working_copies() {
+  for name in io.list_names("data/working") { io.remove("data/working/{name}") }
 }

@@ -35,24 +35,10 @@ test "whatever fails, each upload is decided once, and a release is whole or uns
   })
 }
 
-// Returns once the first of the file's two genes is saved. The slow disk holds up the second.
-fn begin_import(key: scenes.Pipeline) -> scenarios.Reply {
-  set_disk_fault(:slow(1s))
-  sent = key.upload("v1", two_batch_file())
-
-  // The gene's row has its name without the tag that the file has.
-  expect becomes_true(
-    1m,
-    () => count_writes_containing("Adh") > count_writes_containing("Name=Adh"),
-  )
-  expect key.client.get("/uploads/{sent.text_at("id")}").text_at("status") == "checking"
-  sent
-}
-
 test "an import that's cut off is hidden, and is finished after a restart" {
   with_server(() => {
     (cy, key) = (add_curator("cy").client, add_lab("ann").new_key())
-    sent = begin_import(key)
+    sent = key.begin_import()
     expect cy.get("/releases/{sent.text_at("id")}/genes/g1").status() == 404
     match each(0..3) {
       0 => kill()
@@ -70,7 +56,7 @@ test "an import that's cut off is hidden, and is finished after a restart" {
 test "an upload whose working copy is lost or altered fails, leaves no genes, and can be sent again" {
   with_server(() => {
     key = add_lab("ann").new_key()
-    sent = begin_import(key)
+    sent = key.begin_import()
     kill()
     set_disk_fault(:ok)
     for name in io.list_names("data/working") {
@@ -166,7 +152,7 @@ test "labs whose checks keep failing hold no worker between tries" {
     stuck = tasks.map_index(4, i => keys[i].upload("v1", two_batch_file()))
     kill()
     set_disk_fault(:ok)
-    for name in io.list_names("data/working") { io.remove("data/working/{name}") }
+    scenes.lose_working_copies()
     start([])
 
     wait(10s)
