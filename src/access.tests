@@ -17,16 +17,22 @@ fn set_up_lab(name: Str) -> Customer {
   post = "/labs/{lab.id}/staff/{leaver.id}"
   _ = admin.put(post, "")
 
-  staff = lab.staff.client
+  (staff, curator) = (lab.staff.client, add_curator("{name}-curator").client)
   Customer {
     people: [staff, pipeline.client],
-    staff: [admin, add_curator("{name}-curator").client],
+    staff: [admin, curator],
     staff_only: [
       "POST /labs",
       "PUT DELETE /labs/:lab/staff/:member",
       "/curators/*",
       "/releases/*",
       "/genes",
+    ],
+    // These also refuse any route that's added later, until it's listed here.
+    refused: [
+      (curator, "/* except /join /login /logout /me /healthz /labs /releases/* /genes"),
+      (curator, "POST /labs"),
+      (pipeline.client, "/* except /join /login /healthz /labs /labs/:lab/uploads /uploads/*"),
     ],
     leavers: [
       (leaver.client, admin.new_request("DELETE", post, "")),
@@ -38,12 +44,19 @@ fn set_up_lab(name: Str) -> Customer {
   }
 }
 
-test "each route keeps labs apart" {
+test "each route keeps labs and roles apart" {
+  set_time_limit(5m)
+  access_test.run(with_server, name => Customer { ..set_up_lab(name), leavers: [] })
+}
+
+test "staff who've left, and keys that were revoked, keep nothing" {
   set_time_limit(5m)
 
   // An admin may make anyone a curator, even someone who then leaves their lab, and that would
-  // look like a leak. labs.tests tries that route instead.
-  access_test.run(with_server, set_up_lab, [:untested("PUT /curators/:member")])
+  // look like a leak. The test above tries that route.
+  access_test.run(with_server, name => Customer { ..set_up_lab(name), refused: [] }, [
+    :untested("PUT /curators/:member"),
+  ])
 }
 
 test "no sequence of requests breaks a rule, panics or gets a 500" (seed: request_search.Seed) {
