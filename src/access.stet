@@ -5,6 +5,8 @@ import server/http { SignedIn }
 import server/verbs
 import ./state { database, State, Upload }
 
+part access_claims
+
 pub const curator_role = 1
 pub const admin_role = 2
 

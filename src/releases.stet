@@ -1,13 +1,15 @@
 // What curators browse. A release is an accepted upload, and has the same id.
 import error
 import json { Json }
-import server/attachments
+import server/attachments { File }
 import server/http { Request }
 import server/verbs { Verbs }
 import ./access { Curator }
 import ./annotation { Gene, Location }
 import ./paging { Page, PageSize, Wanted }
 import ./state { database, State, Summary, Upload }
+
+part releases_claims
 
 pub fn add_routes(edit router: http.Router<Text>) {
   router.read("GET /releases", list)
@@ -69,10 +71,15 @@ fn show(_: Curator, request: Request, release: Str) -> Release {
 }
 
 fn send_original(_: Curator, edit out: http.Stream, request: Request, release: Str) {
-  upload = database.read(request, state => error.found(state.uploads.get(release)))
-  :accepted(how) = upload.status else fail error.not_found()
-  name = "{upload.release}.gff3"
-  attachments.send(request, database.upload_folder(), how.original, "text/plain", name, edit out)
+  (file, name) = database.read(request, state => error.found(find_original(state, release)))
+  attachments.send(request, database.upload_folder(), file, "text/plain", name, edit out)
+}
+
+// Returns the file, and the name to send it under.
+fn find_original(state: State, release: Str) -> (File, Text)? {
+  upload = try state.uploads.get(release)
+  :accepted(how) = upload.status else return none
+  (how.original, "{upload.release}.gff3")
 }
 
 // They're in the order of their IDs.
@@ -85,10 +92,12 @@ fn list_genes(_: Curator, request: Request, release: Str, wanted: Wanted) -> Pag
 }
 
 fn show_gene(_: Curator, request: Request, release: Str, gene: http.WithSlashes) -> Gene {
-  database.read(request, state => {
-    _ = error.found(find_release(state, release))
-    error.found(state.genes.get((release, gene.text)))
-  })
+  database.read(request, state => error.found(find_gene(state, release, gene.text)))
+}
+
+fn find_gene(state: State, release: Str, gene: Str) -> Gene? {
+  _ = try find_release(state, release)
+  state.genes.get((release, gene))
 }
 
 data Search is http.Query { name: Text, from: Text = "", limit: PageSize = 100 }
