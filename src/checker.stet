@@ -6,6 +6,8 @@ import ./annotation { CodingSegment, Exon, Gene, Location, Transcript }
 import ./gff { Feature }
 import ./problems { Problem, Rule }
 
+part checker_claims
+
 // These bound a check's memory and a stored gene's size. The explanations in problems.stet give the
 // same numbers. A line counts as a feature once for each of its parents.
 pub data Limits {
@@ -25,8 +27,26 @@ pub fn check(
   pause: fn() fails error.Error,
   limits: Limits = Limits {},
 ) -> Verdict {
+  // A file is accepted only if no line of it has a fault, and its genes hold as many features as
+  // were read.
+  claim if succeeds and result is :sound(_) {
+    every next_feature(_, _) returned line {
+      line is none or (line is some(it) and it.broken.is_empty())
+    }
+  }
+
+  claim if succeeds and result is :sound(genes) {
+    features_in(genes) == next_feature.calls.sum(call => times_stored(call.result else none))
+  }
+
   var draft = Draft { limits }, lines = streams.LineReader.new(limits.line_bytes), features = 0
   loop {
+    invariant features == next_feature.calls.sum(call => times_stored(call.result else none))
+    invariant if draft.problems.is_empty() { draft.is_readable() and draft.held() == features }
+    invariant if draft.problems.is_empty() {
+      every next_feature(_, _) returned line { line is some(it) and it.broken.is_empty() }
+    }
+
     var feature = next_feature(edit lines, () => {
       pause()
       source()
@@ -49,6 +69,8 @@ fn next_feature(
   edit lines: streams.LineReader,
   source: fn() -> List<u8>? fails error.Error,
 ) -> Feature? {
+  claim if succeeds and result is some(found) and found.broken.is_empty() { found.is_complete() }
+
   loop {
     has_line = lines.next(source) catch streams.LineTooLong(_) {
       return Feature { broken: [:line_too_long] }
@@ -88,6 +110,15 @@ type Draft {
 fn Draft.report(edit self, line: Int, rule: Rule) { @problems.push(Problem { line, rule }) }
 
 fn Draft.add(edit self, line: Int, take feature: Feature) {
+  proved require if feature.broken.is_empty() { feature.is_complete() }
+  claim if @problems.is_empty() {
+    (old @problems).is_empty() and (old feature).broken.is_empty()
+  }
+
+  claim if @problems.is_empty() and (old self).is_readable() {
+    @is_readable() and @held() == (old self).held() + times_stored(old feature)
+  }
+
   for rule in feature.broken { @report(line, rule) }
   match feature.kind else return {
     :gene | :transcript => @add_heading(line, feature)
@@ -111,8 +142,17 @@ fn Draft.add_heading(edit self, line: Int, take feature: Feature) {
 }
 
 fn Draft.add_part(edit self, line: Int, feature: Feature) {
+  claim @problems == old @problems
+  claim if feature.location is not none and (old self).is_readable() {
+    @is_readable() and @held() == (old self).held() + feature.parents.size
+  }
+
   is_coding = feature.kind == :coding
-  for parent in feature.parents {
+  for at, parent in feature.parents {
+    invariant if feature.location is not none and (old self).is_readable() {
+      @is_readable() and @held() == (old self).held() + at
+    }
+
     edit parts = @parts.get_or_insert(parent, Parts {})
     location = feature.location else {
       parts.unreadable_lines.push(line)
@@ -129,28 +169,66 @@ fn Draft.add_part(edit self, line: Int, feature: Feature) {
 }
 
 fn Draft.judge(edit self, pause: fn() fails error.Error) -> Verdict {
+  claim if succeeds and result is :sound(whole) {
+    (old @problems).is_empty()
+      and if (old self).is_readable() { features_in(whole) == (old self).held() } else { true }
+  }
+
   @ids = Set()
   var genes = List<Gene>()
-  for heading in take replace(edit @genes, []) {
+  for at, heading in take replace(edit @genes, []) {
+    invariant @genes.is_empty()
+    invariant if @problems.is_empty() { (old @problems).is_empty() }
+    invariant if @problems.is_empty() and (old self).is_readable() {
+      @is_readable() and features_in(genes) + @held() + (old @genes).size - at == (old self).held()
+    }
+
     pause()
     if @judge_gene(heading) is some(gene) { genes.push(gene) }
   }
 
   // Each gene has taken its own transcripts and their parts, so what's left has no gene.
-  for _, headings in replace(edit @transcripts, Map()) {
+  spec left = self
+  unclaimed_transcripts = replace(edit @transcripts, Map())
+  for _, headings in unclaimed_transcripts {
+    invariant if @problems.is_empty() {
+      left.problems.is_empty()
+        and @strays == left.strays
+        and every id, strays in left.transcripts { _rest.has(id) or strays.is_empty() }
+    }
+
     for heading in headings { @report(heading.line, :unknown_parent) }
     @strays.extend(headings)
   }
 
-  for heading in replace(edit @strays, []) {
+  prove if @problems.is_empty() {
+    left.transcripts.values().sum(headings => headings.size) == 0
+  }
+
+  spec orphaned = self
+  for at, heading in replace(edit @strays, []) {
+    invariant if @problems.is_empty() { orphaned.problems.is_empty() }
+    invariant if at == 0 { identical(@parts, left.parts) }
+
     pause()
     @judge_what_is_readable(none, heading, @take_parts(heading.id))
   }
 
-  for _, parts in replace(edit @parts, Map()) {
+  spec last = self
+  unclaimed_parts = replace(edit @parts, Map())
+  for _, parts in unclaimed_parts {
+    invariant if @problems.is_empty() {
+      last.problems.is_empty()
+        and every id, it in last.parts { _rest.has(id) or it.exons.size + it.coding.size == 0 }
+    }
+
     for exon in parts.exons { @report(exon.line, :unknown_parent) }
     for segment in parts.coding { @report(segment.line, :unknown_parent) }
     for line in parts.unreadable_lines { @report(line, :unknown_parent) }
+  }
+
+  prove if @problems.is_empty() {
+    last.parts.values().sum(parts => parts.exons.size + parts.coding.size) == 0
   }
 
   if @problems.is_empty() { return :sound(genes) }
@@ -164,10 +242,27 @@ fn Draft.take_parts(edit self, transcript: Str) -> Parts {
 
 // Whatever is left out of the result has been reported, here or when its line was read.
 fn Draft.judge_gene(edit self, heading: Heading) -> Gene? {
+  claim @genes == old @genes
+  claim if @problems.is_empty() { (old @problems).is_empty() }
+  claim if @problems.is_empty() and (old self).is_readable() and heading.location is not none {
+    @is_readable() and result is some(made) and features_of(made) + @held() == (old self).held() + 1
+  }
+
   var gene =
     heading.location.map(location => Gene(heading.id, heading.name, heading.line, location))
   var size = 0
-  for transcript in take @transcripts.swap_remove(heading.id) else [] {
+  transcripts = @transcripts.swap_remove(heading.id) else []
+  spec all = transcripts
+  for at, transcript in take transcripts {
+    invariant if @problems.is_empty() { (old @problems).is_empty() }
+    invariant if @problems.is_empty()
+        and (old self).is_readable()
+        and heading.location is not none {
+      @is_readable()
+        and gene is some(made)
+        and features_of(made) + @held() + all.size - at == (old self).held() + 1
+    }
+
     parts = @take_parts(transcript.id)
     size += 1 + parts.size()
     if edit gene is some(whole)
@@ -195,6 +290,8 @@ fn Draft.judge_what_is_readable(
 ) {
   spec direction = gene?.strand else transcript.location?.strand
   spec coding = annotation.in_reading_order((old parts).coding, direction else :plus)
+  claim identical(self, Draft { ..old self, problems: @problems })
+  claim @problems.size >= (old @problems).size
   claim every problem: Problem {
     @problems.has(problem)
       == ((old @problems).has(problem)

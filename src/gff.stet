@@ -19,8 +19,23 @@ pub data Feature {
   broken: List<Rule> = [],
 }
 
+// Whether it has all that's needed to store it.
+pub spec fn Feature.is_complete(self) -> Bool {
+  @location is not none and @kind is some(kind) and @has_attributes_for(kind)
+}
+
+spec fn Feature.has_attributes_for(self, kind: Kind) -> Bool {
+  match kind {
+    :gene => @id is not none and @parents.is_empty()
+    :transcript => @id is not none and @parents.size == 1
+    :exon | :coding => not @parents.is_empty()
+  }
+}
+
 // Returns none for a comment, a directive or a blank line.
 pub fn parse_line(line: [u8]) -> Feature? {
+  claim if result is some(read_line) and read_line.broken.is_empty() { read_line.is_complete() }
+
   if line.starts_with("#") or line.trim().is_empty() { return none }
 
   [sequence, _source, kind_column, start, end, _score, strand, phase, attributes] = line.split('\t')
@@ -100,9 +115,19 @@ fn Feature.read_location(
 
 // Attributes that aren't stored aren't checked. They stay in the original file.
 fn Feature.read_attributes(edit self, kind: Kind, column: [u8]) {
+  proved require @parents.is_empty()
+  claim @kind == old @kind and @location == old @location
+  claim if @broken.is_empty() { (old @broken).is_empty() and @has_attributes_for(kind) }
+
   is_named = kind is :gene | :transcript
   var has_id = false, has_name = false, has_parent = false
   for attribute in column.split(';') {
+    invariant if @broken.is_empty() {
+      (old @broken).is_empty()
+        and (not has_id or @id is not none)
+        and has_parent != @parents.is_empty()
+    }
+
     (tag, after) = attribute.trim().cut('=')
     value = after else continue
     if tag == "ID" and is_named {
@@ -113,6 +138,10 @@ fn Feature.read_attributes(edit self, kind: Kind, column: [u8]) {
       has_name = true
     } else if tag == "Parent" {
       for parent in value.split(',') {
+        invariant if @broken.is_empty() {
+          (old @broken).is_empty() and (not @parents.is_empty() or not _rest.remaining().is_empty())
+        }
+
         if @read_name(parent, is_repeat: has_parent) is some(id) { @parents.push(id) }
       }
 
