@@ -115,11 +115,7 @@ pub fn misplaced(coding: [CodingSegment], gene: Location) -> List<Problem> {
   }
 
   var found = List<Problem>()
-  for at, segment in coding {
-    invariant every problem: Problem {
-      found.has(problem) == is_misplacement(problem, coding[..at], gene)
-    }
-
+  for segment in coding {
     CodingSegment { line, location, .. } = segment
     if location.sequence != gene.sequence { found.push(Problem { line, rule: :wrong_sequence }) }
     if location.strand != gene.strand { found.push(Problem { line, rule: :wrong_strand }) }
@@ -157,6 +153,8 @@ pub fn overlapping(coding: [CodingSegment], strand: Strand) -> List<Problem> {
     last = segment.location.last_read(strand)
     meets_earlier = segment.location.first_read(strand) <= furthest
     meets_later = at + 1 < coding.size and coding[at + 1].location.first_read(strand) <= last
+
+    // In reading order, these two tests stand for a comparison with every other segment.
     prove (meets_earlier or meets_later) == overlaps_another(coding, at)
     if meets_earlier or meets_later { found.push(Problem { line: segment.line, rule: :overlap }) }
     furthest = max(furthest, last)

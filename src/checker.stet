@@ -254,7 +254,6 @@ fn Draft.judge_gene(edit self, heading: Heading) -> Gene? {
   transcripts = @transcripts.swap_remove(heading.id) else []
   spec all = transcripts
   for at, transcript in take transcripts {
-    invariant if @problems.is_empty() { (old @problems).is_empty() }
     invariant if @problems.is_empty()
         and (old self).is_readable()
         and heading.location is not none {

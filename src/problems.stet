@@ -34,28 +34,11 @@ pub fn put_in_order(edit found: List<Problem>) {
   claim every i in 1..found.size { comes_before(found[i - 1], found[i]) }
 
   found.sort_by_int(problem => problem.line * Rule.all.size + Int(problem.rule))
-  spec sorted = found
-  prove every i in 1..sorted.size {
-    sorted[i - 1] == sorted[i] or comes_before(sorted[i - 1], sorted[i])
-  }
-
-  proof repeats_go(sorted)
   found.dedup()
 }
 
 pub spec fn comes_before(earlier: Problem, later: Problem) -> Bool {
   earlier.line < later.line or (earlier.line == later.line and Int(earlier.rule) < Int(later.rule))
-}
-
-proof fn repeats_go(sorted: [Problem]) {
-  require every i in 1..sorted.size {
-    sorted[i - 1] == sorted[i] or comes_before(sorted[i - 1], sorted[i])
-  }
-
-  spec kept = sorted.deduped()
-  claim kept.last() == sorted.last()
-  claim every i in 1..kept.size { comes_before(kept[i - 1], kept[i]) }
-  if not sorted.is_empty() { repeats_go(sorted[..sorted.size - 1]) }
 }
 
 pub const report_header = "line\trule\texplanation\n"
