@@ -27,11 +27,12 @@ pub fn check(
   pause: fn() fails error.Error,
   limits: Limits = Limits {},
 ) -> Verdict {
-  // A file is accepted only if no line of it has a fault, and its genes hold as many features as
-  // were read.
+  // A file is accepted only if it was read to its end, no line had a fault, and its genes hold as
+  // many features as were read.
+  claim if succeeds and result is :sound(_) { last next_feature returned none }
   claim if succeeds and result is :sound(_) {
     every next_feature(_, _) returned line {
-      line is none or (line is some(it) and it.broken.is_empty())
+      if line is some(it) { it.broken.is_empty() }
     }
   }
 
@@ -169,9 +170,9 @@ fn Draft.add_part(edit self, line: Int, feature: Feature) {
 }
 
 fn Draft.judge(edit self, pause: fn() fails error.Error) -> Verdict {
-  claim if succeeds and result is :sound(whole) {
-    (old @problems).is_empty()
-      and if (old self).is_readable() { features_in(whole) == (old self).held() } else { true }
+  claim if succeeds and result is :sound(_) { (old @problems).is_empty() }
+  claim if succeeds and result is :sound(whole) and (old self).is_readable() {
+    features_in(whole) == (old self).held()
   }
 
   @ids = Set()
@@ -188,52 +189,58 @@ fn Draft.judge(edit self, pause: fn() fails error.Error) -> Verdict {
   }
 
   // Each gene has taken its own transcripts and their parts, so what's left has no gene.
-  spec left = self
-  unclaimed_transcripts = replace(edit @transcripts, Map())
-  for _, headings in unclaimed_transcripts {
+  @report_orphaned_transcripts()
+  @judge_strays(pause)
+  @report_orphaned_parts()
+
+  if @problems.is_empty() { return :sound(genes) }
+  problems.put_in_order(edit @problems)
+  :faulty(replace(edit @problems, []))
+}
+
+fn Draft.report_orphaned_transcripts(edit self) {
+  claim identical(@parts, old @parts)
+  claim if @problems.is_empty() {
+    (old @problems).is_empty() and @strays == old @strays and (old self).held_transcripts() == 0
+  }
+
+  orphans = replace(edit @transcripts, Map())
+  for _, headings in orphans {
     invariant if @problems.is_empty() {
-      left.problems.is_empty()
-        and @strays == left.strays
-        and every id, strays in left.transcripts { _rest.has(id) or strays.is_empty() }
+      (old @problems).is_empty()
+        and @strays == old @strays
+        and every id, it in orphans { _rest.has(id) or it.is_empty() }
     }
 
     for heading in headings { @report(heading.line, :unknown_parent) }
     @strays.extend(headings)
   }
+}
 
-  prove if @problems.is_empty() {
-    left.transcripts.values().sum(headings => headings.size) == 0
-  }
+fn Draft.judge_strays(edit self, pause: fn() fails error.Error) {
+  claim if @problems.is_empty() { (old @problems).is_empty() }
+  claim if (old @strays).is_empty() { identical(@parts, old @parts) }
 
-  spec orphaned = self
-  for at, heading in replace(edit @strays, []) {
-    invariant if @problems.is_empty() { orphaned.problems.is_empty() }
-    invariant if at == 0 { identical(@parts, left.parts) }
-
+  for heading in replace(edit @strays, []) {
     pause()
     @judge_what_is_readable(none, heading, @take_parts(heading.id))
   }
+}
 
-  spec last = self
-  unclaimed_parts = replace(edit @parts, Map())
-  for _, parts in unclaimed_parts {
+fn Draft.report_orphaned_parts(edit self) {
+  claim if @problems.is_empty() { (old @problems).is_empty() and (old self).held_parts() == 0 }
+
+  orphans = replace(edit @parts, Map())
+  for _, parts in orphans {
     invariant if @problems.is_empty() {
-      last.problems.is_empty()
-        and every id, it in last.parts { _rest.has(id) or it.exons.size + it.coding.size == 0 }
+      (old @problems).is_empty()
+        and every id, it in orphans { _rest.has(id) or it.exons.size + it.coding.size == 0 }
     }
 
     for exon in parts.exons { @report(exon.line, :unknown_parent) }
     for segment in parts.coding { @report(segment.line, :unknown_parent) }
     for line in parts.unreadable_lines { @report(line, :unknown_parent) }
   }
-
-  prove if @problems.is_empty() {
-    last.parts.values().sum(parts => parts.exons.size + parts.coding.size) == 0
-  }
-
-  if @problems.is_empty() { return :sound(genes) }
-  problems.put_in_order(edit @problems)
-  :faulty(replace(edit @problems, []))
 }
 
 fn Draft.take_parts(edit self, transcript: Str) -> Parts {

@@ -14,10 +14,12 @@ spec fn times_stored(line: Feature?) -> Int {
 }
 
 // The features that haven't yet been put in a Gene.
-spec fn Draft.held(self) -> Int {
-  @genes.size
-    + @transcripts.values().sum(headings => headings.size)
-    + @parts.values().sum(parts => parts.exons.size + parts.coding.size)
+spec fn Draft.held(self) -> Int { @genes.size + @held_transcripts() + @held_parts() }
+
+spec fn Draft.held_transcripts(self) -> Int { @transcripts.values().sum(headings => headings.size) }
+
+spec fn Draft.held_parts(self) -> Int {
+  @parts.values().sum(parts => parts.exons.size + parts.coding.size)
 }
 
 // Whether each of those has a place, and each transcript names one gene.
