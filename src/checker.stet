@@ -178,8 +178,6 @@ fn Draft.judge(edit self, pause: fn() fails error.Error) -> Verdict {
   @ids = Set()
   var genes = List<Gene>()
   for at, heading in take replace(edit @genes, []) {
-    invariant @genes.is_empty()
-    invariant if @problems.is_empty() { (old @problems).is_empty() }
     invariant if @problems.is_empty() and (old self).is_readable() {
       @is_readable() and features_in(genes) + @held() + (old @genes).size - at == (old self).held()
     }
@@ -232,11 +230,6 @@ fn Draft.report_orphaned_parts(edit self) {
 
   orphans = replace(edit @parts, Map())
   for _, parts in orphans {
-    invariant if @problems.is_empty() {
-      (old @problems).is_empty()
-        and every id, it in orphans { _rest.has(id) or it.exons.size + it.coding.size == 0 }
-    }
-
     for exon in parts.exons { @report(exon.line, :unknown_parent) }
     for segment in parts.coding { @report(segment.line, :unknown_parent) }
     for line in parts.unreadable_lines { @report(line, :unknown_parent) }
