@@ -1,6 +1,6 @@
 // Each test plays a scene with a secret and without it. Outsiders then call every route, and have
 // to be sent the same bytes in both.
-import server/scenarios { TestClient, anonymous, kill, set_disk_fault, start }
+import server/scenarios { TestClient, anonymous }
 import server/two_worlds
 import ./scenes {
   add_curator, add_lab, faulty_file, log_in, sound_file, two_batch_file, with_server,
@@ -52,26 +52,12 @@ test "a lab can't tell what another sent by sending the same" {
   })
 }
 
-// Saves the first of the file's genes, and leaves it so for some minutes.
-fn import_half(key: scenes.Pipeline, file: Str) -> scenarios.Reply {
-  sent = key.begin_import(file)
-  kill()
-  set_disk_fault(:ok)
-  scenes.lose_working_copies()
-  start([])
-  sent
-}
-
 test "no curator can tell that a release is half imported" {
   set_time_limit(5m)
   two_worlds.run(with_server, worlds => {
     (key, cy) = (add_lab("ann").new_key(), add_curator("cy").client)
     _ = key.submit("v0", sound_file())
-    _ = worlds.secretly(
-      owner: key.client,
-      outsiders: [cy],
-      () => import_half(key, two_batch_file()),
-    )
+    _ = worlds.secretly(owner: key.client, outsiders: [cy], () => key.import_half(two_batch_file()))
     worlds.also_get(short_pages)
   })
 }
@@ -83,8 +69,8 @@ test "a search's last page doesn't show that a half-imported gene comes after it
     _ = worlds.secretly_either(
       owner: key.client,
       outsiders: [add_curator("cy").client],
-      () => import_half(key, two_batch_file()),
-      () => import_half(key, two_batch_file().replace("g1", "h1")),
+      () => key.import_half(two_batch_file()),
+      () => key.import_half(two_batch_file().replace("g1", "h1")),
     )
 
     _ = other_key.submit("v1", sound_file("g1"))

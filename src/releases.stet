@@ -1,4 +1,5 @@
 // What curators browse. A release is an accepted upload, and has the same id.
+import codec
 import error
 import json { Json }
 import server/attachments { File }
@@ -102,12 +103,48 @@ fn find_gene(state: State, release: Str, gene: Str) -> Gene? {
 
 data Search is http.Query { name: Text, from: Text = "", limit: PageSize = 100 }
 
-// Finds a gene by its ID or its name in every release, with the latest upload first.
 fn search(_: Curator, request: Request, wanted: Search) -> Page<Found> {
   database.read(request, state => {
-    rows = state.summaries.all_with_key(it => it.id_or_name, wanted.name).reversed()
-    paging.reply(rows.page(wanted.from, wanted.limit, ((release, id), gene) => {
-      Found { release: try find_release(state, release), gene: view_of(id, gene) }
-    }))
+    var items = find_genes(state, wanted.name, key_in(wanted.from), wanted.limit + 1)
+    has_more = items.size > wanted.limit
+    items.truncate(wanted.limit)
+    next = if has_more { items.last().map(last => cursor_after(last)) } else { none }
+    Page { items, next }
   })
+}
+
+// Finds genes by their ID or their name in every release, with the latest upload first.
+//
+// An import that's under way may have millions of genes with one name. Reading past those would
+// time the search out, and so give them away. So this starts a new walk below such an upload.
+fn find_genes(state: State, name: Str, take below: (Text, Text)?, count: Int) -> List<Found> {
+  claim every it in result {
+    state.uploads.row(it.release.id)?.status is some(:accepted(_))
+  }
+
+  var found = List<Found>()
+  loop {
+    var rows = state.summaries.all_with_key(it => it.id_or_name, name)
+    if below.take() is some(key) { rows = rows.before(key) }
+    for row in rows.reversed() {
+      (upload, id) = row.key()
+      release = find_release(state, upload) else {
+        below = (upload, "")
+        break
+      }
+
+      found.push(Found { release, gene: view_of(id, row.value()) })
+      if found.size == count { break }
+    }
+
+    if below is none { return found }
+  }
+}
+
+fn cursor_after(found: Found) -> Text { "{found.release.id}.{codec.hex(found.gene.id)}" }
+
+// As in the other lists, a cursor that can't be read gets the first page.
+fn key_in(cursor: Str) -> (Text, Text)? {
+  (release, gene) = cursor.cut('.')
+  (release, try (try codec.from_hex(try gene)).into_text())
 }

@@ -75,6 +75,37 @@ test "a gene is found in every release, by its ID or its name" {
   })
 }
 
+test "a search's pages have each accepted gene once, on both sides of a half-imported release" {
+  with_server(() => {
+    (cy, key) = (add_curator("cy").client, add_lab("ann").new_key())
+    file =
+      ["a", "b.é", "c"].map(id => scenes.gff(["chr1 . gene 1 9 . + . ID={id};Name=Adh"])).join("")
+    _ = key.submit("old", file)
+    _ = add_lab("bo").new_key().import_half(scenes.two_batch_file())
+    _ = key.submit("new", file)
+
+    limit = each(1..=7)
+    var listed = List<Text>(), from = ""
+    loop {
+      page = cy.get("/genes?name=Adh&limit={limit}&from={from}")
+      expect page.int_at("items.size") == min(limit, 6 - listed.size) and listed.size < 6
+      for i in 0..page.int_at("items.size") {
+        listed.push(
+          page.text_at("items.{i}.release.name") + " " + page.text_at("items.{i}.gene.id")
+        )
+      }
+
+      if page.json_at("next") == "null" { break }
+      from = page.text_at("next")
+    }
+
+    expect listed == ["new c", "new b.é", "new a", "old c", "old b.é", "old a"]
+    for odd in ["x", "x.y", "x.ff", "x.{"61".repeat(10_000)}"] {
+      expect cy.get("/genes?name=Adh&from={odd}").int_at("items.size") == 6
+    }
+  })
+}
+
 test "a rejected upload changes no stored annotation" {
   with_server(() => {
     (cy, key) = (add_curator("cy").client, add_lab("ann").new_key())

@@ -3,7 +3,8 @@ import io
 import json
 import multipart
 import server/scenarios {
-  Reply, TestClient, anonymous, as_user, becomes_true, count_writes_containing, set_disk_fault,
+  Reply, TestClient, anonymous, as_user, becomes_true, count_writes_containing, kill,
+  set_disk_fault, start,
 }
 import ./main
 
@@ -123,4 +124,14 @@ fn gene_rows_written() -> Int {
 // Each waiting upload's check then fails for some minutes, until it's given up.
 pub fn lose_working_copies() {
   for name in io.list_names("data/working") { io.remove("data/working/{name}") }
+}
+
+// Saves the first of the file's genes, and leaves it so for some minutes.
+pub fn Pipeline.import_half(self, file: Str) -> Reply {
+  sent = @begin_import(file)
+  kill()
+  set_disk_fault(:ok)
+  lose_working_copies()
+  start([])
+  sent
 }

@@ -150,6 +150,22 @@ def most_genes(server):
     expect_accepted(server, (row("gene", 1, 9, f"ID=g{g:0180};Name=n{g:0180}") for g in scattered))
 
 
+def most_namesakes(server):
+    """Genes that aren't accepted yet mustn't slow a search for their name, or make it fail."""
+    key = server.new_lab_key()
+    release = upload(key, (row("gene", 1, 9, f"ID=g{g};Name=same") for g in range(MAX_FEATURES)))
+    began, slowest = time.time(), 0
+    while ask("GET", f"/uploads/{release}", key)["status"] == "checking":
+        assert time.time() - began < 900, "the check didn't end"
+        asked = time.time()
+        ask("GET", "/genes?name=same", server.admin)
+        slowest = max(slowest, time.time() - asked)
+        time.sleep(0.2)
+    print(f"  slowest search {slowest:.2f} s")
+    assert slowest < 5
+    assert len(ask("GET", "/genes?name=same", server.admin)["items"]) == 100
+
+
 def largest_genes(server):
     def long(name):
         return name.ljust(255, '"')
