@@ -24,13 +24,15 @@
 6. Every upload that was acknowledged gets an answer, and one lab's huge release doesn't stall
    another's.
 7. A lab's key works until it's replaced or revoked, whoever leaves, and only for that lab.
+8. Only a lab and admins see its uploads and reports, and curators see an upload only once it's
+   accepted. Nothing that's hidden from a caller affects their replies, apart from their timing.
 
 ## Other rules
 - Anyone may sign up, but an account can do nothing until an admin makes it staff or a curator.
   There's no way to change or reset a password.
 - A key can't make or rotate keys. Replacing one ends it at once, even during an upload, which then
   has to be sent again.
-- Only curators and admins browse releases. Only a lab and admins see its uploads and reports.
+- Only curators and admins browse releases.
 - A release's name is 1 to 100 letters, digits, dots, dashes or underscores, and is the lab's own.
   Another file under it gets 409 `release_taken`, unless the earlier ones were rejected or failed.
 - The same file under another name is another release.

@@ -62,23 +62,44 @@ of that size and a usual shape took 8 s and 0.9 GB of memory to check and import
 was tried, 5,000,000 genes with long names, took 4 minutes and 5.5 GB. Four checks can run at once.
 
 ## What's proved, and what isn't
+The proofs about stored data assume that the store's library works.
+
 **Proved**
 - In every gene that can be stored, each coding segment is within the gene, on its sequence and
   strand. A transcript's segments don't overlap, their joined length is a multiple of three, and each
   phase completes the codon left open before it.
+- Given a transcript and its gene, the check finds just the lines that break those rules, each with
+  the right rule. If there are none, it adds the whole transcript to the gene. Beside an unreadable
+  line, it applies just the rules that don't depend on it. Sorting a report loses nothing. Matching
+  lines to their parents, and carrying what's found into the report, are only tested.
+- The check passes a file only if it has read to its end, found no fault in any line, and built genes
+  with as many features as it read. That's a count: reading the lines and their columns, and giving
+  each feature its own values and parent, are only tested.
+- No route or job saves a retry as a second upload, unless the first one `failed`, or gives a lab two
+  accepted or waiting uploads under one release name. The step that records an upload answers a retry
+  with 200 and saves nothing, and takes in any other file unless its name is taken or its lab has no
+  room. That it's given the key's lab and the file's true hash is only tested.
 - An upload is accepted, rejected or failed at most once, and no stored gene of it changes after that.
-  An accepted upload holds the file that it was received with. This assumes that the store's library
-  works.
+  An accepted upload holds the file that it was received with. No lab or upload is ever removed.
+- Looking up an upload by its id, as for its status or its report, gives someone outside its lab the
+  same refusal whether it exists or not, unless they're an admin. Looking up a release, its file or one
+  of its genes doesn't depend on any upload that isn't accepted, and a search finds genes only in
+  accepted ones. That the routes use these lookups, and pass the real caller, is only tested.
 
 **Checked on every change to the data**
 - An accepted upload has as many stored genes as its check found, and a rejected or failed one has
   none.
-- A lab has at most one accepted or waiting upload under each release name.
 
 **Only tested**
-- Reading the file, accepting one that's sound, and storing all that it has. A report names every
-  offending line. These are compared with a base-by-base model on generated files.
-- A retry isn't imported twice, and curators never see part of a release, through races, crashes,
-  power losses and a full disk.
-- Labs take turns, keys outlast staff, and each caller reaches only what the table above says.
+- A report names every offending line, and no other. It's compared with a base-by-base model on
+  generated files, which between them break all 20 rules. Every stored field of a sound file is
+  compared too, and for one such file, as a curator gets it after a power loss.
+- Every upload gets an answer, a retry finds the first, and curators never see part of a release,
+  through races, crashes, power losses and a full disk.
+- Labs take turns. When all four workers are busy, waiting labs go before another lab's next upload,
+  and a check that keeps failing holds no worker between its tries.
+- Keys outlast staff, and each caller reaches only what the table above says.
+- No reply to another lab, including a list's `next`, depends on a lab's uploads or reports, and none
+  to a curator depends on a rejected or half-imported one. Timing isn't hidden: labs share the workers
+  and the disk, so one can tell that others are busy.
 - The sizes above. test/largest.py sends the usual shape, and slow/extremes.sh the others.
