@@ -1,4 +1,4 @@
-import server/scenarios { day, wait }
+import server/scenarios { checkpoint, day, wait }
 import ./scenes { add_curator, add_lab, ask_for_key, log_in, with_server }
 
 with scenarios
@@ -27,6 +27,16 @@ test "a key ends when it's replaced or revoked" {
 
     expect lab.staff.client.delete("/labs/{lab.id}/keys/{second.key_id}").status() == 204
     expect second.client.get("/labs").status() == 401
+  })
+}
+
+test "a key that's sent in place of its id isn't logged" {
+  with_server(() => {
+    lab = add_lab("ann")
+    (key, since) = (lab.new_key(), checkpoint())
+    expect lab.staff.client.delete("/labs/{lab.id}/keys/{key.secret}").status() == 404
+    wait(1m)
+    expect key.client.get("/labs").status() == 200 and not since.was_logged(key.secret)
   })
 }
 

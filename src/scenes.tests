@@ -47,13 +47,13 @@ pub fn ask_for_key(client: TestClient, lab: Str, replaces: Str? = none) -> Reply
   client.post("/labs/{lab}/keys", body.finish())
 }
 
-pub data Pipeline { key_id: Text, client: TestClient }
+pub data Pipeline { key_id: Text, secret: Text, client: TestClient }
 
 pub fn TestLab.new_key(self, replaces: Str? = none) -> Pipeline {
   made = ask_for_key(@staff.client, @id, replaces)
-  client = as_user("{@staff.client.name} pipeline")
-    .with_header("authorization", "Bearer {made.text_at("key")}")
-  Pipeline { key_id: made.text_at("id"), client }
+  secret = made.text_at("key")
+  client = as_user("{@staff.client.name} pipeline").with_header("authorization", "Bearer {secret}")
+  Pipeline { key_id: made.text_at("id"), secret, client }
 }
 
 // Returns a file of these lines, in which spaces stand for tabs.
