@@ -1,7 +1,7 @@
 // These find each route by themselves, including any that's added later.
 import server/access_test { Customer }
 import server/request_search
-import server/scenarios
+import server/scenarios { checkpoint, fill_in_path, served_routes, wait }
 import ./scenes { add_curator, add_lab, faulty_file, log_in, sound_file, with_server }
 
 with scenarios
@@ -61,4 +61,22 @@ test "staff who've left, and keys that were revoked, keep nothing" {
 
 test "no sequence of requests breaks a rule, panics or gets a 500" (seed: request_search.Seed) {
   request_search.run(with_server, seed, set_up_lab)
+}
+
+test "no key, token or password that's sent in a path reaches the log" {
+  with_server(() => {
+    (admin, lab) = (log_in("admin"), add_lab("ann"))
+    login = scenarios.anonymous().post("/login", "name=ann&password=ann+password", :form)
+    secrets: List<Text> = [lab.new_key().secret, login.text_at("token"), "correct-horse-battery"]
+
+    since = checkpoint()
+    for (method, pattern) in served_routes().filter(((_, pattern)) => pattern.contains(":")) {
+      for path in fill_in_path(pattern, secrets + [lab.id]) {
+        for client in [admin, lab.staff.client] { _ = client.call(method, path, "") }
+      }
+    }
+
+    wait(1m)
+    expect secrets.filter(secret => since.was_logged(secret)) == []
+  })
 }
