@@ -26,12 +26,14 @@
 7. A lab's key works until it's replaced or revoked, whoever leaves, and only for that lab.
 8. Only a lab and admins see its uploads and reports, and curators see an upload only once it's
    accepted. Nothing that's hidden from a caller affects their replies, apart from their timing.
+9. No key, token or password reaches the log, even if it's sent in place of an id.
 
 ## Other rules
 - Anyone may sign up, but an account can do nothing until an admin makes it staff or a curator.
   There's no way to change or reset a password.
 - A key can't make or rotate keys. Replacing one ends it at once, even during an upload, which then
   has to be sent again.
+- Each change to a lab's keys or staff, or to the curators, is logged with its ids once it's saved.
 - Only curators and admins browse releases.
 - A release's name is 1 to 100 letters, digits, dots, dashes or underscores, and is the lab's own.
   Another file under it gets 409 `release_taken`, unless the earlier ones were rejected or failed.

@@ -98,7 +98,8 @@ The proofs about stored data assume that the store's library works.
   through races, crashes, power losses and a full disk.
 - Labs take turns. When all four workers are busy, waiting labs go before another lab's next upload,
   and a check that keeps failing holds no worker between its tries.
-- Keys outlast staff, and each caller reaches only what the table above says.
+- Keys outlast staff, and each caller reaches only what the table above says. No route logs
+  a secret that's sent in its path.
 - No reply to another lab, including a list's `next`, depends on a lab's uploads or reports, and none
   to a curator depends on a rejected or half-imported one. Timing isn't hidden: labs share the workers
   and the disk, so one can tell that others are busy.

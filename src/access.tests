@@ -80,3 +80,21 @@ test "no key, token or password that's sent in a path reaches the log" {
     expect secrets.filter(secret => since.was_logged(secret)) == []
   })
 }
+
+// After a restore from a backup, an operator redoes these from the log.
+test "each loss of access is logged with its ids" {
+  with_server(() => {
+    (admin, lab, cy) = (log_in("admin"), add_lab("ann"), add_curator("cy"))
+    (first, since) = (lab.new_key(), checkpoint())
+    second = lab.new_key(replaces: first.key_id)
+    _ = admin.delete("/labs/{lab.id}/keys/{second.key_id}")
+    _ = admin.delete("/labs/{lab.id}/staff/{lab.staff.id}")
+    _ = admin.delete("/curators/{cy.id}")
+
+    log = since.log_lines().join("\n").replace(`"`, "")
+    expect log.contains("for lab {lab.id}, replacing {first.key_id}")
+    expect log.contains("revoked key {second.key_id} of lab {lab.id}")
+    expect log.contains("removed member {lab.staff.id} from lab {lab.id}")
+    expect log.contains("gave member {cy.id} role 0")
+  })
+}

@@ -51,6 +51,7 @@ fn dismiss_curator(admin: Admin, request: Request, member: Str) -> Response {
 fn set_role(admin: Admin, request: Request, member: Str, role: Int) -> Response {
   database.write(request, admin, (_, tx) => {
     members.set_role(edit tx, member, role, members.as_staff(admin), database)
+    tx.log_after_commit("{admin.id} gave member {member} role {role}")
     http.empty(204)
   })
 }

@@ -57,6 +57,7 @@ fn add_staff(admin: Admin, request: Request, lab: Str, member: Str) -> Response 
     if not state.labs.has(lab) or tx.members.get(member) is none { fail error.not_found() }
     if not state.staff.has((lab, member)) {
       state.staff.insert((lab, member), Post { since: tx.now })
+      tx.log_after_commit("{admin.id} added member {member} to lab {lab}")
     }
 
     http.empty(204)
@@ -68,6 +69,7 @@ fn remove_staff(admin: Admin, request: Request, lab: Str, member: Str) -> Respon
     if not state.staff.has((lab, member)) { fail error.not_found() }
     state.staff.remove((lab, member))
     tx.withhold_stored_responses(member)
+    tx.log_after_commit("{admin.id} removed member {member} from lab {lab}")
     http.empty(204)
   })
 }

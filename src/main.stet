@@ -44,11 +44,10 @@ fn main() {
   system.private_file_modes()  // so that this machine's other users can't read what it saves
   host = settings.host("HOST") else "127.0.0.1"
   port = settings.port("PORT") else 8080
-  http_config = http.Config {
-    max_body: 65_536,
-    staff_role: access.admin_role,
-    logged_params: ["lab", "member", "key"],
-  }
+
+  // This has no `logged_params`, which would log a key or a token that's sent in place of an id.
+  // Each change of access logs its ids once it's saved.
+  http_config = http.Config { max_body: 65_536, staff_role: access.admin_role }
 
   // Check the settings first, since opening the data may upgrade it, and that can't be undone.
   http_config.validate(host)

@@ -34,8 +34,10 @@ fn create(caller: SignedIn<Text>, request: Request, lab: Str, new: NewKey) -> Re
     rights: :team(lab),
     replaces: new.replaces.map(id => auth.Replaces { id }),
     prefix: "lab_",
-    (state, _, key) => {
+    (state, tx, key) => {
       access.permit_managing(state, caller, lab)
+      replaced = new.replaces else "none"
+      tx.log_after_commit("{caller.id} made key {key.id} for lab {lab}, replacing {replaced}")
       http.json_of(201, key)
     },
   )
@@ -50,6 +52,7 @@ fn revoke(caller: SignedIn<Text>, request: Request, lab: Str, key: Str) -> Respo
   database.write(request, caller, (state, tx) => {
     access.permit_managing(state, caller, lab)
     api_keys.revoke(edit tx, :team(lab), key)
+    tx.log_after_commit("{caller.id} revoked key {key} of lab {lab}")
     http.empty(204)
   })
 }

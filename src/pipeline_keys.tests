@@ -35,6 +35,7 @@ test "a key that's sent in place of its id isn't logged" {
     lab = add_lab("ann")
     (key, since) = (lab.new_key(), checkpoint())
     expect lab.staff.client.delete("/labs/{lab.id}/keys/{key.secret}").status() == 404
+    expect ask_for_key(lab.staff.client, lab.id, replaces: key.secret).status() == 404
     wait(1m)
     expect key.client.get("/labs").status() == 200 and not since.was_logged(key.secret)
   })
