@@ -3,7 +3,7 @@ import multipart
 import tasks
 import server/attachments
 import server/saved_state
-import server/scenarios { count_files_containing, day, kill, start, wait }
+import server/scenarios { count_files_containing, day, kill, set_disk_fault, start, wait }
 import ./scenes { add_curator, add_lab, sound_file, with_server }
 
 with scenarios
@@ -134,5 +134,16 @@ test "no working copy outlives its check, or a refusal" {
     io.save("data/working/left-by-a-crash", "x")
     start([])
     expect io.list_names("data/working").is_empty()
+  })
+}
+
+test "an upload that a disk error refused leaves no working copy" {
+  with_server(() => {
+    key = add_lab("ann").new_key()
+    set_disk_fault(:error_after(1))
+    expect key.upload("v1", sound_file()).status() >= 500
+    set_disk_fault(:ok)
+    wait(day)
+    expect key.upload_count() == 0 and io.list_names("data/working") == []
   })
 }
