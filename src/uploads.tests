@@ -147,3 +147,13 @@ test "an upload that a disk error refused leaves no working copy" {
     expect key.upload_count() == 0 and io.list_names("data/working") == []
   })
 }
+
+test "whatever fails, no working copy is left a day later" {
+  set_time_limit(5m)
+  with_server(() => {
+    key = add_lab("ann").new_key()
+    _ = simulate(() => [key.upload("v1", sound_file()), key.upload("v1", sound_file())])
+    wait(day)
+    expect io.list_names("data/working") == []
+  })
+}
