@@ -44,6 +44,8 @@
   is then `failed`, and sending it again starts afresh.
 - An upload takes twice its size on disk until it's decided, since its check reads a working copy.
   Backups leave that out, so an upload that's restored while waiting ends as `failed`.
+- A file has four hours to arrive. A working copy that a fault leaves behind is removed within nine
+  hours, or at the next start.
 - A rejected or failed upload's file is deleted. Reports are kept for good.
 - A lab's files and reports may take 1 TiB. Past that, an upload gets 403 `over_quota`.
 - A report is in the order of its lines, which count from 1 and include comments. It names every

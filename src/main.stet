@@ -28,6 +28,7 @@ fn add_routes(edit router: http.Router<Text>) {
   uploads.add_routes(edit router)
   releases.add_routes(edit router)
   router.background(turns.check_uploads)
+  router.background(working_copies.sweep)
   router.health("/healthz", () => true)
 }
 

@@ -18,7 +18,7 @@ const max_bytes_per_lab = 1 << 40
 const large_body = http.Options {
   max_body: max_form_bytes,
   stream_body: true,
-  time_limit: 4h,
+  time_limit: working_copies.max_arrival_time,
   cpu: 60s,
 }
 

@@ -157,3 +157,45 @@ test "whatever fails, no working copy is left a day later" {
     expect io.list_names("data/working") == []
   })
 }
+
+test "a sweep spares a file that takes nearly four hours to arrive" {
+  set_time_limit(2m)
+  with_server(() => {
+    key = add_lab("ann").new_key()
+    pieces = ["--edge\r\ncontent-disposition: form-data; name=\"file\"; filename=\"a\"\r\n\r\n"]
+      + List.filled(280, "# more to come\n")
+      + [sound_file() + "\r\n--edge--\r\n"]
+    head = "POST /uploads?release=v1 HTTP/1.1\r\nhost: 127.0.0.1\r\n"
+      + "authorization: Bearer {key.secret}\r\ncontent-length: {pieces.join("").size}\r\n"
+      + "content-type: multipart/form-data; boundary=edge\r\n\r\n"
+
+    wait(each(1m, 3h))
+    _ = scenarios.write("slow", head, 0s)
+    for piece in pieces {
+      wait(50s)
+      _ = scenarios.write("slow", piece, 0s)
+    }
+
+    wait(1m)
+    retry = key.upload("v1", "# more to come\n".repeat(280) + sound_file())
+    expect retry.status() == 200 and retry.text_at("status") == "accepted"
+  })
+}
+
+test "a sweep spares the file of an upload that waits all day" {
+  set_time_limit(2m)
+  with_server(() => {
+    key = add_lab("ann").new_key()
+    _ = key.import_half(scenes.two_batch_file())
+    for i in 0..150 {  // Each of these holds up the lab for some minutes.
+      _ = key.upload("lost{i}", sound_file())
+      scenes.lose_working_copies()
+    }
+
+    last = key.upload("last", sound_file())
+    wait(9h, jumps: 1_000)
+    expect key.client.get("/uploads/{last.text_at("id")}").text_at("status") == "checking"
+    wait(day, jumps: 3_000)
+    expect key.outcome_of(last).text_at("status") == "accepted"
+  })
+}

@@ -7,20 +7,38 @@ import sha256
 import tasks
 import ./state { database }
 
+// The longest that a request may take to send a file and have it recorded.
+pub const max_arrival_time = 4h
+
 fn folder() -> Path { "{database.upload_folder().path}/working" }
 fn path_of(name: Str) -> Path { "{folder()}/{name}" }
 
 // Call this before serving. It removes the copies that a crash left without a waiting upload.
 pub fn prepare() {
   io.make_folders(folder())
-  waiting = database.state().uploads.all_by(it => it.waiting_by_lab).values()
-  needed = Set.of(waiting.map(upload => upload.working_copy))
-  for name in io.list_names(folder()) {
-    if not needed.has(name) { remove(name) }
+  for name in unclaimed() { remove(name) }
+}
+
+// Removes the copies that a failure leaves while the server runs. A copy that's still arriving is
+// unclaimed too, so one goes only if it has stayed so for longer than that can take.
+pub fn sweep() {
+  loop {
+    suspects = unclaimed() catch e { fail e.no_effect_error() }
+    if tasks.sleep(max_arrival_time + 10m) is not :woke { return }
+
+    left = unclaimed() catch e { fail e.no_effect_error() }
+    for name in suspects.intersection(left) { remove(name) }
   }
 }
 
-// Returns the copy's name once all of it is safely on disk. If `source` fails, nothing is left.
+// The copies that no waiting upload has.
+fn unclaimed() -> Set<Text> {
+  names = Set.of(io.list_names(folder()))
+  waiting = database.state().uploads.all_by(it => it.waiting_by_lab).values()
+  names.difference(Set.of(waiting.map(upload => upload.working_copy)))
+}
+
+// Returns the copy's name once all of it is safely on disk. If `source` fails, none is made.
 pub fn save(max_bytes: Int, source: fn() -> List<u8>? fails error.Error) -> Text {
   name = codec.hex(Random.bytes(16))
   var room = max_bytes
@@ -37,7 +55,7 @@ pub fn save(max_bytes: Int, source: fn() -> List<u8>? fails error.Error) -> Text
   name
 }
 
-// A copy that stays behind is removed at the next start.
+// A copy that stays behind is left to `sweep`.
 pub fn remove(name: Str) {
   io.remove(path_of(name)) catch e { Log.line("couldn't remove a working copy: {e}") }
 }
