@@ -27,6 +27,19 @@ test "a curator reads an accepted release's genes and its original file, after a
   })
 }
 
+fn read_gene(curator: scenarios.TestClient, release: Str, id: Str) -> scenarios.Reply {
+  curator.get("/releases/{release}/genes/{id.percent_encode()}")
+}
+
+test "a curator can read a gene whose ID is a dot" {
+  with_server(() => {
+    cy = add_curator("cy").client
+    release = add_lab("ann").new_key().submit("v1", sound_file(".")).text_at("id")
+    expect cy.get("/releases/{release}/genes").text_at("items.0.id") == "."
+    expect read_gene(cy, release, ".").status() == 200
+  })
+}
+
 test "a release that takes several changes to save is shown just as the model has it" {
   set_time_limit(2m)
   var rng = random.new(1), rows = model.sound_release(edit rng, 30)
