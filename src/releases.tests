@@ -40,6 +40,24 @@ test "a curator can read a gene whose ID is a dot" {
   })
 }
 
+test "every gene that's accepted can be found and read, whatever its ID" {
+  set_time_limit(2m)
+  marks: List<Text> = [".", "/", "\\", "%", ";", "?", "#", "&", "+", " ", "é"]
+  pairs = marks.flat_map(first => marks.map(second => first + second))
+  ids = marks + pairs + pairs.map(pair => "a/{pair}/b") + marks.map(it => it.repeat(255 / it.size))
+  file = ids.map(id => scenes.gff(["c . gene 1 9 . + . ID={id.percent_encode()}"])).join("")
+
+  with_server(() => {
+    cy = add_curator("cy").client
+    release = add_lab("ann").new_key().submit("v1", file).text_at("id")
+    expect ids.filter(id => read_gene(cy, release, id).status() != 200) == []
+    for id in ids {
+      expect read_gene(cy, release, id).text_at("id") == id
+      expect cy.get("/genes?name={id.percent_encode()}").text_at("items.0.gene.id") == id
+    }
+  })
+}
+
 test "a release that takes several changes to save is shown just as the model has it" {
   set_time_limit(2m)
   var rng = random.new(1), rows = model.sound_release(edit rng, 30)
