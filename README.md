@@ -47,6 +47,7 @@ takes `limit` (up to 1,000) and `from`, which is the previous page's `next`.
 | `GET /releases`, `/releases/:release` | curator | Accepted releases. Each has its upload's id |
 | `GET /releases/:release/file` | curator | The original file |
 | `GET /releases/:release/genes`, `…/genes/:gene` | curator | Its genes, and one gene in full |
+| `GET /releases/:release/gene?id=ID` | curator | One gene in full, even if a path can't hold its ID, as with `.` or `a/../b` |
 | `GET /genes?name=NAME` | curator | The genes with exactly that ID or name, in every release |
 
 A retry is the same file, from the same lab, under the same release name. It gets the first upload's

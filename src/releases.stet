@@ -20,10 +20,10 @@ pub fn add_routes(edit router: http.Router<Text>) {
   router.read("GET /genes", search)
 
   // The largest gene is about 80 MB of JSON.
-  router.with(
-    http.Options { cpu: 5s },
-    group => group.read("GET /releases/:release/genes/:gene*", show_gene),
-  )
+  router.with(http.Options { cpu: 5s }, group => {
+    group.read("GET /releases/:release/genes/:gene*", show_gene)
+    group.read("GET /releases/:release/gene", show_gene_by_query)
+  })
 }
 
 data Release is Json {
@@ -94,6 +94,13 @@ fn list_genes(_: Curator, request: Request, release: Str, wanted: Wanted) -> Pag
 
 fn show_gene(_: Curator, request: Request, release: Str, gene: http.WithSlashes) -> Gene {
   database.read(request, state => error.found(find_gene(state, release, gene.text)))
+}
+
+data WantedGene is http.Query { id: Text }
+
+// A path can't hold an ID such as "..", but a query can hold any.
+fn show_gene_by_query(_: Curator, request: Request, release: Str, wanted: WantedGene) -> Gene {
+  database.read(request, state => error.found(find_gene(state, release, wanted.id)))
 }
 
 fn find_gene(state: State, release: Str, gene: Str) -> Gene? {

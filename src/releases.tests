@@ -28,7 +28,7 @@ test "a curator reads an accepted release's genes and its original file, after a
 }
 
 fn read_gene(curator: scenarios.TestClient, release: Str, id: Str) -> scenarios.Reply {
-  curator.get("/releases/{release}/genes/{id.percent_encode()}")
+  curator.get("/releases/{release}/gene?id={id.percent_encode()}")
 }
 
 test "a curator can read a gene whose ID is a dot" {
@@ -146,7 +146,7 @@ test "a rejected upload changes no stored annotation" {
 
     id = key.submit("v2", sound_file("g0").replace("t1", "t0") + faulty_file()).text_at("id")
     expect paths.map(path => cy.get(path).body) == before
-    for path in ["", "/file", "/genes", "/genes/g0"] {
+    for path in ["", "/file", "/genes", "/genes/g0", "/gene?id=g0"] {
       expect cy.get("/releases/{id}{path}").status() == 404
     }
   })
@@ -164,6 +164,7 @@ test "only curators browse" {
       "{release}/file",
       "{release}/genes",
       "{release}/genes/g1",
+      "{release}/gene?id=g1",
     ] {
       expect anonymous().get(path).status() == 401 and key.client.get(path).status() == 401
       expect lab.staff.client.get(path).status() == 403

@@ -39,7 +39,10 @@ test "an import that's cut off is hidden, and is finished after a restart" {
   with_server(() => {
     (cy, key) = (add_curator("cy").client, add_lab("ann").new_key())
     sent = key.begin_import()
-    expect cy.get("/releases/{sent.text_at("id")}/genes/g1").status() == 404
+    for path in ["genes/g1", "gene?id=g1"] {
+      expect cy.get("/releases/{sent.text_at("id")}/{path}").status() == 404
+    }
+
     match each(0..3) {
       0 => kill()
       1 => power_loss()
