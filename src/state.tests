@@ -60,6 +60,7 @@ test "an upload is decided once, and is never altered or removed" {
   expect not is_allowed(checking(), state => state.set(checking("another file"), "u2", "v2"))
   expect not is_allowed(checking(), state => state.set(checking(), release: "v2"))
   expect not is_allowed(checking(), state => state.set(accepted(1, "another file")))
+  expect not is_allowed(checking(), state => state.set(checking("another file")))
   expect not is_allowed(checking(), state => state.uploads.remove("u"))
   expect not is_allowed(accepted(1), state => state.set(checking()))
 }
