@@ -41,3 +41,19 @@ pub proof fn no_release_is_imported_twice(state: State, a: Text, b: Text) {
     a == b
   }
 }
+
+// The lab's own file, for as long as it's kept.
+spec fn Upload.kept_file(self) -> File? {
+  match @status {
+    :checking(file) => file
+    :accepted(how) => how.original
+    :rejected(_) | :failed => none
+  }
+}
+
+// No change swaps an upload's file, so the one that curators get is the one that it arrived with.
+pub proof fn an_upload_keeps_its_file(was: Upload, now: Upload) {
+  require may_become(was, now)
+
+  claim now.kept_file() is none or now.kept_file() == was.kept_file()
+}
