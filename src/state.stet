@@ -181,8 +181,11 @@ fn may_become(earlier: Upload?, later: Upload?) -> Bool {
   now = later else return false
   was = earlier else return now.status is :checking(file) and now.sha256 == file.sha256
   :checking(file) = was.status else return now == was
-  if now.status is :accepted(how) and how.original != file { return false }
-  now == Upload { ..was, status: now.status }
+  match now.status {
+    :checking(_) => now == was
+    :accepted(how) if how.original != file => false
+    :accepted(_) | :rejected(_) | :failed => now == Upload { ..was, status: now.status }
+  }
 }
 
 fn State.has_only(self, upload: Upload) -> Bool {
