@@ -73,9 +73,10 @@ The proofs about stored data assume that the store's library works.
   the right rule. If there are none, it adds the whole transcript to the gene. Beside an unreadable
   line, it applies just the rules that don't depend on it. Sorting a report loses nothing. Matching
   lines to their parents, and carrying what's found into the report, are only tested.
-- The check passes a file only if it has read to its end, found no fault in any line, and built genes
-  with as many features as it read. That's a count: reading the lines and their columns, and giving
-  each feature its own values and parent, are only tested.
+- The check passes a file only if it found no fault in any line that it parsed, and built genes with as
+  many features as those lines have. The parser passes over just comments and blank lines. That's a
+  count: that every line reaches the parser, up to the file's end, is only tested. So are reading the
+  columns, and giving each feature its own values and parent.
 - No route or job saves a retry as a second upload, unless the first one `failed`, or gives a lab two
   accepted or waiting uploads under one release name. The step that records an upload answers a retry
   with 200 and saves nothing, and takes in any other file unless its name is taken or its lab has no

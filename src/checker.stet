@@ -27,7 +27,7 @@ pub fn check(
   pause: fn() fails error.Error,
   limits: Limits = Limits {},
 ) -> Verdict {
-  // A file is accepted only if it was read to its end, no line had a fault, and its genes hold as
+  // A file is accepted only if `next_feature` had no more, none had a fault, and its genes hold as
   // many features as were read.
   claim if succeeds and result is :sound(_) { last next_feature returned none }
   claim if succeeds and result is :sound(_) {
@@ -71,6 +71,11 @@ fn next_feature(
   source: fn() -> List<u8>? fails error.Error,
 ) -> Feature? {
   claim if succeeds and result is some(found) and found.broken.is_empty() { found.is_complete() }
+
+  // It passes over no line that was parsed as a feature.
+  claim if succeeds {
+    every gff.parse_line(_) returned parsed { parsed is none or parsed == result }
+  }
 
   loop {
     has_line = lines.next(source) catch streams.LineTooLong(_) {

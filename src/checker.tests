@@ -43,6 +43,11 @@ test "a file needs a gene" {
   expect report([each("", "##gff-version 3")]) == ["1 no_genes"]
 }
 
+test "no directive ends the check" {
+  expect report([gene, each("###", "##FASTA", ""), ">c", "ACGT", mrna, mrna])
+    == ["3 wrong_column_count", "4 wrong_column_count", "6 duplicate_id"]
+}
+
 test "genes and transcripts share one set of IDs" {
   expect report([gene, mrna, gene, "c . gene 1 9 . + . ID=t"])
     == ["3 duplicate_id", "4 duplicate_id"]

@@ -35,6 +35,7 @@ spec fn Feature.has_attributes_for(self, kind: Kind) -> Bool {
 // Returns none for a comment, a directive or a blank line.
 pub fn parse_line(line: [u8]) -> Feature? {
   claim if result is some(read_line) and read_line.broken.is_empty() { read_line.is_complete() }
+  claim (result is none) == (line.first() == '#' or line.all(byte => byte.is_space()))
 
   if line.starts_with("#") or line.trim().is_empty() { return none }
 

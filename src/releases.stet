@@ -127,6 +127,7 @@ fn search(_: Curator, request: Request, wanted: Search) -> Page<Found> {
 fn find_genes(state: State, name: Str, take below: (Text, Text)?, count: Int) -> List<Found> {
   claim every it in result {
     state.uploads.row(it.release.id)?.status is some(:accepted(_))
+      and state.summaries.row((it.release.id, it.gene.id)) is not none
   }
 
   var found = List<Found>()
