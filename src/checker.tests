@@ -75,6 +75,10 @@ test "a bad line's children aren't blamed for it, but are for their own faults" 
     == ["1 wrong_parent_count", "2 overlap", "3 overlap"]
 }
 
+test "segments on different sequences don't overlap" {
+  expect report([gene, mrna, cds, "d . CDS 100 102 . + 0 Parent=t"]) == ["4 wrong_sequence"]
+}
+
 test "a frame isn't judged if a coding segment's place is unreadable" {
   expect report([gene, mrna, "c . CDS 100 x . + 0 Parent=t", "c . CDS 199 202 . + 1 Parent=t"])
     == ["3 bad_coordinates", "4 outside_gene"]
