@@ -117,7 +117,7 @@ pub spec fn is_misplacement(problem: Problem, coding: [CodingSegment], gene: Loc
 }
 
 spec fn share_a_base(one: Location, other: Location) -> Bool {
-  max(one.start, other.start) <= min(one.end, other.end)
+  one.sequence == other.sequence and max(one.start, other.start) <= min(one.end, other.end)
 }
 
 spec fn overlaps_another(coding: [CodingSegment], i: Int) -> Bool {

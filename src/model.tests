@@ -74,7 +74,10 @@ fn Row.write(self, flaw: Flaw, sound: Str, flawed: Str) -> Text {
 
 pub fn file_of(rows: [Row]) -> Text { rows.map(row => row.text() + "\n").join("") }
 
-fn Row.bases(self) -> List<Int> { List.filled_by(@end - @start + 1, i => @start + i) }
+fn Row.positions(self) -> List<Int> { List.filled_by(@end - @start + 1, i => @start + i) }
+
+// A base is a position on one sequence.
+fn Row.bases(self) -> List<(Text, Int)> { @positions().map(position => (@sequence, position)) }
 
 // A row, with its line number.
 data Line { number: Int, row: Row }
@@ -202,7 +205,7 @@ fn coding_faults(parent: Row?, transcript: Line, segments: [Line]) -> List<Fault
     if not gene.has_place() { continue }
     if row.sequence != gene.sequence { found.push((number, "wrong_sequence")) }
     if row.strand != gene.strand { found.push((number, "wrong_strand")) }
-    if not row.bases().all(base => gene.bases().has(base)) { found.push((number, "outside_gene")) }
+    if not row.positions().all(it => gene.positions().has(it)) { found.push((number, "outside_gene")) }
   }
 
   guide = if parent is some(gene) and gene.has_place() { gene } else { transcript.row }
@@ -219,7 +222,7 @@ fn coding_faults(parent: Row?, transcript: Line, segments: [Line]) -> List<Fault
   found
 }
 
-fn bases_of(lines: [Line]) -> List<Int> { lines.flat_map(line => line.row.bases()) }
+fn bases_of(lines: [Line]) -> List<(Text, Int)> { lines.flat_map(line => line.row.bases()) }
 
 // Returns each gene of a sound file: its ID, and all that a curator should be shown of it.
 pub fn genes(rows: [Row]) -> List<(Text, Text)> {
