@@ -52,7 +52,8 @@
   segment of an overlap, the transcript's line for a length that isn't a multiple of three, the later
   line of a duplicate ID, and line 1 for a file with no features.
 - Segments are read in their gene's direction. A phase is judged by the lengths before it, and not by
-  their phases.
+  their phases. Segments on different sequences never overlap, but one that's on the wrong sequence or
+  strand still counts toward the lengths, so other lines' phases may be reported because of it.
 - If a line's sequence, coordinates or strand can't be read, it's reported, and the rules that depend
   on it wait for the corrected file. If it can't be split into columns, or its type or Parent can't be
   read, it counts as absent, so its children or its transcript may be reported too.

@@ -130,37 +130,63 @@ pub fn misplaced(coding: [CodingSegment], gene: Location) -> List<Problem> {
 // Names every segment that shares a base with another.
 pub fn overlapping(coding: [CodingSegment], strand: Strand) -> List<Problem> {
   proved require are_in_reading_order(coding, strand)
-  claim result.is_empty() == are_apart(coding, strand)
+  claim if are_on_one_sequence(coding) { result.is_empty() == are_apart(coding, strand) }
   claim every problem: Problem { result.has(problem) == is_overlap(problem, coding) }
 
   var found = List<Problem>()
-  var furthest = Int.min_value()  // A long segment can reach past several that start after it.
-  for at, segment in coding {
-    invariant every i in 0..at { coding[i].location.last_read(strand) <= furthest }
-    invariant if at == 0 {
-      furthest == Int.min_value()
-    } else {
-      any i in 0..at { coding[i].location.last_read(strand) == furthest }
+  for at, is_shared in mark_overlaps(coding, strand) {
+    if is_shared {
+      found.push(Problem { line: coding[at].line, rule: :overlap })
     }
-
-    invariant every problem: Problem {
-      found.has(problem)
-        == (problem.rule is :overlap and any i in 0..at {
-          coding[i].line == problem.line and overlaps_another(coding, i)
-        })
-    }
-
-    last = segment.location.last_read(strand)
-    meets_earlier = segment.location.first_read(strand) <= furthest
-    meets_later = at + 1 < coding.size and coding[at + 1].location.first_read(strand) <= last
-
-    // In reading order, these two tests stand for a comparison with every other segment.
-    prove (meets_earlier or meets_later) == overlaps_another(coding, at)
-    if meets_earlier or meets_later { found.push(Problem { line: segment.line, rule: :overlap }) }
-    furthest = max(furthest, last)
   }
 
   found
+}
+
+// A long segment can reach past several that start after it. So each is compared with the earlier
+// one on its sequence that reaches furthest. Any other that it meets has met that one too.
+fn mark_overlaps(coding: [CodingSegment], strand: Strand) -> List<Bool> {
+  proved require are_in_reading_order(coding, strand)
+  claim result.size == coding.size
+  claim every i in 0..coding.size { result[i] == overlaps_another(coding, i) }
+
+  var marks = List.filled(coding.size, false), furthest = Map<Text, Int>()
+  for at, segment in coding {
+    invariant marks.size == coding.size
+    invariant every sequence, i in furthest {
+      0 <= i < at and coding[i].location.sequence == sequence
+    }
+
+    invariant every i in 0..at {
+      furthest.get(coding[i].location.sequence) is some(j)
+        and coding[i].location.last_read(strand) <= coding[j].location.last_read(strand)
+    }
+
+    invariant every i in 0..coding.size {
+      if marks[i] { overlaps_another(coding, i) }
+    }
+
+    invariant every j in 0..at {
+      every i in 0..j {
+        if share_a_base(coding[i].location, coding[j].location) { marks[i] and marks[j] }
+      }
+    }
+
+    location = segment.location
+    if furthest.get(location.sequence) is some(earlier) {
+      reach = coding[earlier].location.last_read(strand)
+      if location.first_read(strand) <= reach {
+        marks[earlier] = true
+        marks[at] = true
+      }
+
+      if location.last_read(strand) <= reach { continue }
+    }
+
+    furthest[location.sequence] = at
+  }
+
+  marks
 }
 
 // Names each segment whose phase is wrong, and the transcript if its last codon isn't whole. A

@@ -16,6 +16,10 @@ spec fn are_nested(coding: [CodingSegment], gene: Location) -> Bool {
   }
 }
 
+spec fn are_on_one_sequence(coding: [CodingSegment]) -> Bool {
+  every segment in coding { segment.location.sequence == coding[0].location.sequence }
+}
+
 spec fn is_read_before(earlier: CodingSegment, later: CodingSegment, strand: Strand) -> Bool {
   match strand {
     :plus => earlier.location.end < later.location.start

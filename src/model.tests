@@ -205,7 +205,9 @@ fn coding_faults(parent: Row?, transcript: Line, segments: [Line]) -> List<Fault
     if not gene.has_place() { continue }
     if row.sequence != gene.sequence { found.push((number, "wrong_sequence")) }
     if row.strand != gene.strand { found.push((number, "wrong_strand")) }
-    if not row.positions().all(it => gene.positions().has(it)) { found.push((number, "outside_gene")) }
+    if not row.positions().all(it => gene.positions().has(it)) {
+      found.push((number, "outside_gene"))
+    }
   }
 
   guide = if parent is some(gene) and gene.has_place() { gene } else { transcript.row }
