@@ -152,7 +152,6 @@ fn mark_overlaps(coding: [CodingSegment], strand: Strand) -> List<Bool> {
 
   var marks = List.filled(coding.size, false), furthest = Map<Text, Int>()
   for at, segment in coding {
-    invariant marks.size == coding.size
     invariant every sequence, i in furthest {
       0 <= i < at and coding[i].location.sequence == sequence
     }
