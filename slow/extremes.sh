@@ -6,8 +6,8 @@ script=$(cd "$(dirname "$0")/../test" && pwd)/largest.py
 folder=$(mktemp -d)
 trap 'rm -rf "$folder"' EXIT
 
-for case in ${*:-most_genes most_namesakes largest_genes most_problems too_many_features \
-  only_blank_lines one_long_line one_byte_too_many}; do
+for case in ${*:-most_genes most_namesakes largest_genes most_problems most_sequences \
+  too_many_features only_blank_lines one_long_line one_byte_too_many}; do
   DATA="$folder/$case" "$script" "$case"
   rm -rf "${folder:?}/$case"
 done

@@ -191,6 +191,15 @@ def most_problems(server):
     expect_problems(server, (piece for part in (head, coding) for piece in part), 5 * count + 1)
 
 
+def most_sequences(server):
+    """Every coding segment is in one transcript, and on a sequence of its own."""
+    head = [row("gene", 1, 9, "ID=g"), row("mRNA", 1, 9, "ID=t;Parent=g")]
+    count = MAX_FEATURES - 2
+    places = ((f"{c:0255}", 10 + c * 2654435761 % (1 << 32)) for c in range(count))
+    coding = (row("CDS", start, start + 29, "Parent=t,", 1, sequence, "-") for sequence, start in places)
+    expect_problems(server, (piece for part in (head, coding) for piece in part), 5 * count + 1)
+
+
 def too_many_features(server):
     expect_problems(server, ["x\n" * (MAX_FEATURES + 10)], MAX_FEATURES + 1)
 
