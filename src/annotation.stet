@@ -150,7 +150,7 @@ fn mark_overlaps(coding: [CodingSegment], strand: Strand) -> List<Bool> {
   claim result.size == coding.size
   claim every i in 0..coding.size { result[i] == overlaps_another(coding, i) }
 
-  var marks = List.filled(coding.size, false), furthest = Map<Text, Int>()
+  var marks = List.filled(coding.size, false), furthest = Map<Str, Int>()
   for at, segment in coding {
     invariant every sequence, i in furthest {
       0 <= i < at and coding[i].location.sequence == sequence

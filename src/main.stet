@@ -48,7 +48,13 @@ fn main() {
 
   // This has no `logged_params`, which would log a key or a token that's sent in place of an id.
   // Each change of access logs its ids once it's saved.
-  http_config = http.Config { max_body: 65_536, staff_role: access.admin_role }
+  http_config = http.Config {
+    max_body: 65_536,
+    staff_role: access.admin_role,
+    // A gene is judged without a pause, and a faulty file can put all of its lines in one. That
+    // takes seconds, and a check that's stopped for it would never give its report.
+    max_background_slice: 60s,
+  }
 
   // Check the settings first, since opening the data may upgrade it, and that can't be undone.
   http_config.validate(host)
