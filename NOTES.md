@@ -12,6 +12,20 @@
   safe, but doesn't refuse a second release under one key.
 - **Can an accepted release be corrected or withdrawn?** The spec doesn't say so, and it can't. A
   correction is a release with a new name.
+- **May four labs' huge releases hold up a fifth?** One can't, but turns are whole uploads. Behind four
+  of the largest usual files, a one-line file waited 33 s. More workers would take more memory.
+- **May a report take two rounds?** A line with one unreadable part of its place has no place at all.
+  So if a gene's strand is `.`, a segment outside its coordinates is named only once that's corrected.
+  Keeping the readable parts would name more at once.
+- **Should a segment on the wrong sequence or strand count toward its transcript's frame?** It does,
+  which suits a typo. If it has the wrong Parent instead, sound lines may be named for their phases.
+  Leaving it out would do that to a typo.
+- **May a restore from a backup fail the uploads that were waiting?** It does, and their labs have to
+  send them again once they're `failed`. Until then, a retry is told `checking`.
+- **Should stored genes count toward a lab's 1 TiB?** They don't, and nor do working copies. A report
+  is written even past the limit, can be 40 times its file's size, and is never removed.
+- **How does someone recover an account?** Nobody can change a password, and the last admin may delete
+  their own account. Another is then added only by starting with a new `ADMIN_NAME`.
 
 ## Rules that must always hold
 1. Every accepted coding segment lies within its gene, on the same sequence and strand.
@@ -30,7 +44,6 @@
 
 ## Other rules
 - Anyone may sign up, but an account can do nothing until an admin makes it staff or a curator.
-  There's no way to change or reset a password.
 - A key can't make or rotate keys. Replacing one ends it at once, even during an upload, which then
   has to be sent again.
 - Each change to a lab's keys or staff, or to the curators, is logged with its ids once it's saved.
@@ -52,8 +65,7 @@
   segment of an overlap, the transcript's line for a length that isn't a multiple of three, the later
   line of a duplicate ID, and line 1 for a file with no features.
 - Segments are read in their gene's direction. A phase is judged by the lengths before it, and not by
-  their phases. Segments on different sequences never overlap, but one that's on the wrong sequence or
-  strand still counts toward the lengths, so other lines' phases may be reported because of it.
+  their phases. Segments on different sequences never overlap.
 - If a line's sequence, coordinates or strand can't be read, it's reported, and the rules that depend
   on it wait for the corrected file. If it can't be split into columns, or its type or Parent can't be
   read, it counts as absent, so its children or its transcript may be reported too.

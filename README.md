@@ -61,6 +61,7 @@ report can name.
 A file may have 2 GiB and 5,000,000 features, with 50,000 under one gene. On a four-core machine, one
 of that size and a usual shape took 8 s and 0.9 GB of memory to check and import. The costliest that
 was tried, 5,000,000 genes with long names, took 4 minutes and 5.5 GB. Four checks can run at once.
+They share one core, and a faulty file with all of its features in one gene can hold that for 6 s.
 
 ## What's proved, and what isn't
 The proofs about stored data assume that the store's library works.
@@ -70,9 +71,10 @@ The proofs about stored data assume that the store's library works.
   strand. A transcript's segments don't overlap, their joined length is a multiple of three, and each
   phase completes the codon left open before it.
 - Given a transcript and its gene, the check finds just the lines that break those rules, each with
-  the right rule. If there are none, it adds the whole transcript to the gene. Beside an unreadable
-  line, it applies just the rules that don't depend on it. Sorting a report loses nothing. Matching
-  lines to their parents, and carrying what's found into the report, are only tested.
+  the right rule. If there are none, it adds the whole transcript to the gene. Beside a line with no
+  readable place, it applies just the rules that don't need that place. Sorting a report loses
+  nothing. Matching lines to their parents, and carrying what's found into the report, are only
+  tested.
 - The check passes a file only if it found no fault in any line that it parsed, and built genes with as
   many features as those lines have. The parser passes over just comments and blank lines. That's a
   count: that every line reaches the parser, up to the file's end, is only tested. So are reading the
@@ -93,11 +95,11 @@ The proofs about stored data assume that the store's library works.
   none.
 
 **Only tested**
-- A report names every offending line, and no other. It's compared with a base-by-base model on
-  generated files, which between them break all 20 rules. Every stored field of a sound file is
-  compared too, and for one such file, as a curator gets it after a power loss.
+- A report names the lines that NOTES.md says it should, and no other. It's compared with a
+  base-by-base model on generated files, which between them break all 20 rules. Every stored field of
+  a sound file is compared too, and for one such file, as a curator gets it after a power loss.
 - Every upload gets an answer, a retry finds the first, and curators never see part of a release,
-  through races, crashes, power losses and a full disk.
+  through races, crashes, power losses and a full disk. None of those leaves a working copy for good.
 - Labs take turns. When all four workers are busy, waiting labs go before another lab's next upload,
   and a check that keeps failing holds no worker between its tries.
 - Keys outlast staff, and each caller reaches only what the table above says. No route logs
