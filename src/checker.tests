@@ -39,11 +39,6 @@ test "children may come first, and a part may be shared" {
   expect only.transcripts.all(it => it.exons.size == 1 and it.coding.size == 1)
 }
 
-const example: [u8] = embed "../example.gff3"
-
-// `stet test --thorough` also runs this on damaged copies of the file.
-test "README.md's example is accepted" { expect check_text(example.utf8_lossy()) is :sound([_]) }
-
 test "a file needs a gene" {
   expect report([each("", "##gff-version 3")]) == ["1 no_genes"]
 }

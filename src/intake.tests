@@ -14,6 +14,15 @@ test "a sound upload is accepted, and a retry says so" {
   })
 }
 
+const example: [u8] = embed "../example.gff3"
+
+test "README.md's example is accepted" {
+  with_server(() => {
+    outcome = add_lab("ann").new_key().submit("r6.1", example.utf8_lossy())
+    expect outcome.text_at("status") == "accepted" and outcome.int_at("gene_count") == 1
+  })
+}
+
 test "a faulty upload gets a report, and its file isn't kept" {
   with_server(() => {
     key = add_lab("ann").new_key()
