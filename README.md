@@ -60,7 +60,7 @@ report can name.
 
 A file may have 2 GiB and 5,000,000 features, with 50,000 under one gene. On a four-core machine, one
 of that size and a usual shape took 8 s and 0.9 GB of memory to check and import. The costliest that
-was tried, 5,000,000 genes with long names, took 4 minutes and 5.5 GB. Four checks can run at once.
+was tried, 5,000,000 genes with long names, took 5 minutes and 5.5 GB. Four checks can run at once.
 They share one core, and a faulty file with all of its features in one gene can hold that for 6 s.
 
 ## What's proved, and what isn't
