@@ -1,31 +1,12 @@
 # Notes
 
 ## Open questions about the spec
-- **Which file format?** The spec says only "tab-separated". It's GFF3, with just the kinds of
-  feature that the spec names. A line of another type, such as a UTR, is reported and not skipped,
-  so that a misspelled `CDS` can't pass unchecked. So is a `##FASTA` section's sequence.
-- **May a transcript be partial?** By the spec's rules its first coding segment has phase 0, and its
-  last codon is whole. So a model that's cut off at the edge of a contig is rejected.
-- **Must exons and transcripts nest too?** The spec's rules are about coding segments alone. So
-  nothing checks where an exon or a transcript lies, or that a coding segment is inside an exon.
-- **Must a lab rotate its key at each release?** It's taken as the labs' habit. The service makes it
-  safe, but doesn't refuse a second release under one key.
-- **Can an accepted release be corrected or withdrawn?** The spec doesn't say so, and it can't. A
-  correction is a release with a new name.
-- **May four labs' huge releases hold up a fifth?** One can't, but turns are whole uploads. Behind four
-  of the largest usual files, a one-line file waited 33 s. More workers would take more memory.
-- **May a report take two rounds?** A line with one unreadable part of its place has no place at all.
-  So if a gene's strand is `.`, a segment outside its coordinates is named only once that's corrected.
-  Keeping the readable parts would name more at once.
-- **Should a segment on the wrong sequence or strand count toward its transcript's frame?** It does,
-  which suits a typo. If it has the wrong Parent instead, sound lines may be named for their phases.
-  Leaving it out would do that to a typo.
-- **May a restore from a backup fail the uploads that were waiting?** It does, and their labs have to
-  send them again once they're `failed`. Until then, a retry is told `checking`.
-- **Should stored genes count toward a lab's 1 TiB?** They don't, and nor do working copies. A report
-  is written even past the limit, can be 40 times its file's size, and is never removed.
-- **How does someone recover an account?** Nobody can change a password, and the last admin may delete
-  their own account. Another is then added only by starting with a new `ADMIN_NAME`.
+- **Should a bgzip file have to end with bgzip's empty last member?** It needn't, since it's whole gzip
+  without one. So a file that's cut exactly between two members is checked as the shorter text.
+- **Should a file that was packed twice be unpacked twice?** It's unpacked once, and so is rejected.
+  The rule that packing changes nothing is taken to be about plain text.
+- **Should reports be limited, now that files come packed?** A report follows the unpacked size, so a
+  file of 10 KB can earn one of 400 MB. The quota refuses new uploads, but not a waiting one's report.
 
 ## Rules that must always hold
 1. Every accepted coding segment lies within its gene, on the same sequence and strand.
@@ -41,36 +22,71 @@
 8. Only a lab and admins see its uploads and reports, and curators see an upload only once it's
    accepted. Nothing that's hidden from a caller affects their replies, apart from their timing.
 9. No key, token or password reaches the log, even if it's sent in place of an id.
+10. Every feature line of an accepted file is either stored or counted in `skipped`. A `CDS` is never
+    skipped, nor is any other type with a phase, apart from start and stop codons.
+11. Within the limits, packing a file never changes its verdict, report or genes.
 
 ## Other rules
 - Anyone may sign up, but an account can do nothing until an admin makes it staff or a curator.
+- Nobody can change a password, and the last admin may delete their own account. Another is then added
+  only by starting with a new `ADMIN_NAME`.
+- Rotation isn't enforced: one key may send any number of releases.
 - A key can't make or rotate keys. Replacing one ends it at once, even during an upload, which then
   has to be sent again.
 - Each change to a lab's keys or staff, or to the curators, is logged with its ids once it's saved.
 - Only curators and admins browse releases.
 - A release's name is 1 to 100 letters, digits, dots, dashes or underscores, and is the lab's own.
   Another file under it gets 409 `release_taken`, unless the earlier ones were rejected or failed.
-- The same file under another name is another release.
+- The same file under another name is another release. The same text packed differently is another
+  file.
+- A file that was rejected before other features were skipped is a new file when it's sent again, so it
+  gets 409 if its name has been taken since. Later retries get the new upload, and the old one and its
+  report stay. An upload that was waiting at that upgrade is judged by the new rules, once.
+- An accepted release can't be corrected or withdrawn. A correction is a release with a new name.
 - A lab's uploads are checked one at a time, in the order that they arrived. If four labs are being
-  checked, a fifth waits until one of those uploads is done.
+  checked, a fifth waits until one of those uploads is done: 33 s behind four of the largest usual files.
 - A check that can't finish, as for lack of memory, is tried ten times over some minutes. The upload
   is then `failed`, and sending it again starts afresh.
 - An upload takes twice its size on disk until it's decided, since its check reads a working copy.
-  Backups leave that out, so an upload that's restored while waiting ends as `failed`.
+  Backups leave that out, so an upload that's restored while waiting ends as `failed`. Until then, a
+  retry is told `checking`.
 - A file has four hours to arrive. A working copy that a fault leaves behind is removed within nine
   hours, or at the next start.
 - A rejected or failed upload's file is deleted. Reports are kept for good.
-- A lab's files and reports may take 1 TiB. Past that, an upload gets 403 `over_quota`.
+- A lab's files and reports may take 1 TiB. Past that, an upload gets 403 `over_quota`. Stored genes
+  and working copies don't count. A report is written even past the limit, and can be 40 times its
+  file's unpacked size.
 - A report is in the order of its lines, which count from 1 and include comments. It names every
   segment of an overlap, the transcript's line for a length that isn't a multiple of three, the later
-  line of a duplicate ID, and line 1 for a file with no features.
+  line of a duplicate ID, and line 1 for a file with no features but skipped ones.
+- A partial transcript is rejected: its first coding segment has phase 0, and its last codon is whole.
+- Only coding segments must nest. Nothing checks where an exon or a transcript lies, or that a coding
+  segment is inside an exon.
 - Segments are read in their gene's direction. A phase is judged by the lengths before it, and not by
-  their phases. Segments on different sequences never overlap.
+  their phases. Segments on different sequences never overlap. One on the wrong sequence or strand
+  still counts toward the frame, so if it has the wrong Parent, sound lines may be named for their phases.
 - If a line's sequence, coordinates or strand can't be read, it's reported, and the rules that depend
-  on it wait for the corrected file. If it can't be split into columns, or its type or Parent can't be
-  read, it counts as absent, so its children or its transcript may be reported too.
+  on it wait for the corrected file, so a report may take two rounds. If it can't be split into columns,
+  or its type or Parent can't be read, it counts as absent, so its children or its transcript may be
+  reported too.
 - A gene or a transcript whose ID is missing, unreadable or taken also counts as absent, so its Parent
   isn't looked up. If a transcript's gene is absent or has no readable place, its segments are read in
   the transcript's own direction.
 - Of a feature's attributes, only Parent, and a gene's or a transcript's ID and Name, are checked and
   stored. The rest, and the source and score, are only in the original file.
+- A type is taken as written, with no escapes undone. `gene`, `pseudogene` and any that ends in `_gene`
+  are genes. `transcript` and any that ends in `RNA`, `_transcript` or `_gene_segment` are transcripts,
+  even `MRNA`. Curators see each one's `type`, except in releases accepted before it was stored.
+- Any other nine-column line but an `exon` or a `CDS` is skipped: counted by its type, unchecked, and no
+  Parent. It's `unknown_type` instead if its phase isn't `.` (apart from `start_codon` and `stop_codon`),
+  or if it's `gene`, `mRNA`, `transcript`, `exon` or `CDS` but for ASCII case and surrounding spaces. So
+  is any type that isn't 1 to 255 bytes of printable UTF-8. An `unknown_type` line's place is checked.
+- A file may skip 200 types. Only the first line of the 201st is `too_many_types`, and the check goes
+  on. Such lines count as skipped, so a file with nothing else is `no_genes` too.
+- After a line that is exactly `##FASTA`, a line of any length is passed over, unless it holds a tab and
+  doesn't begin with `>` or `#`. Then it's `feature_after_fasta`, even if it's blank, and counts as absent
+  and as one of the 5,000,000 features. Sequence and skipped lines don't count toward those.
+- A file that begins with gzip's signature is checked unpacked, and to its end, even past too many
+  features. Its whole report is line 1 `bad_gzip` if it's damaged, cut short or followed by anything but
+  zeros, or `file_too_large` if it passes 2 GiB before that. What's kept, hashed and counted toward the
+  quota is the bytes that were sent.
