@@ -1,0 +1,2 @@
+
+370930075 18168 32 2 8428

@@ -1,0 +1,1 @@
+ÓÖ²½©ƒ+zÀùG}¿>šÚ.Ÿ¡tù#­ª"0™–ùð
