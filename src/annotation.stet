@@ -21,8 +21,10 @@ pub data Location { sequence: Text, start: Position, end: Position, strand: Stra
 pub data Exon { line: Int, location: Location }
 pub data CodingSegment { line: Int, location: Location, phase: Phase? }
 
+// A `type_name` is as the file has it, and is none in a release from before types were stored.
 pub data Transcript {
   id: Text,
+  type_name: Text? = none,
   name: Text?,
   line: Int,
   location: Location,
@@ -33,6 +35,7 @@ pub data Transcript {
 // Each transcript's exons and coding segments are in reading order.
 pub type Gene {
   pub readonly id: Text,
+  pub readonly type_name: Text? = none,
   pub readonly name: Text?,
   pub readonly line: Int,
   pub readonly location: Location,
@@ -43,11 +46,18 @@ pub type Gene {
 pub Gene is store.Row
 
 // Curators see all of a gene.
-pub Gene is Json
+pub Gene is Json { type_name as "type" }
+pub Transcript is Json { type_name as "type" }
 pub Location is Json
 
-pub fn Gene.new(take id: Text, take name: Text?, line: Int, take location: Location) -> Gene {
-  Gene { id, name, line, location }
+pub fn Gene.new(
+  take id: Text,
+  take type_name: Text?,
+  take name: Text?,
+  line: Int,
+  take location: Location,
+) -> Gene {
+  Gene { id, type_name, name, line, location }
 }
 
 // Counts the gene itself too.
@@ -58,6 +68,7 @@ pub fn Gene.feature_count(self) -> Int {
 // Adds the transcript if it breaks no rule, and otherwise returns what it breaks.
 pub fn Gene.add(edit self, take transcript: Transcript) -> List<Problem> {
   claim @id == old @id and @name == old @name and @line == old @line and @location == old @location
+  claim @type_name == old @type_name
   claim if not result.is_empty() { identical(self, old self) }
   claim if result.is_empty() {
     @transcripts.last() is some(added)

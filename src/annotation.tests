@@ -11,7 +11,7 @@ fn judge(strand: Strand, segments: [(Position, Position, Phase)]) -> List<Text> 
     })
   }
 
-  var gene = Gene("g", none, 0, location)
+  var gene = Gene("g", "gene", none, 0, location)
   found = gene.add(Transcript { id: "t", name: none, line: 1, location, exons: [], coding })
   expect gene.transcripts.size == if found.is_empty() { 1 } else { 0 }
   found.map(problem => "{problem.line} {problem.rule.name}").sorted()

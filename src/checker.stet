@@ -91,7 +91,7 @@ fn next_feature(
 }
 
 // A gene's or a transcript's own line. Its location is none if that's unreadable.
-data Heading { id: Text, name: Text?, line: Int, location: Location? }
+data Heading { id: Text, type_name: Text?, name: Text?, line: Int, location: Location? }
 
 // The exons and coding segments that name one parent.
 data Parts {
@@ -133,11 +133,11 @@ fn Draft.add(edit self, line: Int, take feature: Feature) {
 }
 
 fn Draft.add_heading(edit self, line: Int, take feature: Feature) {
-  Feature { kind, id: given_id, name, parents, location, .. } = take feature
+  Feature { kind, type_name, id: given_id, name, parents, location, .. } = take feature
   id = given_id else return
   if not @ids.add(id) { return @report(line, :duplicate_id) }
 
-  heading = Heading { id, name, line, location }
+  heading = Heading { id, type_name, name, line, location }
   if kind == :gene {
     @genes.push(heading)
   } else if parents is [gene] {
@@ -253,8 +253,9 @@ fn Draft.judge_gene(edit self, heading: Heading) -> Gene? {
     @is_readable() and result is some(made) and features_of(made) + @held() == (old self).held() + 1
   }
 
-  var gene =
-    heading.location.map(location => Gene(heading.id, heading.name, heading.line, location))
+  var gene = heading.location.map(
+    location => Gene(heading.id, heading.type_name, heading.name, heading.line, location)
+  )
   var size = 0
   transcripts = @transcripts.swap_remove(heading.id) else []
   spec all = transcripts
@@ -273,8 +274,8 @@ fn Draft.judge_gene(edit self, heading: Heading) -> Gene? {
         and transcript.location is some(location)
         and not parts.lacks_coding {
       Parts { exons, coding, .. } = take parts
-      Heading { id, name, line, .. } = transcript
-      @problems.append(whole.add(Transcript { id, name, line, location, exons, coding }))
+      Heading { id, type_name, name, line, .. } = transcript
+      @problems.append(whole.add(Transcript { id, type_name, name, line, location, exons, coding }))
     } else {
       @judge_what_is_readable(heading.location, transcript, parts)
     }

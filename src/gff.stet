@@ -4,13 +4,15 @@ import ./annotation { Location, Phase, Position, Strand }
 import ./problems { Rule }
 
 const max_name_bytes = 255
+const transcript_endings: List<Text> = ["RNA", "_transcript", "_gene_segment"]
 
 pub type Kind = gene | transcript | exon | coding
 
-// A part is none if it's absent or unreadable. Only a gene or a transcript has an `id` and a
-// `name`, and only a coding segment has a `phase`.
+// A part is none if it's absent or unreadable. Only a gene or a transcript has a `type_name`, an
+// `id` and a `name`, and only a coding segment has a `phase`.
 pub data Feature {
   kind: Kind? = none,
+  type_name: Text? = none,
   id: Text? = none,
   name: Text? = none,
   parents: List<Text> = [],
@@ -39,17 +41,19 @@ pub fn parse_line(line: [u8]) -> Feature? {
 
   if line.starts_with("#") or line.trim().is_empty() { return none }
 
-  [sequence, _source, kind_column, start, end, _score, strand, phase, attributes] = line.split('\t')
+  [sequence, _source, type_column, start, end, _score, strand, phase, attributes] = line.split('\t')
       .list()
     else return Feature { broken: [:wrong_column_count] }
 
-  var feature = Feature { kind: parse_kind(kind_column) }
+  type_name = parse_type(type_column)
+  var feature = Feature { kind: if type_name is some(name) { kind_of(name) } else { none } }
   feature.read_location(sequence, start, end, strand)
   kind = feature.kind else {
     feature.broken.push(:unknown_type)
     return feature
   }
 
+  if kind is :gene | :transcript { feature.type_name = type_name }
   if kind is :coding {
     feature.phase = parse_phase(phase)
     if feature.phase is none { feature.broken.push(:wrong_phase) }
@@ -59,12 +63,19 @@ pub fn parse_line(line: [u8]) -> Feature? {
   feature
 }
 
-fn parse_kind(column: [u8]) -> Kind? {
-  match try column.utf8() {
-    "gene" => :gene
-    "mRNA" | "transcript" => :transcript
+// A type is taken as it's written, with no escapes undone.
+fn parse_type(column: [u8]) -> Str? {
+  if is_name(column) { column.utf8() } else { none }
+}
+
+fn kind_of(type_name: Str) -> Kind? {
+  match type_name {
     "exon" => :exon
     "CDS" => :coding
+    "gene" | "pseudogene" => :gene
+    "transcript" => :transcript
+    _ if type_name.ends_with("_gene") => :gene
+    _ if transcript_endings.any(ending => type_name.ends_with(ending)) => :transcript
     else => none
   }
 }
@@ -87,8 +98,11 @@ fn parse_phase(column: [u8]) -> Phase? {
 // Undoes GFF3's percent escapes.
 fn parse_name(escaped: [u8]) -> Text? {
   name = try (try escaped.utf8()).percent_decode()
-  is_printable = name.bytes.all(byte => byte >= ' ' and byte != 0x7f)
-  if 1 <= name.size <= max_name_bytes and is_printable { name } else { none }
+  if is_name(name) { name } else { none }
+}
+
+fn is_name(name: [u8]) -> Bool {
+  1 <= name.size <= max_name_bytes and name.all(byte => byte >= ' ' and byte != 0x7f)
 }
 
 fn parse_span(start_column: [u8], end_column: [u8]) -> (Position, Position)? {

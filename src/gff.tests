@@ -13,6 +13,7 @@ test "a gene is read with its escapes undone, and other attributes are ignored" 
   expect parse_line("chr%201\tlab\tgene\t5\t9\t.\t-\t.\tID=g%3B1; Name=Adh 2;Note=100%;odd;")
     == Feature {
       kind: :gene,
+      type_name: "gene",
       id: "g;1",
       name: "Adh 2",
       location: Location { sequence: "chr 1", start: 5, end: 9, strand: :minus },
@@ -36,6 +37,22 @@ test "a feature has nine columns" {
 test "only the spec's kinds of feature are known" {
   expect parse("c . {each("mRNA", "transcript")} 1 9 . + . ID=t;Parent=g").kind == :transcript
   expect broken("c . {each("cds", "five_prime_UTR", "")} 1 9 . + 0 Parent=t") == [:unknown_type]
+}
+
+test "a gene or a transcript is known by its type's ending, and keeps the type as written" {
+  gene = each("gene", "pseudogene", "ncRNA_gene", "_gene", "a%5Fé_gene", "x".repeat(250) + "_gene")
+  expect parse("c . {gene} 1 9 . + . ID=g") is Feature { kind: some(:gene), broken: [], .. }
+  expect parse("c . {gene} 1 9 . + . ID=g").type_name == gene
+
+  transcript = each("transcript", "RNA", "MRNA", "lnc_RNA", "primary_transcript", "V_gene_segment")
+  expect parse("c . {transcript} 1 9 . + . ID=t;Parent=g").kind == :transcript
+  expect parse("c . {transcript} 1 9 . + . ID=t;Parent=g").type_name == transcript
+}
+
+test "a type is 1 to 255 bytes of printable UTF-8, whatever its ending" {
+  start = each(concat(["x".repeat(255)]), [0x01], [0x7f], [0xff])
+  line = concat(["c\t.\t", start, each("_gene", "RNA", "x"), "\t1\t9\t.\t+\t.\tID=g"])
+  expect parse_line(line)?.broken == [:unknown_type]
 }
 
 test "coordinates are in order and in range" {

@@ -25,6 +25,7 @@ pub const max_line_bytes = 300
 // One line of a file.
 pub data Row {
   kind: Kind,
+  type_name: Text = "",  // An exon and a CDS don't use this.
   id: Text? = none,
   name: Text? = none,
   parents: List<Text> = [],
@@ -39,8 +40,7 @@ pub data Row {
 fn Row.text(self) -> Text {
   kind = match @kind {
     :comment => return ["", "# a note", "###"][@phase]
-    :gene => "gene"
-    :mrna => ["mRNA", "transcript"][@start % 2]
+    :gene | :mrna => @type_name[..]
     :exon => "exon"
     :cds => "CDS"
   }
@@ -240,6 +240,7 @@ fn shown(lines: [Line], line: Line, gene_strand: Str) -> Text {
   var fields = List<Text>()
   if row.kind is :gene | :mrna {
     if row.id is some(id) { fields.push(`"id":` + json.quote(id)) }
+    fields.push(`"type":` + json.quote(row.type_name))
     if row.name is some(name) { fields.push(`"name":` + json.quote(name)) }
   }
 
@@ -274,6 +275,7 @@ pub fn sound_release(edit rng: random.Rng, gene_count: Int) -> List<Row> {
     id = "g/{g};é"
     gene = Row {
       kind: :gene,
+      type_name: any_of(edit rng, ["gene", "pseudogene", "ncRNA_gene", "Odd 1%_gene"]),
       id,
       name: any_name(edit rng),
       sequence: "chr{rng.below(2)}",
@@ -286,7 +288,8 @@ pub fn sound_release(edit rng: random.Rng, gene_count: Int) -> List<Row> {
       sharers = List.filled_by(1 + rng.below(2), i => "t{g},{t},{i}")
       for sharer in sharers {
         mrna = Row { ..gene, kind: :mrna, id: sharer, name: any_name(edit rng), parents: [id] }
-        rows.push(Row { ..mrna, start: 5 + rng.below(10), end: 35 + rng.below(10) })
+        type_name = any_of(edit rng, transcript_types)
+        rows.push(Row { ..mrna, type_name, start: 5 + rng.below(10), end: 35 + rng.below(10) })
       }
 
       transcripts.extend(sharers)
@@ -301,6 +304,12 @@ pub fn sound_release(edit rng: random.Rng, gene_count: Int) -> List<Row> {
 
   rows
 }
+
+const transcript_types: List<Text> = [
+  "mRNA", "transcript", "lnc_RNA", "tRNA", "pseudogenic_transcript", "C_gene_segment",
+]
+
+fn any_of(edit rng: random.Rng, choices: [Text]) -> Text { choices[rng.below(choices.size)] }
 
 fn any_name(edit rng: random.Rng) -> Text? {
   if rng.below(3) == 0 { none } else { "Adh {rng.below(3)}" }

@@ -7,7 +7,7 @@ pub table Rule       | explanation: Str {
   line_too_long      | "A line may take at most 1 MiB."
   wrong_column_count | "A feature must have nine columns, separated by tabs."
   bad_sequence       | "A sequence's name must be 1 to 255 bytes of printable UTF-8."
-  unknown_type       | "The type must be gene, mRNA, transcript, exon or CDS."
+  unknown_type       | "The type must be a kind of gene or transcript, exon or CDS."
   bad_coordinates    | "The start and end must be whole numbers from 1 to 10^12, with the start no greater."
   bad_strand         | "The strand must be + or -."
   bad_attribute      | "ID, Name and Parent must be given at most once, as 1 to 255 bytes of printable UTF-8."

@@ -37,7 +37,9 @@ data Release is Json {
   sha256: Text,
 }
 
-data GeneView is Json { id: Text, name: Text?, location: Location, transcript_count: Int }
+data GeneView { id: Text, type_name: Text?, name: Text?, location: Location, transcript_count: Int }
+GeneView is Json { type_name as "type" }
+
 data Found is Json { release: Release, gene: GeneView }
 
 fn as_release(state: State, id: Str, upload: Upload) -> Release? {
@@ -53,8 +55,8 @@ fn find_release(state: State, id: Str) -> Release? {
 }
 
 fn view_of(id: Str, summary: Summary) -> GeneView {
-  Summary { name, location, transcript_count, .. } = summary
-  GeneView { id, name, location, transcript_count }
+  Summary { type_name, name, location, transcript_count, .. } = summary
+  GeneView { id, type_name, name, location, transcript_count }
 }
 
 // The newest comes first.

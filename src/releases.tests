@@ -171,3 +171,17 @@ test "only curators browse" {
     }
   })
 }
+
+test "a curator sees each gene's and transcript's type, in a list, a search and in full" {
+  with_server(() => {
+    cy = add_curator("cy").client
+    file = sound_file().replace("gene", "ncRNA_gene").replace("mRNA", "lnc_RNA")
+    id = add_lab("ann").new_key().submit("v1", file).text_at("id")
+    expect cy.get("/releases/{id}/genes").text_at("items.0.type") == "ncRNA_gene"
+    expect cy.get("/genes?name=Adh").text_at("items.0.gene.type") == "ncRNA_gene"
+    for gene in [cy.get("/releases/{id}/genes/g1"), read_gene(cy, id, "g1")] {
+      expect gene.text_at("type") == "ncRNA_gene"
+        and gene.text_at("transcripts.0.type") == "lnc_RNA"
+    }
+  })
+}

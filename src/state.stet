@@ -73,7 +73,14 @@ pub UploadIndexes is store.Indexes<Text, Upload> {
 
 // What a list shows of a gene. A whole gene can take megabytes, so a walk over those could run out
 // of memory.
-pub data Summary { name: Text?, location: Location, transcript_count: Int, feature_count: Int }
+pub data Summary {
+  type_name: Text? = none,
+  name: Text?,
+  location: Location,
+  transcript_count: Int,
+  feature_count: Int,
+}
+
 pub data SummaryIndexes { id_or_name: store.Index<Text> }
 
 pub SummaryIndexes is store.Indexes<(Text, Text), Summary> {
@@ -104,6 +111,7 @@ pub fn State.is_checking(self, upload: Str) -> Bool {
 pub fn State.put_gene(edit self, upload: Str, gene: Gene) {
   @genes.put((upload, gene.id), gene)
   @summaries.put((upload, gene.id), Summary {
+    type_name: gene.type_name,
     name: gene.name,
     location: gene.location,
     transcript_count: gene.transcripts.size,

@@ -35,7 +35,12 @@ fn State.set(
 }
 
 fn State.add_gene(edit self, id: Str) {
-  @put_gene("u", Gene(id, none, 1, Location { sequence: "c", start: 1, end: 9, strand: :plus }))
+  @put_gene("u", Gene(id, "gene", none, 1, Location {
+    sequence: "c",
+    start: 1,
+    end: 9,
+    strand: :plus,
+  }))
 }
 
 // Returns whether the rules allow this edit of a State with one upload, which has one gene.
