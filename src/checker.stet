@@ -9,14 +9,16 @@ import ./problems { Problem, Rule }
 part checker_claims
 
 // These bound a check's memory and a stored gene's size. The explanations in problems.stet give the
-// same numbers. A line counts as a feature once for each of its parents.
+// same numbers. A line counts as a feature once for each of its parents, unless it's skipped.
 pub data Limits {
   features: Size = 5_000_000,
   features_per_gene: Size = 50_000,
   line_bytes: Size = 1 << 20,
+  skipped_types: Size = 200,
 }
 
-pub type Verdict = sound(List<Gene>) | faulty(List<Problem>)
+// `skipped` has the number of lines of each type that isn't stored.
+pub type Verdict = sound(genes: List<Gene>, skipped: Map<Text, Int>) | faulty(List<Problem>)
 
 const byte_order_mark: [u8] = [0xef, 0xbb, 0xbf]
 
@@ -29,14 +31,14 @@ pub fn check(
 ) -> Verdict {
   // A file is accepted only if `next_feature` had no more, none had a fault, and its genes hold as
   // many features as were read.
-  claim if succeeds and result is :sound(_) { last next_feature returned none }
-  claim if succeeds and result is :sound(_) {
+  claim if succeeds and result is :sound(_, _) { last next_feature returned none }
+  claim if succeeds and result is :sound(_, _) {
     every next_feature(_, _) returned line {
       if line is some(it) { it.broken.is_empty() }
     }
   }
 
-  claim if succeeds and result is :sound(genes) {
+  claim if succeeds and result is :sound(genes, _) {
     features_in(genes) == next_feature.calls.sum(call => times_stored(call.result else none))
   }
 
@@ -53,7 +55,7 @@ pub fn check(
       source()
     }) else break
 
-    features += max(feature.parents.size, 1)
+    if feature.kind != :skipped { features += max(feature.parents.size, 1) }
     if features > limits.features {
       // No gene can be judged, since the rest of it may be further on.
       return :faulty(draft.problems + [Problem { line: lines.number, rule: :too_many_features }])
@@ -62,7 +64,10 @@ pub fn check(
     draft.add(lines.number, feature)
   }
 
-  if features == 0 { return :faulty([Problem { line: 1, rule: :no_genes }]) }
+  if features == 0 {
+    return :faulty([Problem { line: 1, rule: :no_genes }] + draft.problems)
+  }
+
   draft.judge(pause)
 }
 
@@ -110,6 +115,7 @@ type Draft {
   transcripts: Map<Text, List<Heading>> = Map(),  // by gene
   strays: List<Heading> = [],                     // Transcripts that don't name exactly one gene.
   parts: Map<Text, Parts> = Map(),                // by transcript
+  skipped: Map<Text, Int> = Map(),                // by type
   problems: List<Problem> = [],
 }
 
@@ -129,7 +135,16 @@ fn Draft.add(edit self, line: Int, take feature: Feature) {
   match feature.kind else return {
     :gene | :transcript => @add_heading(line, feature)
     :exon | :coding => @add_part(line, feature)
+    :skipped => @count_skipped(line, feature.type_name else return)
   }
+}
+
+// Counting ends with the first type that's one too many, so no later one is reported.
+fn Draft.count_skipped(edit self, line: Int, type_name: Str) {
+  if @skipped.size > @limits.skipped_types { return }
+
+  @skipped.increment(type_name)
+  if @skipped.size > @limits.skipped_types { @report(line, :too_many_types) }
 }
 
 fn Draft.add_heading(edit self, line: Int, take feature: Feature) {
@@ -175,8 +190,8 @@ fn Draft.add_part(edit self, line: Int, feature: Feature) {
 }
 
 fn Draft.judge(edit self, pause: fn() fails error.Error) -> Verdict {
-  claim if succeeds and result is :sound(_) { (old @problems).is_empty() }
-  claim if succeeds and result is :sound(whole) and (old self).is_readable() {
+  claim if succeeds and result is :sound(_, _) { (old @problems).is_empty() }
+  claim if succeeds and result is :sound(whole, _) and (old self).is_readable() {
     features_in(whole) == (old self).held()
   }
 
@@ -196,7 +211,7 @@ fn Draft.judge(edit self, pause: fn() fails error.Error) -> Verdict {
   @judge_strays(pause)
   @report_orphaned_parts()
 
-  if @problems.is_empty() { return :sound(genes) }
+  if @problems.is_empty() { return :sound(genes, @skipped) }
   problems.put_in_order(edit @problems)
   :faulty(replace(edit @problems, []))
 }

@@ -32,7 +32,7 @@ test "children may come first, and a part may be shared" {
     mrna,
     gene,
   ]
-  :sound([only]) =
+  :sound([only], _) =
     check_text(lines.join(each("\n", "\r\n")).replace(" ", "\t")) else panic("one gene")
   expect only.id == "g" and only.line == 7
   expect only.transcripts.map(transcript => transcript.id) == ["u", "t"]
@@ -41,6 +41,24 @@ test "children may come first, and a part may be shared" {
 
 test "a file needs a gene" {
   expect report([each("", "##gff-version 3")]) == ["1 no_genes"]
+  expect report(["#", other("chromosome")]) == ["1 no_genes"]
+}
+
+fn other(type_name: Str) -> Text { "c . {type_name} 1 9 . . . ID=x" }
+
+test "skipped lines are counted by type, and aren't features" {
+  lines = [other("b"), gene, other("a"), other("b"), other("B")]
+  :sound(_, skipped) =
+    check_text(lines.join("\n").replace(" ", "\t"), Limits { features: 1 }) else panic("it's sound")
+  expect skipped == Map.of_pairs([("a", 1), ("b", 2), ("B", 1)])
+}
+
+test "only the first type that's one too many is reported, and the check goes on" {
+  limits = Limits { skipped_types: 2 }
+  others = ["a", "b", "a", "c", "c", "d"].map(name => other(name))
+  expect report(others[..3] + [gene], limits).is_empty()
+  expect report(others + [gene, gene], limits) == ["4 too_many_types", "8 duplicate_id"]
+  expect report(others, limits) == ["1 no_genes", "4 too_many_types"]
 }
 
 test "no directive ends the check" {

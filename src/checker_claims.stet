@@ -10,7 +10,7 @@ spec fn features_in(genes: [Gene]) -> Int { genes.sum(gene => features_of(gene))
 // An exon or a coding segment is stored under each of its parents.
 spec fn times_stored(line: Feature?) -> Int {
   feature = line else return 0
-  max(feature.parents.size, 1)
+  if feature.kind == :skipped { 0 } else { max(feature.parents.size, 1) }
 }
 
 // The features that haven't yet been put in a Gene.

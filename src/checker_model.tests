@@ -31,12 +31,13 @@ fn compare_one_file(edit rng: random.Rng) -> List<Text> {
     features: 1 + rng.below(500),
     features_per_gene: 1 + rng.below(200),
     line_bytes: model.max_line_bytes,
+    skipped_types: 1 + rng.below(12),
   }
 
-  expected = model.report(rows, limits.features, limits.features_per_gene)
+  expected = model.report(rows, limits.features, limits.features_per_gene, limits.skipped_types)
   match verdict_on(edit rng, rows, limits) {
-    :sound(genes) => {
-      expect expected.is_empty()
+    :sound(genes, skipped) => {
+      expect expected.is_empty() and skipped == model.skipped(rows)
       expect genes.map(gene => (gene.id, json.encode(gene))) == model.genes(rows)
     }
     :faulty(found) => {
@@ -76,11 +77,11 @@ test "in a sound file, an unreadable place or phase is blamed on no other line" 
     if row.kind is :comment or (flaw is :phase and row.kind is not :cds) { continue }
     if rng.below(4) != 0 { continue }
     row.flaws.push(flaw)
-    spoiled.push(at + 1)
+    if row.kind is not :other { spoiled.push(at + 1) }
   }
 
   blamed = match verdict_on(edit rng, rows) {
-    :sound(_) => []
+    :sound(_, _) => []
     :faulty(found) => found.map(it => Int(it.line))
   }
 

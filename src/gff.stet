@@ -4,12 +4,14 @@ import ./annotation { Location, Phase, Position, Strand }
 import ./problems { Rule }
 
 const max_name_bytes = 255
+const basic_types: List<Text> = ["gene", "mRNA", "transcript", "exon", "CDS"]
 const transcript_endings: List<Text> = ["RNA", "_transcript", "_gene_segment"]
 
-pub type Kind = gene | transcript | exon | coding
+// A feature that's `skipped` is only counted, and has nothing but its `type_name`.
+pub type Kind = gene | transcript | exon | coding | skipped
 
-// A part is none if it's absent or unreadable. Only a gene or a transcript has a `type_name`, an
-// `id` and a `name`, and only a coding segment has a `phase`.
+// A part is none if it's absent or unreadable. An exon or a coding segment has no `type_name`, `id`
+// or `name`, and only a coding segment has a `phase`.
 pub data Feature {
   kind: Kind? = none,
   type_name: Text? = none,
@@ -21,9 +23,9 @@ pub data Feature {
   broken: List<Rule> = [],
 }
 
-// Whether it has all that's needed to store it.
+// Whether it has all that's needed to store it, or to count it.
 pub spec fn Feature.is_complete(self) -> Bool {
-  @location is not none and @kind is some(kind) and @has_attributes_for(kind)
+  @kind is some(kind) and (kind is :skipped or @location is not none) and @has_attributes_for(kind)
 }
 
 spec fn Feature.has_attributes_for(self, kind: Kind) -> Bool {
@@ -31,6 +33,7 @@ spec fn Feature.has_attributes_for(self, kind: Kind) -> Bool {
     :gene => @id is not none and @parents.is_empty()
     :transcript => @id is not none and @parents.size == 1
     :exon | :coding => not @parents.is_empty()
+    :skipped => @type_name is not none
   }
 }
 
@@ -46,14 +49,16 @@ pub fn parse_line(line: [u8]) -> Feature? {
     else return Feature { broken: [:wrong_column_count] }
 
   type_name = parse_type(type_column)
-  var feature = Feature { kind: if type_name is some(name) { kind_of(name) } else { none } }
+  var feature = Feature { kind: if type_name is some(name) { kind_of(name, phase) } else { none } }
+  if feature.kind is some(:gene | :transcript | :skipped) { feature.type_name = type_name }
+  if feature.kind is some(:skipped) { return feature }
+
   feature.read_location(sequence, start, end, strand)
   kind = feature.kind else {
     feature.broken.push(:unknown_type)
     return feature
   }
 
-  if kind is :gene | :transcript { feature.type_name = type_name }
   if kind is :coding {
     feature.phase = parse_phase(phase)
     if feature.phase is none { feature.broken.push(:wrong_phase) }
@@ -68,7 +73,7 @@ fn parse_type(column: [u8]) -> Str? {
   if is_name(column) { column.utf8() } else { none }
 }
 
-fn kind_of(type_name: Str) -> Kind? {
+fn kind_of(type_name: Str, phase: [u8]) -> Kind? {
   match type_name {
     "exon" => :exon
     "CDS" => :coding
@@ -76,8 +81,15 @@ fn kind_of(type_name: Str) -> Kind? {
     "transcript" => :transcript
     _ if type_name.ends_with("_gene") => :gene
     _ if transcript_endings.any(ending => type_name.ends_with(ending)) => :transcript
-    else => none
+    _ if may_be_mistyped(type_name, phase) => none
+    else => :skipped
   }
+}
+
+// Skipping a line that was meant to be checked would hide its faults.
+fn may_be_mistyped(type_name: Str, phase: [u8]) -> Bool {
+  (phase != "." and type_name is not "start_codon" | "stop_codon")
+    or basic_types.any(basic => type_name.trim().equals_no_case_ascii(basic))
 }
 
 fn parse_position(column: [u8]) -> Position? { Position.of(try Int.of(try column.to_u64())) }
@@ -130,7 +142,7 @@ fn Feature.read_location(
 
 // Attributes that aren't stored aren't checked. They stay in the original file.
 fn Feature.read_attributes(edit self, kind: Kind, column: [u8]) {
-  proved require @parents.is_empty()
+  proved require @parents.is_empty() and kind is not :skipped
   claim @kind == old @kind and @location == old @location
   claim if @broken.is_empty() { (old @broken).is_empty() and @has_attributes_for(kind) }
 
@@ -172,6 +184,7 @@ fn Feature.read_attributes(edit self, kind: Kind, column: [u8]) {
     :gene => not has_parent
     :transcript => has_parent and @parents.size <= 1
     :exon | :coding => has_parent
+    :skipped => true
   }
 
   if not has_right_parents { @broken.push(:wrong_parent_count) }

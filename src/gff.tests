@@ -34,9 +34,27 @@ test "a feature has nine columns" {
     == [:wrong_column_count]
 }
 
-test "only the spec's kinds of feature are known" {
+test "a line that may be a mistyped gene, transcript, exon or CDS isn't skipped" {
   expect parse("c . {each("mRNA", "transcript")} 1 9 . + . ID=t;Parent=g").kind == :transcript
   expect broken("c . {each("cds", "five_prime_UTR", "")} 1 9 . + 0 Parent=t") == [:unknown_type]
+  expect broken("c . {each("CSD", "Start_codon")} 1 9 . + {each("2", "", "..")} .")
+    == [:unknown_type]
+
+  type_name = each("Gene", "mrna", "mRNA ", " transcript", "EXON", "cds", "  CDS ", "")
+  expect parse_line("c\t.\t{type_name}\t1\t9\t.\t+\t.\t.")?.broken == [:unknown_type]
+}
+
+test "any other feature is skipped, and nothing but its type is read" {
+  (type_name, phase) = each(
+    ("chromosome", "."),
+    ("Pseudogene", "."),
+    ("gene_segment", "."),
+    ("lnc_rna", "."),
+    ("start_codon", "0"),
+    ("stop_codon", "x"),
+  )
+  expect parse(" . {type_name} 9 x . ? {phase} ID=%;Parent=")
+    == Feature { kind: :skipped, type_name }
 }
 
 test "a gene or a transcript is known by its type's ending, and keeps the type as written" {
@@ -96,6 +114,7 @@ test "a line without faults has all that its kind needs" (kind: Kind, attributes
     :transcript => "mRNA"
     :exon => "exon"
     :coding => "CDS"
+    :skipped => "start_codon"
   }
 
   line = concat([
@@ -105,7 +124,7 @@ test "a line without faults has all that its kind needs" (kind: Kind, attributes
   feature = parse_line(line) else panic("it's a feature")
   if not feature.broken.is_empty() { return }
 
-  expect feature.location is not none
+  expect (feature.location is none) == (kind is :skipped)
   expect (feature.id is not none) == (kind is :gene | :transcript)
-  expect feature.parents.is_empty() == (kind is :gene)
+  expect feature.parents.is_empty() == (kind is :gene | :skipped)
 }

@@ -32,7 +32,7 @@ fn check(id: Str, upload: Upload) {
 
   var file = working_copies.open(upload.working_copy)
   match take checker.check(() => file.next(), pause) {
-    :sound(genes) => accept(id, genes)
+    :sound(genes, skipped) => accept(id, genes, skipped)
     :faulty(found) => reject(id, upload.lab, found)
   }
 }
@@ -41,7 +41,7 @@ fn pause() {
   if not tasks.yield_now() { fail error.unavailable("the check was stopped") }
 }
 
-fn accept(id: Str, genes: [Gene]) {
+fn accept(id: Str, genes: [Gene], skipped: Map<Text, Int>) {
   var from = 0, features = 0
   for at, gene in genes {
     features += gene.feature_count()
@@ -55,7 +55,7 @@ fn accept(id: Str, genes: [Gene]) {
   gene_count = genes.size
   database.change(rules.no_caller(), (state, tx) => {
     some(:checking(original)) = state.uploads.get(id)?.status else fail already_decided()
-    decide(edit state, id, :accepted(Acceptance { original, gene_count, at: tx.now }))
+    decide(edit state, id, :accepted(Acceptance { original, gene_count, skipped, at: tx.now }))
   })
 }
 

@@ -3,7 +3,7 @@
 import json
 import random
 
-pub type Kind = comment | gene | mrna | exon | cds
+pub type Kind = comment | gene | mrna | exon | cds | other
 
 // A way to make part of a line unreadable, and the rule that it breaks.
 pub table Flaw | rule: Str {
@@ -40,7 +40,7 @@ pub data Row {
 fn Row.text(self) -> Text {
   kind = match @kind {
     :comment => return ["", "# a note", "###"][@phase]
-    :gene | :mrna => @type_name[..]
+    :gene | :mrna | :other => @type_name[..]
     :exon => "exon"
     :cds => "CDS"
   }
@@ -56,14 +56,23 @@ fn Row.text(self) -> Text {
     tags.push(@write(:parent, "Parent={parents}", "Parent=%0A"))
   }
 
+  // A UTR is a mistyped CDS if it has a phase, and these others are mistyped even without one.
+  is_misspelled = @flaws.has(:kind) and @start % 2 == 0
+  mistyped = if is_misspelled { ["cds", " exon", "Gene", ""][@end % 4] } else { "five_prime_UTR" }
+  has_phase = if @flaws.has(:kind) {
+    not is_misspelled
+  } else {
+    not @flaws.has(:phase) and (@kind is not :other or @type_name.ends_with("_codon"))
+  }
+
   [
     @write(:sequence, @sequence, ""),
     @write(:columns, "lab", "a\tlab"),
-    @write(:kind, kind, "five_prime_UTR"),
+    @write(:kind, kind, mistyped),
     @write(:coordinates, "{@start}\t{@end}", "{@end + 1}\t{@start}"),
     @write(:length, ".", "0".repeat(max_line_bytes)),
     @write(:strand, @strand, "?"),
-    @write(:phase, "{@phase}", "."),
+    if has_phase { "{@phase}" } else { "." },
     tags.join(";"),
   ].join("\t")
 }
@@ -98,10 +107,16 @@ fn Line.place(self, strand: Str) -> (Int, Int) {
 // A line's number, and the name of a rule that it breaks.
 pub type Fault = (Int, Text)
 
-pub fn report(rows: [Row], max_features: Int, max_per_gene: Int) -> List<Fault> {
-  var found = Set<Fault>(), present = List<Line>(), features = 0
+pub fn report(rows: [Row], max_features: Int, max_per_gene: Int, max_types: Int) -> List<Fault> {
+  var found = Set<Fault>(), present = List<Line>(), features = 0, types = Set<Text>()
   for line in numbered(rows).filter(line => line.row.kind is not :comment) {
     row = line.row.as_read()
+    if row?.kind == :other {
+      is_new = types.add(line.row.type_name)
+      if is_new and types.size == max_types + 1 { found.add((line.number, "too_many_types")) }
+      continue
+    }
+
     features += max(Set.of(row?.parents else []).size, 1)
     if features > max_features {
       found.add((line.number, "too_many_features"))
@@ -121,7 +136,7 @@ pub fn report(rows: [Row], max_features: Int, max_per_gene: Int) -> List<Fault> 
     present.push(Line { number: line.number, row: readable })
   }
 
-  if features == 0 { return [(1, "no_genes")] }
+  if features == 0 { found.add((1, "no_genes")) }
   for line in present { found.extend(family_faults(present, line, max_per_gene)) }
   found.keys().sorted()
 }
@@ -172,7 +187,7 @@ fn find(lines: [Line], kind: Kind, id: Str) -> Row? {
 fn family_faults(lines: [Line], line: Line, max_per_gene: Int) -> List<Fault> {
   Line { number, row } = line
   match row.kind {
-    :comment => []
+    :comment | :other => []
     :gene => {
       transcripts = children(lines, row, :mrna).filter(it => it.row.parents.size == 1)
       parts =
@@ -234,6 +249,12 @@ pub fn genes(rows: [Row]) -> List<(Text, Text)> {
   })
 }
 
+// Counts a sound file's skipped lines by type.
+pub fn skipped(rows: [Row]) -> Map<Text, Int> {
+  others = rows.filter(row => row.kind is :other).map(row => row.type_name)
+  Map.of(others, name => (name, others.count(it => it == name)))
+}
+
 // Returns a feature as JSON, with all that's under it.
 fn shown(lines: [Line], line: Line, gene_strand: Str) -> Text {
   Line { number, row } = line
@@ -283,6 +304,11 @@ pub fn sound_release(edit rng: random.Rng, gene_count: Int) -> List<Row> {
     }
 
     rows.push(gene)
+    for _ in 0..rng.below(3) {
+      type_name = any_of(edit rng, ["region", "three_prime_UTR", "start_codon", "stop_codon"])
+      rows.push(Row { ..gene, kind: :other, type_name, id: any_of(edit rng, [id, "other"]) })
+    }
+
     for t in 0..rng.below(3) {
       // A second transcript may share all of the first one's coding segments.
       sharers = List.filled_by(1 + rng.below(2), i => "t{g},{t},{i}")

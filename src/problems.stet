@@ -7,7 +7,8 @@ pub table Rule       | explanation: Str {
   line_too_long      | "A line may take at most 1 MiB."
   wrong_column_count | "A feature must have nine columns, separated by tabs."
   bad_sequence       | "A sequence's name must be 1 to 255 bytes of printable UTF-8."
-  unknown_type       | "The type must be a kind of gene or transcript, exon or CDS."
+  unknown_type       | "The type must be 1 to 255 bytes of printable UTF-8, and can't be skipped if its spelling or phase suggests a mistyped gene, transcript, exon or CDS."
+  too_many_types     | "A release may skip at most 200 different types."
   bad_coordinates    | "The start and end must be whole numbers from 1 to 10^12, with the start no greater."
   bad_strand         | "The strand must be + or -."
   bad_attribute      | "ID, Name and Parent must be given at most once, as 1 to 255 bytes of printable UTF-8."

@@ -33,6 +33,7 @@ data Release is Json {
   lab_name: Text,
   accepted_at: Moment,
   gene_count: Int,
+  skipped: Map<Text, Int>,
   size: Int,
   sha256: Text,
 }
@@ -46,7 +47,17 @@ fn as_release(state: State, id: Str, upload: Upload) -> Release? {
   Upload { lab, release: name, size, sha256, status, .. } = upload
   :accepted(how) = status else return none
   lab_name = state.labs.get(lab)?.name else panic("a lab is never removed")
-  Release { id, name, lab, lab_name, accepted_at: how.at, gene_count: how.gene_count, size, sha256 }
+  Release {
+    id,
+    name,
+    lab,
+    lab_name,
+    accepted_at: how.at,
+    gene_count: how.gene_count,
+    skipped: how.skipped,
+    size,
+    sha256,
+  }
 }
 
 // Every read of a gene has to go through this, since an import that's under way has rows too.

@@ -27,7 +27,13 @@ fn is_release_name(name: Str) -> Bool {
   1 <= name.size <= 100 and name.bytes.all(byte => release_name_letters.has(byte))
 }
 
-pub data Acceptance { original: File, gene_count: Int, at: Moment }
+pub data Acceptance {
+  original: File,
+  gene_count: Int,
+  skipped: Map<Text, Int> = Map(),  // The number of lines of each type that wasn't stored.
+  at: Moment,
+}
+
 pub data Rejection { report: File, problem_count: Int, at: Moment }
 
 // `failed` means that the service couldn't finish the check, through no fault of the file. The file

@@ -33,6 +33,7 @@ fn with_old_data(scene: fn(Pipeline)) {
 test "a release that an earlier build accepted reads as it did" {
   with_old_data(key => {
     admin = log_in("root")
+    expect admin.get("/releases/{r7}").json_at("skipped") == "\{}"
     expect admin.get("/releases/{r7}/genes").json_at("items")
       == `[{"id":"gene1","name":"Adh",`
         + `"location":{"sequence":"2L","start":1000,"end":2000,"strand":"plus"},"transcript_count":1}]`
@@ -54,5 +55,6 @@ test "a release that an earlier build accepted reads as it did" {
 
     retry = key.upload("r7", example.utf8_lossy())
     expect retry.status() == 200 and retry.text_at("id") == r7
+    expect retry.json_at("skipped") == "\{}"
   })
 }

@@ -44,6 +44,7 @@ data UploadView is Json {
   status: StatusView = :checking,
   decided_at: Moment? = none,
   gene_count: Int? = none,
+  skipped: Map<Text, Int>? = none,
   problem_count: Int? = none,
 }
 
@@ -60,6 +61,7 @@ fn view_of(id: Str, upload: Upload) -> UploadView {
       status: :accepted,
       decided_at: how.at,
       gene_count: how.gene_count,
+      skipped: how.skipped,
     }
     :rejected(how) => UploadView {
       ..view,

@@ -1,0 +1,116 @@
+// Releases as pipelines write them, from the upload to what a lab and a curator see.
+import server/scenarios { Reply, TestClient }
+import ./scenes { add_curator, add_lab, gff, Pipeline, with_server }
+
+with scenarios
+
+// Spaces stand for tabs.
+const release: List<Text> = [
+  "##gff-version 3",
+  "2L lab chromosome 1 9000 . . . ID=2L",
+  "2L lab gene 1000 2000 . + . ID=g1;Name=Adh",
+  "2L lab mRNA 1000 2000 . + . ID=t1;Parent=g1",
+  "2L lab five_prime_UTR 1000 1099 . + . Parent=t1",
+  "2L lab start_codon 1100 1102 . + 0 Parent=t1",
+  "2L lab CDS 1100 1199 . + 0 Parent=t1",
+  "2L lab CDS 1500 1699 . + 2 Parent=t1",
+  "2L lab ncRNA_gene 3000 3500 . - . ID=g2",
+  "2L lab lnc_RNA 3000 3500 . - . ID=t2;Parent=g2",
+  "2L lab exon 3000 3500 . - . Parent=t2",
+]
+
+pub fn pipeline_file() -> Text { release[0] + "\n" + gff(release[1..]) }
+
+fn with_change(line: Int, from: Str, to: Str) -> Text {
+  var lines = release
+  expect lines[line - 1].contains(from)
+  lines[line - 1] = lines[line - 1].replace(from, to)
+  gff(lines)
+}
+
+// Returns each row's line and rule, or no rows if the upload was accepted.
+fn report_of(key: Pipeline, sent: Reply) -> List<Text> {
+  if key.outcome_of(sent).text_at("status") == "accepted" { return [] }
+
+  rows = key.client.get("/uploads/{sent.text_at("id")}/report").body
+    .lines()[1..]
+    .map(row => row.split('\t').list())
+  rows.map(row => "{row[0]} {row[1]}")
+}
+
+fn expect_report(file: Str, expected: [Text]) {
+  with_server(() => {
+    key = add_lab("ann").new_key()
+    expect report_of(key, key.upload("v1", file)) == expected
+  })
+}
+
+fn expect_whole_release(curator: TestClient, outcome: Reply) {
+  id = outcome.text_at("id")
+  for shown in [outcome, curator.get("/releases/{id}")] {
+    expect shown.int_at("gene_count") == 2
+    expect shown.json_at("skipped") == `{"chromosome":1,"five_prime_UTR":1,"start_codon":1}`
+  }
+
+  expect curator.get("/releases/{id}/genes").text_at("items.1.type") == "ncRNA_gene"
+  expect curator.get("/genes?name=g2").text_at("items.0.gene.type") == "ncRNA_gene"
+  expect curator.get("/releases/{id}/genes/g1").int_at("transcripts.0.coding.size") == 2
+
+  gene = curator.get("/releases/{id}/genes/g2")
+  expect gene.text_at("type") == "ncRNA_gene" and gene.text_at("transcripts.0.type") == "lnc_RNA"
+  expect gene.int_at("transcripts.0.exons.size") == 1
+  expect gene.int_at("transcripts.0.coding.size") == 0
+}
+
+test "a pipeline's release is accepted, and shows what was skipped" {
+  with_server(() => {
+    file = pipeline_file().replace("\n", each("\n", "\r\n"))
+    expect_whole_release(add_curator("cy").client, add_lab("ann").new_key().submit("v1", file))
+  })
+}
+
+test "only an accepted upload shows `skipped`, even if it's empty" {
+  with_server(() => {
+    key = add_lab("ann").new_key()
+    expect key.submit("v1", scenes.sound_file()).json_at("skipped") == "\{}"
+    expect not key.submit("v2", with_change(8, "CDS", "CSD")).contains("skipped")
+  })
+}
+
+test "a mistyped coding segment is known by its phase" {
+  expect_report(with_change(8, "CDS", "CSD"), ["4 incomplete_codon", "8 unknown_type"])
+}
+
+test "a mistyped coding segment is known by its spelling" {
+  expect_report(with_change(5, "five_prime_UTR", "cds"), ["5 unknown_type"])
+}
+
+test "a non-coding gene's coding segment has to nest too" {
+  expect_report(with_change(11, "exon 3000 3500 . - .", "CDS 3400 3600 . - 0"), ["11 outside_gene"])
+}
+
+test "a skipped line can't be a Parent" {
+  expect_report(with_change(11, "t2", "2L"), ["11 unknown_parent"])
+}
+
+test "a skipped line's attributes aren't checked" {
+  expect_report(with_change(5, "Parent=t1", "ID=g1;Parent=nobody"), [])
+}
+
+test "a file whose features are all skipped has no genes" {
+  expect_report(gff(release[..2]), ["1 no_genes"])
+}
+
+fn file_of_types(count: Size) -> Text {
+  others = List.filled_by(count, i => release[1].replace("chromosome", "x{i + 1}"))
+  gff([release[2]]) + gff(others)
+}
+
+test "a file may skip 200 types" {
+  with_server(() => {
+    key = add_lab("ann").new_key()
+    skipped = key.submit("v1", file_of_types(200)).json_at("skipped")
+    expect skipped == "\{{List.filled_by(200, i => "\"x{i + 1}\":1").join(",")}}"
+    expect report_of(key, key.upload("v2", file_of_types(202))) == ["202 too_many_types"]
+  })
+}
