@@ -1,9 +1,9 @@
 // Checks a whole file. Its lines may come in any order, so they're all gathered before any gene is
 // judged. Only what would be stored is held in memory, and not the file's text.
 import error
-import streams
 import ./annotation { CodingSegment, Exon, Gene, Location, Transcript }
 import ./gff { Feature }
+import ./lines
 import ./problems { Problem, Rule }
 
 part checker_claims
@@ -42,7 +42,7 @@ pub fn check(
     features_in(genes) == next_feature.calls.sum(call => times_stored(call.result else none))
   }
 
-  var draft = Draft { limits }, lines = streams.LineReader.new(limits.line_bytes), features = 0
+  var draft = Draft { limits }, reader = lines.Reader(limits.line_bytes), features = 0
   loop {
     invariant features == next_feature.calls.sum(call => times_stored(call.result else none))
     invariant if draft.problems.is_empty() { draft.is_readable() and draft.held() == features }
@@ -50,7 +50,7 @@ pub fn check(
       every next_feature(_, _) returned line { line is some(it) and it.broken.is_empty() }
     }
 
-    var feature = next_feature(edit lines, () => {
+    var feature = next_feature(edit reader, () => {
       pause()
       source()
     }) else break
@@ -58,10 +58,10 @@ pub fn check(
     if feature.kind != :skipped { features += max(feature.parents.size, 1) }
     if features > limits.features {
       // No gene can be judged, since the rest of it may be further on.
-      return :faulty(draft.problems + [Problem { line: lines.number, rule: :too_many_features }])
+      return :faulty(draft.problems + [Problem { line: reader.number, rule: :too_many_features }])
     }
 
-    draft.add(lines.number, feature)
+    draft.add(reader.number, feature)
   }
 
   if features == 0 {
@@ -72,7 +72,7 @@ pub fn check(
 }
 
 fn next_feature(
-  edit lines: streams.LineReader,
+  edit reader: lines.Reader,
   source: fn() -> List<u8>? fails error.Error,
 ) -> Feature? {
   claim if succeeds and result is some(found) and found.broken.is_empty() { found.is_complete() }
@@ -83,14 +83,10 @@ fn next_feature(
   }
 
   loop {
-    has_line = lines.next(source) catch streams.LineTooLong(_) {
-      return Feature { broken: [:line_too_long] }
-    }
+    if not reader.next(source) { return none }
 
-    if not has_line { return none }
-
-    line = lines.line()
-    text = if lines.number == 1 { line.strip_prefix(byte_order_mark) else line } else { line }
+    :whole(line) = reader.line() else return Feature { broken: [:line_too_long] }
+    text = if reader.number == 1 { line.strip_prefix(byte_order_mark) else line } else { line }
     if gff.parse_line(text) is some(feature) { return feature }
   }
 }
