@@ -33,7 +33,7 @@ pub fn check(
   // many features as were read.
   claim if succeeds and result is :sound(_, _) { last next_feature returned none }
   claim if succeeds and result is :sound(_, _) {
-    every next_feature(_, _) returned line {
+    every next_feature(_, _, _) returned line {
       if line is some(it) { it.broken.is_empty() }
     }
   }
@@ -43,14 +43,15 @@ pub fn check(
   }
 
   var draft = Draft { limits }, reader = lines.Reader(limits.line_bytes), features = 0
+  var is_in_sequence = false
   loop {
     invariant features == next_feature.calls.sum(call => times_stored(call.result else none))
     invariant if draft.problems.is_empty() { draft.is_readable() and draft.held() == features }
     invariant if draft.problems.is_empty() {
-      every next_feature(_, _) returned line { line is some(it) and it.broken.is_empty() }
+      every next_feature(_, _, _) returned line { line is some(it) and it.broken.is_empty() }
     }
 
-    var feature = next_feature(edit reader, () => {
+    var feature = next_feature(edit reader, edit is_in_sequence, () => {
       pause()
       source()
     }) else break
@@ -73,6 +74,7 @@ pub fn check(
 
 fn next_feature(
   edit reader: lines.Reader,
+  edit is_in_sequence: Bool,
   source: fn() -> List<u8>? fails error.Error,
 ) -> Feature? {
   claim if succeeds and result is some(found) and found.broken.is_empty() { found.is_complete() }
@@ -85,9 +87,15 @@ fn next_feature(
   loop {
     if not reader.next(source) { return none }
 
+    if is_in_sequence {
+      if not gff.is_feature_after_fasta(reader.line()) { continue }
+      return Feature { broken: [:feature_after_fasta] }
+    }
+
     :whole(line) = reader.line() else return Feature { broken: [:line_too_long] }
     text = if reader.number == 1 { line.strip_prefix(byte_order_mark) else line } else { line }
     if gff.parse_line(text) is some(feature) { return feature }
+    is_in_sequence = gff.begins_sequence(text)
   }
 }
 

@@ -61,9 +61,31 @@ test "only the first type that's one too many is reported, and the check goes on
   expect report(others, limits) == ["1 no_genes", "4 too_many_types"]
 }
 
-test "no directive ends the check" {
-  expect report([gene, each("###", "##FASTA", ""), ">c", "ACGT", mrna, mrna])
-    == ["3 wrong_column_count", "4 wrong_column_count", "6 duplicate_id"]
+test "no directive but ##FASTA ends the features" {
+  expect report([
+    gene,
+    each("###", "##FASTA ", "##fasta", "###FASTA", ""),
+    ">c",
+    "ACGT",
+    mrna,
+    mrna,
+  ]) == ["3 wrong_column_count", "4 wrong_column_count", "6 duplicate_id"]
+}
+
+test "after ##FASTA, only a line with a tab is reported, however long it is" {
+  (limits, more) = (Limits { line_bytes: 50 }, each("", "A".repeat(100)))
+  sequence = ["##FASTA", ">c{more} note", "ACGT{more}", "", "#{more} note", "##gff-version"]
+  expect report([gene] + sequence, limits).is_empty()
+  expect report([gene] + sequence + ["A{more} ", " ", other("region{more}")], limits)
+    == ["8 feature_after_fasta", "9 feature_after_fasta", "10 feature_after_fasta"]
+}
+
+test "a feature after ##FASTA is absent, but counts toward the limit, as sequence doesn't" {
+  lines = [mrna, "##FASTA", "ACGT", gene, "ACGT", gene]
+  expect report(lines, Limits { features: 3 })
+    == ["1 unknown_parent", "4 feature_after_fasta", "6 feature_after_fasta"]
+  expect report(lines, Limits { features: 2 }) == ["4 feature_after_fasta", "6 too_many_features"]
+  expect report(["\u{feff}##FASTA", "ACGT"]) == ["1 no_genes"]
 }
 
 test "genes and transcripts share one set of IDs" {

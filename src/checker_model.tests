@@ -25,6 +25,7 @@ fn compare_one_file(edit rng: random.Rng) -> List<Text> {
   var rows = model.sound_release(edit rng, 1 + rng.below(3))
   for _ in 0..rng.below(5) { model.damage(edit rng, edit rows) }
   rng.shuffle(edit rows)
+  if rng.below(4) == 0 { model.add_sequence(edit rng, edit rows) }
 
   // Now and then, a limit is low enough to reach.
   limits = Limits {

@@ -1,6 +1,7 @@
 // Reads one line of a GFF3 file. It reads as much of a bad line as it can, so that the report can
 // give all of its faults, and so that its children aren't blamed for them.
 import ./annotation { Location, Phase, Position, Strand }
+import ./lines { Line }
 import ./problems { Rule }
 
 const max_name_bytes = 255
@@ -66,6 +67,17 @@ pub fn parse_line(line: [u8]) -> Feature? {
 
   feature.read_attributes(kind, attributes)
   feature
+}
+
+// The rest of the file is then sequence, and isn't for `parse_line`.
+pub fn begins_sequence(line: [u8]) -> Bool { line == "##FASTA" }
+
+// Files get joined end to end, and the later one's features mustn't pass for sequence.
+pub fn is_feature_after_fasta(line: Line) -> Bool {
+  match line {
+    :whole(text) => text.first() is not some('>' | '#') and text.find('\t') is not none
+    :too_long(long) => long.first is not '>' | '#' and long.has_tab
+  }
 }
 
 // A type is taken as it's written, with no escapes undone.

@@ -3,7 +3,8 @@
 import json
 import random
 
-pub type Kind = comment | gene | mrna | exon | cds | other
+// `fasta` is the directive that begins appended sequence, and `bases` is a line of that.
+pub type Kind = comment | fasta | bases | gene | mrna | exon | cds | other
 
 // A way to make part of a line unreadable, and the rule that it breaks.
 pub table Flaw | rule: Str {
@@ -40,6 +41,9 @@ pub data Row {
 fn Row.text(self) -> Text {
   kind = match @kind {
     :comment => return ["", "# a note", "###"][@phase]
+    :fasta => return "##FASTA"
+    :bases => return [">chr1\tnote", "#\t", "ACGT"][@phase]
+      + @write(:length, "", "N".repeat(max_line_bytes))
     :gene | :mrna | :other => @type_name[..]
     :exon => "exon"
     :cds => "CDS"
@@ -109,8 +113,10 @@ pub type Fault = (Int, Text)
 
 pub fn report(rows: [Row], max_features: Int, max_per_gene: Int, max_types: Int) -> List<Fault> {
   var found = Set<Fault>(), present = List<Line>(), features = 0, types = Set<Text>()
-  for line in numbered(rows).filter(line => line.row.kind is not :comment) {
-    row = line.row.as_read()
+  fasta_at = rows.find_where(row => row.kind is :fasta) else rows.size
+  for line in numbered(rows).filter(line => line.row.kind is not :comment | :fasta | :bases) {
+    is_late = line.number > fasta_at
+    row = if is_late { none } else { line.row.as_read() }
     if row?.kind == :other {
       is_new = types.add(line.row.type_name)
       if is_new and types.size == max_types + 1 { found.add((line.number, "too_many_types")) }
@@ -123,7 +129,8 @@ pub fn report(rows: [Row], max_features: Int, max_per_gene: Int, max_types: Int)
       return found.keys().sorted()
     }
 
-    for rule in line.row.own_faults() { found.add((line.number, rule)) }
+    rules: List<Text> = if is_late { ["feature_after_fasta"] } else { line.row.own_faults() }
+    for rule in rules { found.add((line.number, rule)) }
     readable = row else continue
     if readable.kind is :gene | :mrna {
       id = readable.id else continue
@@ -187,7 +194,7 @@ fn find(lines: [Line], kind: Kind, id: Str) -> Row? {
 fn family_faults(lines: [Line], line: Line, max_per_gene: Int) -> List<Fault> {
   Line { number, row } = line
   match row.kind {
-    :comment | :other => []
+    :comment | :fasta | :bases | :other => []
     :gene => {
       transcripts = children(lines, row, :mrna).filter(it => it.row.parents.size == 1)
       parts =
@@ -356,6 +363,17 @@ fn sound_coding(edit rng: random.Rng, like: Row) -> List<Row> {
   }
 
   rows
+}
+
+// Ends the features with ##FASTA, usually after the last of them, and puts sequence after that.
+pub fn add_sequence(edit rng: random.Rng, edit rows: List<Row>) {
+  fasta_at = if rng.below(3) == 0 { rng.below(rows.size + 1) } else { rows.size }
+  rows.insert(fasta_at, Row { kind: :fasta })
+  for _ in 0..rng.below(4) {
+    flaws: List<Flaw> = if rng.below(2) == 0 { [:length] } else { [] }
+    at = fasta_at + 1 + rng.below(rows.size - fasta_at)
+    rows.insert(at, Row { kind: :bases, phase: rng.below(3), flaws })
+  }
 }
 
 // Changes, repeats or drops one row. That needn't break a rule.

@@ -17,6 +17,9 @@ const release: List<Text> = [
   "2L lab ncRNA_gene 3000 3500 . - . ID=g2",
   "2L lab lnc_RNA 3000 3500 . - . ID=t2;Parent=g2",
   "2L lab exon 3000 3500 . - . Parent=t2",
+  "##FASTA",
+  ">2L",
+  "ACGT",
 ]
 
 pub fn pipeline_file() -> Text { release[0] + "\n" + gff(release[1..]) }
@@ -113,4 +116,13 @@ test "a file may skip 200 types" {
     expect skipped == "\{{List.filled_by(200, i => "\"x{i + 1}\":1").join(",")}}"
     expect report_of(key, key.upload("v2", file_of_types(202))) == ["202 too_many_types"]
   })
+}
+
+test "a feature after the sequence is reported" {
+  expect_report(pipeline_file() + gff([release[6]]), ["15 feature_after_fasta"])
+}
+
+test "a sequence's line may be long, and its heading may hold a tab" {
+  file = pipeline_file().replace(">2L", ">2L\tleft arm").replace("ACGT", "A".repeat(3 << 20))
+  expect_report(file, [])
 }
