@@ -15,6 +15,7 @@ pub data Limits {
   features_per_gene: Size = 50_000,
   line_bytes: Size = 1 << 20,
   skipped_types: Size = 200,
+  unpacked_bytes: Size = 2 << 30,  // A plain file is held to this as it arrives.
 }
 
 // `skipped` has the number of lines of each type that isn't stored.
@@ -24,8 +25,8 @@ const byte_order_mark: [u8] = [0xef, 0xbb, 0xbf]
 
 // `source` returns the file's next chunk, or none at its end. `pause` is called often, so that a
 // long check can let other work run, or be stopped by its failure.
-pub fn check(
-  source: fn() -> List<u8>? fails error.Error,
+pub fn check<E>(
+  source: fn() -> List<u8>? fails E | error.Error,
   pause: fn() fails error.Error,
   limits: Limits = Limits {},
 ) -> Verdict {
@@ -72,10 +73,10 @@ pub fn check(
   draft.judge(pause)
 }
 
-fn next_feature(
+fn next_feature<E>(
   edit reader: lines.Reader,
   edit is_in_sequence: Bool,
-  source: fn() -> List<u8>? fails error.Error,
+  source: fn() -> List<u8>? fails E,
 ) -> Feature? {
   claim if succeeds and result is some(found) and found.broken.is_empty() { found.is_complete() }
 

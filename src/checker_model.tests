@@ -1,23 +1,57 @@
-// Compares the checker with the model in model.tests, on generated files.
+// Compares the checker with the model in model.tests, on generated files, both plain and packed.
+import gzip
 import json
 import random
 import ./checker { Limits, Verdict }
 import ./model { Row }
-import ./problems { Rule }
+import ./packed
+import ./problems { Problem, Rule }
 
-// Gives the file to the checker in chunks that end anywhere.
-fn verdict_on(edit rng: random.Rng, rows: [Row], limits: Limits = Limits {}) -> Verdict {
-  file = model.file_of(rows).replace("\n", ["\n", "\r\n"][rng.below(2)])
+// Returns a file's next chunk, which may end anywhere.
+fn next_chunk(edit rng: random.Rng, file: [u8], edit at: Int) -> List<u8>? {
+  if at == file.size { return none }
+  from = replace(edit at, min(at + 1 + rng.below(300), file.size))
+  copy file[from..at]
+}
+
+fn text_of(edit rng: random.Rng, rows: [Row]) -> Text {
+  model.file_of(rows).replace("\n", ["\n", "\r\n"][rng.below(2)])
+}
+
+fn verdict_on(edit rng: random.Rng, file: [u8], limits: Limits = Limits {}) -> Verdict {
   var at = 0
-  checker.check(
-    () => {
-      if at == file.size { return none }
-      from = replace(edit at, min(at + 1 + rng.below(300), file.size))
-      copy file.bytes[from..at]
-    },
-    () => {},
-    limits,
-  )
+  checker.check(() => next_chunk(edit rng, file, edit at), () => {}, limits)
+}
+
+// Packs the text as two members, and may spoil that. Returns the rules that it broke by doing so.
+fn compare_packed(edit rng: random.Rng, text: [u8], limits: Limits, plain: Verdict) -> List<Text> {
+  middle = rng.below(text.size + 1)
+  var file = gzip.compress(text[..middle]) + gzip.compress(text[middle..])
+  var unpacked_bytes = text.size, fault: Rule? = none, at = 0
+  match rng.below(8) {
+    0 => {
+      file.truncate(file.size - 1 - rng.below(15))
+      fault = :bad_gzip
+    }
+    1 if not text.is_empty() => {
+      unpacked_bytes = rng.below(text.size)
+      fault = :file_too_large
+    }
+    else => {}
+  }
+
+  verdict = packed.check(() => next_chunk(edit rng, file, edit at), () => {}, Limits {
+    ..limits,
+    unpacked_bytes,
+  })
+
+  rule = fault else {
+    expect verdict == plain
+    return []
+  }
+
+  expect verdict == :faulty([Problem { line: 1, rule }])
+  [rule.name]
 }
 
 // Returns the rules that a generated file broke.
@@ -36,7 +70,9 @@ fn compare_one_file(edit rng: random.Rng) -> List<Text> {
   }
 
   expected = model.report(rows, limits.features, limits.features_per_gene, limits.skipped_types)
-  match verdict_on(edit rng, rows, limits) {
+  text = text_of(edit rng, rows)
+  verdict = verdict_on(edit rng, text, limits)
+  match verdict {
     :sound(genes, skipped) => {
       expect expected.is_empty() and skipped == model.skipped(rows)
       expect genes.map(gene => (gene.id, json.encode(gene))) == model.genes(rows)
@@ -47,7 +83,7 @@ fn compare_one_file(edit rng: random.Rng) -> List<Text> {
     }
   }
 
-  expected.map(((_, rule)) => rule)
+  expected.map(((_, rule)) => rule) + compare_packed(edit rng, text, limits, verdict)
 }
 
 test "the report names just the lines that the model does, and a sound file loses nothing" {
@@ -81,7 +117,8 @@ test "in a sound file, an unreadable place or phase is blamed on no other line" 
     if row.kind is not :other { spoiled.push(at + 1) }
   }
 
-  blamed = match verdict_on(edit rng, rows) {
+  text = text_of(edit rng, rows)
+  blamed = match verdict_on(edit rng, text) {
     :sound(_, _) => []
     :faulty(found) => found.map(it => Int(it.line))
   }

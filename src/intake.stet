@@ -7,6 +7,7 @@ import server/rules
 import server/store
 import ./annotation { Gene }
 import ./checker
+import ./packed
 import ./problems { Problem }
 import ./state { Acceptance, database, Rejection, State, Status, Upload }
 import ./working_copies
@@ -31,8 +32,15 @@ fn check(id: Str, upload: Upload) {
   }
 
   var file = working_copies.open(upload.working_copy)
-  match take checker.check(() => file.next(), pause) {
-    :sound(genes, skipped) => accept(id, genes, skipped)
+  is_packed = file.starts_with(packed.signature)
+  verdict = if is_packed {
+    packed.check(() => file.next(), pause)
+  } else {
+    checker.check(() => file.next(), pause)
+  }
+
+  match take verdict {
+    :sound(genes, skipped) => accept(id, genes, skipped, is_packed)
     :faulty(found) => reject(id, upload.lab, found)
   }
 }
@@ -41,7 +49,7 @@ fn pause() {
   if not tasks.yield_now() { fail error.unavailable("the check was stopped") }
 }
 
-fn accept(id: Str, genes: [Gene], skipped: Map<Text, Int>) {
+fn accept(id: Str, genes: [Gene], skipped: Map<Text, Int>, is_packed: Bool) {
   var from = 0, features = 0
   for at, gene in genes {
     features += gene.feature_count()
@@ -55,7 +63,13 @@ fn accept(id: Str, genes: [Gene], skipped: Map<Text, Int>) {
   gene_count = genes.size
   database.change(rules.no_caller(), (state, tx) => {
     some(:checking(original)) = state.uploads.get(id)?.status else fail already_decided()
-    decide(edit state, id, :accepted(Acceptance { original, gene_count, skipped, at: tx.now }))
+    decide(edit state, id, :accepted(Acceptance {
+      original,
+      is_packed,
+      gene_count,
+      skipped,
+      at: tx.now,
+    }))
   })
 }
 

@@ -1,4 +1,7 @@
 // Releases as pipelines write them, from the upload to what a lab and a curator see.
+import codec
+import gzip
+import sha256
 import server/scenarios { Reply, TestClient }
 import ./scenes { add_curator, add_lab, gff, Pipeline, with_server }
 
@@ -41,7 +44,7 @@ fn report_of(key: Pipeline, sent: Reply) -> List<Text> {
   rows.map(row => "{row[0]} {row[1]}")
 }
 
-fn expect_report(file: Str, expected: [Text]) {
+fn expect_report(file: [u8], expected: [Text]) {
   with_server(() => {
     key = add_lab("ann").new_key()
     expect report_of(key, key.upload("v1", file)) == expected
@@ -125,4 +128,48 @@ test "a feature after the sequence is reported" {
 test "a sequence's line may be long, and its heading may hold a tab" {
   file = pipeline_file().replace(">2L", ">2L\tleft arm").replace("ACGT", "A".repeat(3 << 20))
   expect_report(file, [])
+}
+
+test "a packed release is checked through all of its members, and kept as it was sent" {
+  plain = pipeline_file()
+  middle = plain.find_bytes("1199") else panic("it's in line 7")
+  file = gzip.compress(plain[..middle]) + gzip.compress(plain[middle..])
+  with_server(() => {
+    (cy, key) = (add_curator("cy").client, add_lab("ann").new_key())
+    outcome = key.submit("r6", file)
+    expect_whole_release(cy, outcome)
+    expect outcome.int_at("size") == file.size
+    expect outcome.text_at("sha256") == codec.hex(sha256.sha256(file))
+
+    original = cy.get("/releases/{outcome.text_at("id")}/file")
+    expect original.bytes() == file and original.header("content-type") == "application/gzip"
+    expect original.header("content-disposition").contains(`"r6.gff3.gz"`)
+
+    retry = key.upload("r6", file)
+    expect retry.status() == 200 and retry.body == outcome.body
+    for other in [concat([plain]), gzip.compress(plain)] {
+      refusal = key.upload("r6", other)
+      expect refusal.status() == 409 and refusal.text_at("error") == "release_taken"
+    }
+  })
+}
+
+test "a packed file's report numbers its unpacked lines" {
+  file = gzip.compress(with_change(8, "CDS", "CSD"))
+  expect_report(file, ["4 incomplete_codon", "8 unknown_type"])
+}
+
+test "a packed file that's cut short gets no other report" {
+  file = gzip.compress(with_change(8, "CDS", "CSD"))
+  expect_report(file[..each(file.size - 4, 2)], ["1 bad_gzip"])
+}
+
+test "a packed file with a wrong checksum is rejected" {
+  var file = gzip.compress(pipeline_file())
+  file[file.size - 8] ^= 1
+  expect_report(file, ["1 bad_gzip"])
+}
+
+test "one byte of the signature doesn't make a file packed" {
+  expect_report([0x1f], ["1 wrong_column_count"])
 }

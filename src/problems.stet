@@ -2,6 +2,8 @@
 
 // A report shows each rule's name, which pipelines may match on, and its explanation.
 pub table Rule        | explanation: Str {
+  bad_gzip            | "A file that's packed by gzip must be whole and undamaged."
+  file_too_large      | "A file may unpack to at most 2 GiB."
   no_genes            | "A release must have at least one gene."
   too_many_features   | "A release may have at most 5,000,000 features. The rest of the file wasn't checked."
   line_too_long       | "A line may take at most 1 MiB."

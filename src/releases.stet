@@ -85,15 +85,20 @@ fn show(_: Curator, request: Request, release: Str) -> Release {
 }
 
 fn send_original(_: Curator, edit out: http.Stream, request: Request, release: Str) {
-  (file, name) = database.read(request, state => error.found(find_original(state, release)))
-  attachments.send(request, database.upload_folder(), file, "text/plain", name, edit out)
+  (file, name, media_type) =
+    database.read(request, state => error.found(find_original(state, release)))
+  attachments.send(request, database.upload_folder(), file, media_type, name, edit out)
 }
 
-// Returns the file, and the name to send it under.
-fn find_original(state: State, release: Str) -> (File, Text)? {
+// Returns the file, and the name and media type to send it under.
+fn find_original(state: State, release: Str) -> (File, Text, Text)? {
   upload = try state.uploads.get(release)
   :accepted(how) = upload.status else return none
-  (how.original, "{upload.release}.gff3")
+  if how.is_packed {
+    return (how.original, "{upload.release}.gff3.gz", "application/gzip")
+  }
+
+  (how.original, "{upload.release}.gff3", "text/plain")
 }
 
 // They're in the order of their IDs.

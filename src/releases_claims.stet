@@ -2,7 +2,7 @@
 // accepted. Nothing calls this. The lists walk rows, so they're left to privacy.tests.
 part of releases
 
-fn look_up(state: State, release: Str, gene: Str) -> (Release?, (File, Text)?, Gene?) {
+fn look_up(state: State, release: Str, gene: Str) -> (Release?, (File, Text, Text)?, Gene?) {
   (find_release(state, release), find_original(state, release), find_gene(state, release, gene))
 }
 

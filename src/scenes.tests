@@ -76,8 +76,8 @@ pub fn Pipeline.send_form(self, release: Str, parts: [multipart.Part]) -> Reply 
     .call_with_bytes("POST", "/uploads?release={release}", form.body)
 }
 
-pub fn Pipeline.upload(self, release: Str, file: Str) -> Reply {
-  @send_form(release, [:file("file", "genes.gff3", "text/plain", file.bytes)])
+pub fn Pipeline.upload(self, release: Str, file: [u8]) -> Reply {
+  @send_form(release, [:file("file", "genes.gff3", "text/plain", file)])
 }
 
 // Its second coding segment, on line 6, has the wrong phase.
@@ -90,7 +90,7 @@ pub fn Pipeline.outcome_of(self, sent: Reply) -> Reply {
   @client.get(path)
 }
 
-pub fn Pipeline.submit(self, release: Str, file: Str) -> Reply {
+pub fn Pipeline.submit(self, release: Str, file: [u8]) -> Reply {
   @outcome_of(@upload(release, file))
 }
 

@@ -29,6 +29,7 @@ fn is_release_name(name: Str) -> Bool {
 
 pub data Acceptance {
   original: File,
+  is_packed: Bool = false,
   gene_count: Int,
   skipped: Map<Text, Int> = Map(),  // The number of lines of each type that wasn't stored.
   at: Moment,

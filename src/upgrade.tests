@@ -53,7 +53,7 @@ test "a release that an earlier build accepted reads as it did" {
     expect original.bytes() == example
     expect original.header("content-disposition").contains(`"r7.gff3"`)
 
-    retry = key.upload("r7", example.utf8_lossy())
+    retry = key.upload("r7", example)
     expect retry.status() == 200 and retry.text_at("id") == r7
     expect retry.json_at("skipped") == "\{}"
   })

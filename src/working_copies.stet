@@ -71,6 +71,12 @@ pub fn Reader.next(edit self) -> List<u8>? {
   @file.next() catch e { fail e.no_effect_error() }
 }
 
+// Whether what's still to be read begins with these bytes. It uses none of them up.
+pub fn Reader.starts_with(edit self, bytes: [u8]) -> Bool {
+  _ = @file.fill(bytes.size) catch e { fail e.no_effect_error() }
+  @file.buffered().starts_with(bytes)
+}
+
 pub fn sha256_of(name: Str) -> Text {
   var reader = open(name), hash = sha256.Sha256.new()
   while reader.next() is some(chunk) { hash.add(chunk) }
