@@ -92,7 +92,8 @@ fn reject(id: Str, lab: Str, found: [Problem]) {
     () => next_report_chunk(found, edit at),
     database,
     (state, tx, report) => {
-      decide(edit state, id, :rejected(Rejection { report, problem_count: found.size, at: tx.now }))
+      rejection = Rejection { report, problem_count: found.size, at: tx.now, is_final: true }
+      decide(edit state, id, :rejected(rejection))
     },
   )
 }

@@ -35,7 +35,9 @@ pub data Acceptance {
   at: Moment,
 }
 
-pub data Rejection { report: File, problem_count: Int, at: Moment }
+// Only a rejection from before other features were skipped isn't final. Its file deserves today's
+// rules, so sending it again isn't a retry.
+pub data Rejection { report: File, problem_count: Int, at: Moment, is_final: Bool = false }
 
 // `failed` means that the service couldn't finish the check, through no fault of the file. The file
 // of a rejected or failed upload is deleted, since nothing holds it then.
@@ -52,6 +54,14 @@ pub data Upload {
   status: Status,
 }
 
+fn Upload.answers_retries(self) -> Bool {
+  match @status {
+    :checking(_) | :accepted(_) => true
+    :rejected(how) => how.is_final
+    :failed => false
+  }
+}
+
 pub data UploadIndexes {
   lab: store.Index<Text>,
   // A retry has the same lab, release and hash. It doesn't matter which key sent it, or when.
@@ -65,7 +75,7 @@ pub data UploadIndexes {
 pub UploadIndexes is store.Indexes<Text, Upload> {
   fn add_keys(edit self, _id: Text, upload: Upload) {
     @lab.add(upload.lab)
-    if upload.status is not :failed {
+    if upload.answers_retries() {
       @content.add_unique((upload.lab, upload.release, upload.sha256))
     }
 
@@ -199,6 +209,7 @@ fn may_become(earlier: Upload?, later: Upload?) -> Bool {
   match now.status {
     :checking(_) => now == was
     :accepted(how) if how.original != file => false
+    :rejected(how) if not how.is_final => false
     :accepted(_) | :rejected(_) | :failed => now == Upload { ..was, status: now.status }
   }
 }

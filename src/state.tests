@@ -9,8 +9,13 @@ fn accepted(gene_count: Int, contents: Str = "genes") -> Status {
   })
 }
 
-fn rejected() -> Status {
-  :rejected(Rejection { report: attachments.fake_file(), problem_count: 1, at: Moment.epoch() })
+fn rejected(is_final: Bool = true) -> Status {
+  :rejected(Rejection {
+    report: attachments.fake_file(),
+    problem_count: 1,
+    at: Moment.epoch(),
+    is_final,
+  })
 }
 
 fn checking(contents: Str = "genes") -> Status { :checking(attachments.fake_file(contents)) }
@@ -75,6 +80,7 @@ test "a new upload isn't a retry, and its release is free" {
     (checking(), false, false),
     (accepted(1), false, false),
     (rejected(), false, true),
+    (rejected(is_final: false), true, true),
     (Status.failed, true, true),
   )
   expect is_allowed(first, state => state.set(checking(), "u2")) == may_resend
@@ -94,4 +100,14 @@ test "only an undecided upload's genes change" {
 test "an accepted upload has all of its genes, and a refused one has none" {
   expect is_allowed(checking(), state => state.set(accepted(1)))
   expect not is_allowed(checking(), state => state.set(each(accepted(2), rejected(), :failed)))
+}
+
+test "a new rejection is final" {
+  is_final = each(true, false)
+  var before = State {}, tx = saved_state.fake_tx("", Moment.epoch())
+  before.set(checking())
+  var after = copy before
+  after.set(rejected(is_final))
+  saved_state.run_rules(before, after, edit tx)
+  expect (tx.broken_rule is none) == is_final
 }

@@ -4,9 +4,14 @@ part of state
 // Whether the upload has been imported, or still may be.
 pub spec fn Upload.is_live(self) -> Bool { @status is :checking(_) | :accepted(_) }
 
+// Whether its file gets another check if it's sent again.
+spec fn Upload.may_be_resent(self) -> Bool {
+  @status is :failed or (@status is :rejected(how) and not how.is_final)
+}
+
 // Whether sending this file as this release would be a retry of the upload.
 pub spec fn Upload.is_repeated_by(self, lab: Str, release: Str, sha256: Str) -> Bool {
-  @status is not :failed and @lab == lab and @release == release and @sha256 == sha256
+  not @may_be_resent() and @lab == lab and @release == release and @sha256 == sha256
 }
 
 pub spec fn Upload.holds_name(self, lab: Str, release: Str) -> Bool {
@@ -15,7 +20,7 @@ pub spec fn Upload.holds_name(self, lab: Str, release: Str) -> Bool {
 
 spec fn clash(one: Upload, other: Upload) -> Bool {
   (one.is_live() and other.holds_name(one.lab, one.release))
-    or (one.status is not :failed and other.is_repeated_by(one.lab, one.release, one.sha256))
+    or (not one.may_be_resent() and other.is_repeated_by(one.lab, one.release, one.sha256))
 }
 
 spec fn State.has_no_repeats(self) -> Bool {
@@ -56,4 +61,11 @@ pub proof fn an_upload_keeps_its_file(was: Upload, now: Upload) {
   require may_become(was, now)
 
   claim now.kept_file() is none or now.kept_file() == was.kept_file()
+}
+
+// No change makes an upload one whose file may be sent again, except by failing it.
+pub proof fn every_new_rejection_is_final(was: Upload, now: Upload) {
+  require may_become(was, now)
+
+  claim if now.may_be_resent() { was.may_be_resent() or now.status is :failed }
 }

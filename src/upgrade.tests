@@ -1,12 +1,14 @@
 // Runs this build on test/old_data, which the last build to refuse other features wrote. Its one
-// lab sent these, where R is a release with UTRs, a non-coding gene and appended sequence:
+// lab sent these, where R is `pipeline_file()`:
 // - r7: example.gff3, which was accepted
 // - r8: R, which was rejected
 // - faulty: "x\n", which was rejected
 // - corrected: R, which was rejected, and then example.gff3, which was accepted
 // - waiting: R, which hadn't been checked
-import server/scenarios
+import tasks
+import server/scenarios { power_loss, start }
 import ./main
+import ./pipelines { pipeline_file }
 import ./scenes { log_in, Person, Pipeline, TestLab }
 
 with scenarios
@@ -16,6 +18,8 @@ const example: [u8] = embed "../example.gff3"
 
 const lab = "06647bd3f60a4037de14936d322fd35a"
 const r7 = "06647bd3f65091df164584fe95383cea"
+const r8 = "06647bd3f673b8b6005428f448547769"
+const waiting = "06647bd3fe8a085dfdcae920ded29781"
 
 fn with_old_data(scene: fn(Pipeline)) {
   paths = old_data.map(((name, _)) => "data/{name}")
@@ -56,5 +60,58 @@ test "a release that an earlier build accepted reads as it did" {
     retry = key.upload("r7", example)
     expect retry.status() == 200 and retry.text_at("id") == r7
     expect retry.json_at("skipped") == "\{}"
+  })
+}
+
+test "a file that an earlier build rejected gets the new rules, and its old report stays" {
+  with_old_data(key => {
+    paths = ["/uploads/{r8}", "/uploads/{r8}/report"]
+    before = paths.map(path => key.client.get(path))
+    expect before[0].text_at("status") == "rejected" and before[1].body.lines().size == 10
+    expect before[1].contains(
+      "2\tunknown_type\tThe type must be gene, mRNA, transcript, exon or CDS."
+    )
+
+    sent = key.upload("r8", pipeline_file())
+    expect sent.status() == 202 and sent.text_at("id") != r8
+    expect sent.text_at("sha256") == before[0].text_at("sha256")
+    expect key.outcome_of(sent).text_at("status") == "accepted"
+
+    power_loss()
+    start([])
+    retry = key.upload("r8", pipeline_file())
+    expect retry.status() == 200 and retry.text_at("id") == sent.text_at("id")
+    expect paths.map(path => key.client.get(path).body) == before.map(reply => reply.body)
+  })
+}
+
+test "a file that the new rules reject too gets no third check" {
+  with_old_data(key => {
+    sent = key.upload("faulty", "x\n")
+    expect sent.status() == 202 and key.outcome_of(sent).text_at("status") == "rejected"
+    retry = key.upload("faulty", "x\n")
+    expect retry.status() == 200 and retry.text_at("id") == sent.text_at("id")
+  })
+}
+
+test "a file that an earlier build rejected can't take the name of its correction" {
+  with_old_data(key => {
+    expect key.upload("corrected", pipeline_file()).text_at("error") == "release_taken"
+  })
+}
+
+test "an upload that was waiting at the upgrade gets the new rules" {
+  with_old_data(key => {
+    retry = key.upload("waiting", pipeline_file())
+    expect retry.status() == 200 and retry.text_at("id") == waiting
+    expect key.outcome_of(retry).int_at("skipped.chromosome") == 1
+  })
+}
+
+test "of requests that race to send a rejected file again, one is saved" {
+  with_old_data(key => {
+    replies = simulate(only: [], () => tasks.map_index(3, _ => key.upload("r8", pipeline_file())))
+    expect replies.map(reply => reply.status()).sorted() == [200, 200, 202]
+    expect replies.all(reply => reply.text_at("id") == replies[0].text_at("id"))
   })
 }
