@@ -7,7 +7,8 @@ folder=$(mktemp -d)
 trap 'rm -rf "$folder"' EXIT
 
 for case in ${*:-most_genes most_namesakes largest_genes most_problems most_sequences \
-  too_many_features only_blank_lines one_long_line one_byte_too_many}; do
+  too_many_features only_blank_lines one_long_line one_byte_too_many usual_packed most_members \
+  most_skipped_lines most_skipped_types}; do
   DATA="$folder/$case" "$script" "$case"
   rm -rf "${folder:?}/$case"
 done

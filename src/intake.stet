@@ -52,14 +52,18 @@ fn pause() {
 fn accept(id: Str, genes: [Gene], skipped: Map<Text, Int>, is_packed: Bool) {
   var from = 0, features = 0
   for at, gene in genes {
-    features += gene.feature_count()
-    if features >= features_per_change or at + 1 == genes.size {
-      save_genes(id, genes[from..=at])
-      from = at + 1
+    // A large gene is saved alone, since it can take most of the 64 MiB that a change may write.
+    count = gene.feature_count()
+    if features > 0 and features + count > features_per_change {
+      save_genes(id, genes[from..at])
+      from = at
       features = 0
     }
+
+    features += count
   }
 
+  save_genes(id, genes[from..])
   gene_count = genes.size
   database.change(rules.no_caller(), (state, tx) => {
     some(:checking(original)) = state.uploads.get(id)?.status else fail already_decided()

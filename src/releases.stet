@@ -17,10 +17,11 @@ pub fn add_routes(edit router: http.Router<Text>) {
   router.read("GET /releases/:release", show)
   router.stream("GET /releases/:release/file", send_original)
   router.read("GET /releases/:release/genes", list_genes)
-  router.read("GET /genes", search)
 
-  // The largest gene is about 80 MB of JSON.
+  // The largest gene is about 110 MB of JSON. So is a search's largest page, whose items each have
+  // their release's `skipped`.
   router.with(http.Options { cpu: 5s }, group => {
+    group.read("GET /genes", search)
     group.read("GET /releases/:release/genes/:gene*", show_gene)
     group.read("GET /releases/:release/gene", show_gene_by_query)
   })

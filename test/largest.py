@@ -1,8 +1,10 @@
 #!/usr/bin/env python3
 """Sends the built server the largest files that its limits allow, and prints the times and memory.
 
-With no arguments it sends a release of a usual shape. slow/extremes.sh names the other cases.
+With no arguments it sends a release of a usual shape, the longest packed sequence and the largest gene.
+slow/extremes.sh names the other cases.
 """
+import gzip
 import hashlib
 import http.client
 import json
@@ -14,6 +16,8 @@ import time
 MAX_FEATURES = 5_000_000
 MAX_GENE_FEATURES = 50_000
 MAX_FILE_BYTES = 2 << 30
+MAX_SKIPPED_TYPES = 200
+MAX_PAGE = 1_000
 PASSWORD = "a long password"
 
 
@@ -60,21 +64,21 @@ class Server:
             return next(int(line.split()[1]) >> 10 for line in status if line.startswith("VmHWM"))
 
 
-def send(key, pieces):
+def send(key, pieces, release="v1"):
     def form():
         buffer = bytearray(b'--edge\r\ncontent-disposition: form-data; name="file"; filename="a"\r\n\r\n')
         for piece in pieces:
-            buffer += piece.encode()
+            buffer += piece.encode() if isinstance(piece, str) else piece
             if len(buffer) >= 1 << 20:
                 yield bytes(buffer)
                 buffer.clear()
         yield bytes(buffer) + b"\r\n--edge--\r\n"
 
-    return call("POST", "/uploads?release=v1", key, form(), "multipart/form-data; boundary=edge")
+    return call("POST", f"/uploads?release={release}", key, form(), "multipart/form-data; boundary=edge")
 
 
-def upload(key, pieces):
-    reply = send(key, pieces)
+def upload(key, pieces, release="v1"):
+    reply = send(key, pieces, release)
     assert reply.status == 202, (reply.status, reply.read())
     return json.load(reply)["id"]
 
@@ -94,6 +98,11 @@ def outcome(key, upload_id):
 
 def row(kind, start, end, attributes, phase=".", sequence="chr1", strand="+"):
     return f"{sequence}\tlab\t{kind}\t{start}\t{end}\t.\t{strand}\t{phase}\t{attributes}\n"
+
+
+def long(start, end=""):
+    """A name that's as long as is allowed, and twice that in JSON."""
+    return start.ljust(255 - len(end), '"') + end
 
 
 def usual_genes(count, note=""):
@@ -145,6 +154,56 @@ def expect_problems(server, pieces, count):
     assert sum(chunk.count(b"\n") for chunk in report) == count + 1
 
 
+def packed(pieces):
+    return (gzip.compress(piece.encode(), 1) for piece in pieces)
+
+
+def longest_sequence(server):
+    """A packed file may unpack to 2 GiB, even as one line, and to no more."""
+    head = row("gene", 1, 9, "ID=g") + "##FASTA\n>chr1\n"
+    first, rest, one_more = packed([head.ljust(1 << 20, "A"), "A" * (1 << 20), "A"])
+    members = [first] + [rest] * ((MAX_FILE_BYTES >> 20) - 1)
+    expect_accepted(server, members)
+
+    key = server.new_lab_key()
+    found = outcome(key, upload(key, members + [one_more]))
+    report = b"".join(chunks_of(call("GET", f"/uploads/{found['id']}/report", key)))
+    assert [line.split(b"\t")[:2] for line in report.splitlines()[1:]] == [[b"1", b"file_too_large"]]
+
+
+def usual_packed(server):
+    expect_accepted(server, packed(usual_genes(MAX_FEATURES // 100, ";Note=" + "n" * 370)))
+
+
+def most_members(server):
+    empty = gzip.compress(b"")
+    many = empty * ((1 << 20) // len(empty))
+    expect_accepted(server, [many] * (MAX_FILE_BYTES >> 20) + list(packed([row("gene", 1, 9, "ID=g")])))
+
+
+def most_skipped_lines(server):
+    lines, count = "\t\tx\t\t\t\t\t.\t\n" * 100_000, MAX_FILE_BYTES // 1_100_000
+    release = expect_accepted(server, [row("gene", 1, 9, "ID=g")] + [lines] * count)
+    assert ask("GET", f"/releases/{release}", server.admin)["skipped"] == {"x": 100_000 * count}
+
+
+def most_skipped_types(server):
+    """Every item of a list shows as many types as are allowed, and they're as long."""
+    key = server.new_lab_key()
+    lines = [row(long("", "_gene"), 1, 9, f"ID={long('')};Name=g", sequence=long(""))]
+    lines += [row(long(str(t)), 1, 9, ".") for t in range(MAX_SKIPPED_TYPES)]
+    sent = [upload(key, lines, f"v{i}") for i in range(MAX_PAGE)]
+    lab = outcome(key, sent[-1])["lab"]
+    for path in ["/releases?", f"/labs/{lab}/uploads?", "/genes?name=g&"]:
+        releases, cursor = [], ""
+        while cursor is not None:  # A page of large items may end early.
+            page = ask("GET", f"{path}limit={MAX_PAGE}&from={cursor}", server.admin)
+            releases += [item["release"] if "gene" in item else item for item in page["items"]]
+            cursor = page["next"]
+        assert sorted(release["id"] for release in releases) == sorted(sent)
+        assert all(len(release["skipped"]) == MAX_SKIPPED_TYPES for release in releases)
+
+
 def most_genes(server):
     scattered = (g * 2654435761 % (1 << 32) for g in range(MAX_FEATURES))
     expect_accepted(server, (row("gene", 1, 9, f"ID=g{g:0180};Name=n{g:0180}") for g in scattered))
@@ -166,20 +225,26 @@ def most_namesakes(server):
     assert len(ask("GET", "/genes?name=same", server.admin)["items"]) == 100
 
 
-def largest_genes(server):
-    def long(name):
-        return name.ljust(255, '"')
+def largest_genes(server, count=30):
+    """The first comes after as many long genes as can be waiting to be saved with it."""
 
     def pieces():
-        for g in range(30):
+        for g in range(4_999):
+            yield row(long("", "_gene"), 1, 9, f"ID={long(f'h{g}')};Name={long('')}", sequence=long(""))
+        for g in range(count):
             yield row("gene", 1, 9, f"ID=g{g}")
             for t in range(MAX_GENE_FEATURES):
                 attributes = f"ID={long(f'{g}.{t}')};Name={long('')};Parent=g{g}"
-                yield row("mRNA", 1, 9, attributes, sequence=long(""))
+                yield row(long("", "RNA"), 1, 9, attributes, sequence=long(""))
 
     release = expect_accepted(server, pieces())
     assert len(ask("GET", f"/releases/{release}/genes/g0", server.admin)["transcripts"]) == MAX_GENE_FEATURES
-    assert len(ask("GET", f"/releases/{release}/genes", server.admin)["items"]) == 30
+    listed = ask("GET", f"/releases/{release}/genes", server.admin)["items"]
+    assert [gene["transcript_count"] for gene in listed] == [MAX_GENE_FEATURES] * count + [0] * (100 - count)
+
+
+def largest_gene(server):
+    largest_genes(server, 1)
 
 
 def most_problems(server):
@@ -217,11 +282,11 @@ def one_byte_too_many(server):
 
 
 def main():
-    case = sys.argv[1] if len(sys.argv) > 1 else "usual"
-    print(case, flush=True)
     server = Server()
     try:
-        globals()[case](server)
+        for case in sys.argv[1:] or ["usual", "longest_sequence", "largest_gene"]:
+            print(case, flush=True)
+            globals()[case](server)
         print(f"  peak {server.peak_mib()} MiB")
         server.process.terminate()
         assert server.process.wait(60) == 0, "the server didn't stop cleanly"
