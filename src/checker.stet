@@ -43,6 +43,14 @@ pub fn check<E>(
     features_in(genes) == next_feature.calls.sum(call => times_stored(call.result else none))
   }
 
+  // Every other line is counted under its type.
+  claim if succeeds and result is :sound(_, skipped) {
+    every name: Text {
+      (skipped.get(name) else 0)
+        == next_feature.calls.sum(call => times_skipped(call.result else none, name))
+    }
+  }
+
   var draft = Draft { limits }, reader = lines.Reader(limits.line_bytes), features = 0
   var is_in_sequence = false
   loop {
@@ -50,6 +58,13 @@ pub fn check<E>(
     invariant if draft.problems.is_empty() { draft.is_readable() and draft.held() == features }
     invariant if draft.problems.is_empty() {
       every next_feature(_, _, _) returned line { line is some(it) and it.broken.is_empty() }
+    }
+
+    invariant if draft.problems.is_empty() {
+      draft.skipped.size <= limits.skipped_types and every name: Text {
+        (draft.skipped.get(name) else 0)
+          == next_feature.calls.sum(call => times_skipped(call.result else none, name))
+      }
     }
 
     var feature = next_feature(edit reader, edit is_in_sequence, () => {
@@ -83,6 +98,14 @@ fn next_feature<E>(
   // It passes over no line that was parsed as a feature.
   claim if succeeds {
     every gff.parse_line(_) returned parsed { parsed is none or parsed == result }
+  }
+
+  claim if succeeds {
+    every gff.is_feature_after_fasta(_) returned is_feature {
+      if is_feature {
+        result is some(found) and found.broken == [:feature_after_fasta]
+      }
+    }
   }
 
   loop {
@@ -136,6 +159,14 @@ fn Draft.add(edit self, line: Int, take feature: Feature) {
     @is_readable() and @held() == (old self).held() + times_stored(old feature)
   }
 
+  claim @limits == old @limits
+  claim if @problems.is_empty() and (old @skipped).size <= @limits.skipped_types {
+    @skipped.size <= @limits.skipped_types and every name: Text {
+      (@skipped.get(name) else 0)
+        == ((old @skipped).get(name) else 0) + times_skipped(old feature, name)
+    }
+  }
+
   for rule in feature.broken { @report(line, rule) }
   match feature.kind else return {
     :gene | :transcript => @add_heading(line, feature)
@@ -148,7 +179,7 @@ fn Draft.add(edit self, line: Int, take feature: Feature) {
 fn Draft.count_skipped(edit self, line: Int, type_name: Str) {
   if @skipped.size > @limits.skipped_types { return }
 
-  @skipped.increment(type_name)
+  @skipped.get_or_insert(type_name, 0) += 1
   if @skipped.size > @limits.skipped_types { @report(line, :too_many_types) }
 }
 
@@ -196,6 +227,7 @@ fn Draft.add_part(edit self, line: Int, feature: Feature) {
 
 fn Draft.judge(edit self, pause: fn() fails error.Error) -> Verdict {
   claim if succeeds and result is :sound(_, _) { (old @problems).is_empty() }
+  claim if succeeds and result is :sound(_, skipped) { skipped == old @skipped }
   claim if succeeds and result is :sound(whole, _) and (old self).is_readable() {
     features_in(whole) == (old self).held()
   }

@@ -13,6 +13,11 @@ spec fn times_stored(line: Feature?) -> Int {
   if feature.kind == :skipped { 0 } else { max(feature.parents.size, 1) }
 }
 
+spec fn times_skipped(line: Feature?, type_name: Str) -> Int {
+  feature = line else return 0
+  if feature.kind == :skipped and feature.type_name == type_name { 1 } else { 0 }
+}
+
 // The features that haven't yet been put in a Gene.
 spec fn Draft.held(self) -> Int { @genes.size + @held_transcripts() + @held_parts() }
 

@@ -43,6 +43,15 @@ pub fn parse_line(line: [u8]) -> Feature? {
   claim if result is some(read_line) and read_line.broken.is_empty() { read_line.is_complete() }
   claim (result is none) == (line.first() == '#' or line.all(byte => byte.is_space()))
 
+  // Nothing that could be a coding segment is skipped, and what is goes under its own type.
+  claim if result is some(read_line) and read_line.kind == :skipped {
+    line.split('\t').list() is [_, _, written, _, _, _, _, phase, _]
+      and written != "CDS"
+      and (phase == "." or written == "start_codon" or written == "stop_codon")
+      and read_line.type_name is some(name)
+      and name.bytes == written
+  }
+
   if line.starts_with("#") or line.trim().is_empty() { return none }
 
   [sequence, _source, type_column, start, end, _score, strand, phase, attributes] = line.split('\t')
