@@ -43,7 +43,7 @@ pub fn parse_line(line: [u8]) -> Feature? {
   claim if result is some(read_line) and read_line.broken.is_empty() { read_line.is_complete() }
   claim (result is none) == (line.first() == '#' or line.all(byte => byte.is_space()))
 
-  // Nothing that could be a coding segment is skipped, and what is goes under its own type.
+  // No CDS is skipped, nor any other type with a phase but a codon. A skipped line keeps its type.
   claim if result is some(read_line) and read_line.kind == :skipped {
     line.split('\t').list() is [_, _, written, _, _, _, _, phase, _]
       and written != "CDS"
