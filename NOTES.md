@@ -54,7 +54,7 @@
   hours, or at the next start.
 - A rejected or failed upload's file is deleted. Reports are kept for good.
 - A lab's files and reports may take 1 TiB. Past that, an upload gets 403 `over_quota`. Stored genes
-  and working copies don't count. A report is written even past the limit, and can be 40 times its
+  and working copies don't count. A report is written even past the limit, and can be about 40 times its
   file's unpacked size.
 - A report is in the order of its lines, which count from 1 and include comments. It names every
   segment of an overlap, the transcript's line for a length that isn't a multiple of three, the later

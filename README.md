@@ -1,8 +1,9 @@
 # Genome Annotation Intake
 
 An HTTP service that takes in gene annotations from a consortium's labs. A lab's pipeline uploads a
-GFF3 file, and the service checks it in the background. It either accepts the release whole and keeps
-the original file, or gives a report of every offending line. Curators browse what's accepted.
+GFF3 file as it wrote it, and the service checks it in the background. It either accepts the release
+whole and keeps the original file, or gives a report of every offending line. Curators browse what's
+accepted.
 
 ## Running it
     stet build
@@ -28,7 +29,8 @@ shell, add a lab, make its key, upload a release and look at a gene:
 
 ## Routes
 An admin may also do all that staff and curators may. A list has `items`. Apart from a lab's keys, it
-takes `limit` (up to 1,000) and `from`, which is the previous page's `next`.
+takes `limit` (up to 1,000) and `from`, which is the previous page's `next`. A page of large items may
+end early.
 
 | Route | Who | What |
 |-|-|-|
@@ -42,25 +44,47 @@ takes `limit` (up to 1,000) and `from`, which is the previous page's `next`.
 | `POST /labs/:lab/keys` | staff | Takes `label` and `password`, and shows the new `key` once. To rotate, add the old key's id as `replaces` |
 | `DELETE /labs/:lab/keys/:key` | staff | Revokes a key |
 | `POST /uploads?release=NAME` | a pipeline | Takes a multipart form with one `file`. It answers 202, or 200 to a retry |
-| `GET /uploads/:upload`, `/labs/:lab/uploads` | staff, a pipeline | `status` is `checking`, `accepted`, `rejected` or `failed` |
+| `GET /uploads/:upload`, `/labs/:lab/uploads` | staff, a pipeline | `status` is `checking`, `accepted`, `rejected` or `failed`. An accepted one has `gene_count` and `skipped` |
 | `GET /uploads/:upload/report` | staff, a pipeline | A rejection's line numbers, rules and explanations, separated by tabs |
-| `GET /releases`, `/releases/:release` | curator | Accepted releases. Each has its upload's id |
-| `GET /releases/:release/file` | curator | The original file |
+| `GET /releases`, `/releases/:release` | curator | Accepted releases. Each has its upload's id, and its `skipped` |
+| `GET /releases/:release/file` | curator | The original file, as `NAME.gff3`, or `NAME.gff3.gz` if it came packed |
 | `GET /releases/:release/genes`, `…/genes/:gene` | curator | Its genes, and one gene in full |
 | `GET /releases/:release/gene?id=ID` | curator | One gene in full, even if a path can't hold its ID, as with `.` or `a/../b` |
 | `GET /genes?name=NAME` | curator | The genes with exactly that ID or name, in every release |
 
-A retry is the same file, from the same lab, under the same release name. It gets the first upload's
-status, whichever key sends it and however much later.
+A gene or a transcript has its `type` as the file wrote it, unless its release is from before types
+were stored.
+
+A retry is the same bytes, from the same lab, under the same release name. It gets the first upload's
+status, whichever key sends it and however much later. But a file that was rejected before other
+features were skipped is taken as a new one, and later retries get that new upload.
 
 ## The file
-It's GFF3 with the types `gene`, `mRNA` or `transcript`, `exon` and `CDS`, in any order, as in
-example.gff3. An exon or a CDS may have several parents. src/problems.stet lists every rule that a
+It's GFF3, with its lines in any order, as in example.gff3. src/problems.stet lists every rule that a
 report can name.
 
-A file may have 2 GiB and 5,000,000 features, with 50,000 under one gene. On a four-core machine, one
-of that size and a usual shape took 8 s and 0.9 GB of memory to check and import. The costliest that
-was tried, 5,000,000 genes with long names, took 5 minutes and 5.5 GB. Four checks can run at once.
+| Type, where case matters | Is | Its Parent |
+|-|-|-|
+| `gene`, `pseudogene`, or ending in `_gene` | a gene | none |
+| `transcript`, or ending in `RNA`, `_transcript` or `_gene_segment` | a transcript | one gene |
+| `exon`, `CDS` | an exon, a coding segment | one or more transcripts |
+| any other, such as a UTR or a chromosome | skipped, and counted by type in `skipped` | not checked |
+
+So an exon or a CDS directly under a gene is rejected, as is a transcript under a transcript. So is a
+partial transcript. A skipped line can't be a Parent. A line that may be mistyped isn't skipped, but is
+reported as `unknown_type`: one with a phase, other than `start_codon` and `stop_codon`, or one that
+would be `gene`, `mRNA`, `transcript`, `exon` or `CDS` but for its case or surrounding spaces.
+
+What follows a `##FASTA` line is sequence, and is passed over. A line there that holds a tab, and
+doesn't begin with `>` or `#`, is reported as `feature_after_fasta`.
+
+The file may be packed by gzip or bgzip, whatever its name. A report then numbers the unpacked lines,
+while the original, `size` and `sha256` are of the bytes that were sent.
+
+A file may have 2 GiB, both as it's sent and unpacked. It may have 5,000,000 features, with 50,000
+under one gene, and any number of skipped lines of up to 200 types. On a four-core machine, one of that
+size and a usual shape took 11 s and 0.9 GB of memory to check and import, packed or not. The costliest
+that was tried, 5,000,000 genes with long names, took 6 minutes and 5.8 GB. Four checks can run at once.
 They share one core, and a faulty file with all of its features in one gene can hold that for 6 s.
 
 ## What's proved, and what isn't
@@ -75,14 +99,17 @@ The proofs about stored data assume that the store's library works.
   readable place, it applies just the rules that don't need that place. Sorting a report loses
   nothing. Matching lines to their parents, and carrying what's found into the report, are only
   tested.
-- The check passes a file only if it found no fault in any line that it parsed, and built genes with as
-  many features as those lines have. The parser passes over just comments and blank lines. That's a
-  count: that every line reaches the parser, up to the file's end, is only tested. So are reading the
-  columns, and giving each feature its own values and parent.
-- No route or job saves a retry as a second upload, unless the first one `failed`, or gives a lab two
-  accepted or waiting uploads under one release name. The step that records an upload answers a retry
-  with 200 and saves nothing, and takes in any other file unless its name is taken or its lab has no
-  room. That it's given the key's lab and the file's true hash is only tested.
+- The check passes a file only if it found no fault in any line that it parsed, counted each skipped
+  line under its own type, and built genes with as many features as the other lines have. The parser
+  passes over just comments and blank lines. It never skips a `CDS`, or any other type with a phase
+  apart from start and stop codons. Those are counts: that every line before `##FASTA` reaches the
+  parser is only tested. So are telling a later feature from sequence, reading the columns, telling the
+  other types apart, giving each feature its own values and parent, and saving and showing `skipped`.
+- No route or job saves a retry as a second upload, unless the first one `failed` or was rejected under
+  the old rules, and no new rejection counts as one of those. Nor does any give a lab two accepted or
+  waiting uploads under one release name. The step that records an upload answers a retry with 200 and
+  saves nothing, and takes in any other file unless its name is taken or its lab has no room. That it's
+  given the key's lab and the file's true hash is only tested.
 - An upload is accepted, rejected or failed at most once, and no stored gene of it changes after that.
   An accepted upload holds the file that it was received with. No lab or upload is ever removed.
 - Looking up an upload by its id, as for its status or its report, gives someone outside its lab the
@@ -96,8 +123,12 @@ The proofs about stored data assume that the store's library works.
 
 **Only tested**
 - A report names the lines that NOTES.md says it should, and no other. It's compared with a
-  base-by-base model on generated files, which between them break all 20 rules. Every stored field of
+  base-by-base model on generated files, which between them break all 24 rules. Every stored field of
   a sound file is compared too, and for one such file, as a curator gets it after a power loss.
+- Packing changes no verdict, report or gene. Each of those generated files is checked packed too.
+- Data from before other features were skipped still opens and reads as it did, and its rejected files
+  get the new rules. src/upgrade.tests runs on a store that the earlier build wrote. That build won't
+  start on the data once this one has decided an upload, so going back takes a backup.
 - Every upload gets an answer, a retry finds the first, and curators never see part of a release,
   through races, crashes, power losses and a full disk. None of those leaves a working copy for good.
 - Labs take turns. When all four workers are busy, waiting labs go before another lab's next upload,
@@ -107,4 +138,5 @@ The proofs about stored data assume that the store's library works.
 - No reply to another lab, including a list's `next`, depends on a lab's uploads or reports, and none
   to a curator depends on a rejected or half-imported one. Timing isn't hidden: labs share the workers
   and the disk, so one can tell that others are busy.
-- The sizes above. test/largest.py sends the usual shape, and slow/extremes.sh the others.
+- The sizes above. test/largest.py sends the usual shape, the longest sequence and the largest gene,
+  and slow/extremes.sh the others.
