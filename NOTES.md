@@ -1,12 +1,9 @@
 # Notes
 
 ## Open questions about the spec
-- **Should a bgzip file have to end with bgzip's empty last member?** It needn't, since it's whole gzip
-  without one. So a file that's cut exactly between two members is checked as the shorter text.
-- **Should a file that was packed twice be unpacked twice?** It's unpacked once, and so is rejected.
-  The rule that packing changes nothing is taken to be about plain text.
-- **Should reports be limited, now that files come packed?** A report follows the unpacked size, so a
-  file of 10 KB can earn one of 400 MB. The quota refuses new uploads, but not a waiting one's report.
+- **Is a renamed release's old name free for the same file too?** It's free for any other file. The same
+  bytes under a name that they were sent as can't be told from a late retry, so rule 5 wins: they get
+  200 and the renamed upload. To have that file twice, send it under a fresh name, and rename that.
 
 ## Rules that must always hold
 1. Every accepted coding segment lies within its gene, on the same sequence and strand.
@@ -15,7 +12,7 @@
 3. A release is accepted whole, with its original file, or not at all. A rejected upload changes no
    stored annotation.
 4. A rejected upload's report names every offending line, and the rule that it broke.
-5. A retried upload is never imported twice, even with a new key or after a crash.
+5. A retried upload is never imported twice, even with a new key, after a crash or after a rename.
 6. Every upload that was acknowledged gets an answer, and one lab's huge release doesn't stall
    another's.
 7. A lab's key works until it's replaced or revoked, whoever leaves, and only for that lab.
@@ -25,6 +22,9 @@
 10. Every feature line of an accepted file is either stored or counted in `skipped`. A `CDS` is never
     skipped, nor is any other type with a phase, apart from start and stop codons.
 11. Within the limits, packing a file never changes its verdict, report or genes.
+12. A rename changes only the name. The release keeps its id, genes, original file, times and place in
+    every list.
+13. No two of a lab's accepted or waiting uploads have the same name at once.
 
 ## Other rules
 - Anyone may sign up, but an account can do nothing until an admin makes it staff or a curator.
@@ -36,13 +36,23 @@
 - Each change to a lab's keys or staff, or to the curators, is logged with its ids once it's saved.
 - Only curators and admins browse releases.
 - A release's name is 1 to 100 letters, digits, dots, dashes or underscores, and is the lab's own.
-  Another file under it gets 409 `release_taken`, unless the earlier ones were rejected or failed.
+  Another file under it gets 409 `release_taken`, unless the earlier ones were rejected, failed or
+  renamed.
+- A lab's staff and admins may rename an accepted upload, any number of times. A bad name gets 400 from
+  any member, before the upload is looked up. An upload that isn't accepted gets 409 `not_accepted`,
+  even for the name that it has.
+- Each rename is logged with the member's and the upload's ids, and neither name. Asking for the name
+  that a release already has isn't logged.
+- A retry goes by the name that it was sent under, whichever upload has that name now, and its reply
+  shows today's name. A renamed release's own file, sent under its present name, gets 200 and that
+  release, and is a retry from then on. Under a past name that it was never sent as, it's another release.
 - The same file under another name is another release. The same text packed differently is another
   file.
 - A file that was rejected before other features were skipped is a new file when it's sent again, so it
   gets 409 if its name has been taken since. Later retries get the new upload, and the old one and its
   report stay. An upload that was waiting at that upgrade is judged by the new rules, once.
-- An accepted release can't be corrected or withdrawn. A correction is a release with a new name.
+- An accepted release can't be corrected or withdrawn. A correction is another release, which can have
+  the first one's name once that has been renamed.
 - A lab's uploads are checked one at a time, in the order that they arrived. If four labs are being
   checked, a fifth waits until one of those uploads is done: 33 s behind four of the largest usual files.
 - A check that can't finish, as for lack of memory, is tried ten times over some minutes. The upload
@@ -54,8 +64,8 @@
   hours, or at the next start.
 - A rejected or failed upload's file is deleted. Reports are kept for good.
 - A lab's files and reports may take 1 TiB. Past that, an upload gets 403 `over_quota`. Stored genes
-  and working copies don't count. A report is written even past the limit, and can be about 40 times its
-  file's unpacked size.
+  and working copies don't count. A report is written whole, even past the limit, and can be about 40
+  times its file's unpacked size. So a packed file of 10 KB can earn one of 400 MB.
 - A report is in the order of its lines, which count from 1 and include comments. It names every
   segment of an overlap, the transcript's line for a length that isn't a multiple of three, the later
   line of a duplicate ID, and line 1 for a file with no features but skipped ones.
@@ -90,3 +100,6 @@
   features. Its whole report is line 1 `bad_gzip` if it's damaged, cut short or followed by anything but
   zeros, or `file_too_large` if it passes 2 GiB before that. What's kept, hashed and counted toward the
   quota is the bytes that were sent.
+- A bgzip file needs no end marker, so one that's cut exactly between two members is checked as the
+  shorter text.
+- A file is unpacked once only, so one that was packed twice is rejected. Rule 11 is about plain text.

@@ -79,7 +79,11 @@ What follows a `##FASTA` line is sequence, and is passed over. A line there that
 doesn't begin with `>` or `#`, is reported as `feature_after_fasta`.
 
 The file may be packed by gzip or bgzip, whatever its name. A report then numbers the unpacked lines,
-while the original, `size` and `sha256` are of the bytes that were sent.
+while the original, `size` and `sha256` are of the bytes that were sent. It's unpacked once only.
+
+**A packed file that's cut short exactly between two members is checked as the shorter text,** and may
+be accepted, since bgzip's end marker isn't required. To be sure that all of a file arrived, compare
+the upload's `sha256` with the whole file's.
 
 A file may have 2 GiB, both as it's sent and unpacked. It may have 5,000,000 features, with 50,000
 under one gene, and any number of skipped lines of up to 200 types. On a four-core machine, one of that
