@@ -52,6 +52,14 @@ pub data Upload {
   received_at: Moment,
   working_copy: Text,  // Its name in working_copies.stet, while it's `checking`.
   status: Status,
+  renamed_from: ReleaseName? = none,  // Its first name, if it has ever been renamed.
+}
+
+// The name that its pipeline gave it, and that a retry will have.
+pub fn Upload.sent_as(self) -> ReleaseName { @renamed_from else @release }
+
+pub fn Upload.renamed(self, release: ReleaseName) -> Upload {
+  Upload { ..self, release, renamed_from: @sent_as() }
 }
 
 fn Upload.answers_retries(self) -> Bool {
@@ -64,7 +72,8 @@ fn Upload.answers_retries(self) -> Bool {
 
 pub data UploadIndexes {
   lab: store.Index<Text>,
-  // A retry has the same lab, release and hash. It doesn't matter which key sent it, or when.
+  // A retry has the same lab, name and hash as were sent. It doesn't matter which key sent it, or
+  // when, or what the release is called now.
   content: store.Index<(Text, Text, Text)>,
   // The upload that has taken a lab's name for a release.
   release: store.Index<(Text, Text)>,
@@ -76,7 +85,7 @@ pub UploadIndexes is store.Indexes<Text, Upload> {
   fn add_keys(edit self, _id: Text, upload: Upload) {
     @lab.add(upload.lab)
     if upload.answers_retries() {
-      @content.add_unique((upload.lab, upload.release, upload.sha256))
+      @content.add_unique((upload.lab, upload.sent_as(), upload.sha256))
     }
 
     if upload.status is :checking(_) | :accepted(_) {
@@ -162,15 +171,16 @@ pub State is saved_state.Stored {
     decided_once =
       uploads.all_changes(before.uploads, (_, earlier, later) => may_become(earlier, later))
     kept_decided_once =
-      tx.keeps_rule("an upload is decided once, and is never altered or removed", decided_once)
+      tx.keeps_rule("an upload is decided once, and is then only renamed", decided_once)
     proved require kept_decided_once
 
     no_repeats = uploads.all_changes(before.uploads, (_, earlier, later) => {
-      if earlier is none and later is some(upload) { after.has_only(upload) } else { true }
+      upload = later else return true
+      earlier?.release == upload.release or after.has_only(upload)
     })
 
     kept_no_repeats =
-      tx.keeps_rule("a new upload isn't a retry, and its release is free", no_repeats)
+      tx.keeps_rule("a new upload isn't a retry, and a new name is free", no_repeats)
     proved require kept_no_repeats
 
     // That rule relies on the indexes' keys, and this says the same without them.
@@ -204,7 +214,13 @@ pub State is saved_state.Stored {
 
 fn may_become(earlier: Upload?, later: Upload?) -> Bool {
   now = later else return false
-  was = earlier else return now.status is :checking(file) and now.sha256 == file.sha256
+  was = earlier
+    else return now.status is :checking(file)
+      and now.sha256 == file.sha256
+      and now.renamed_from is none
+
+  if was.status is :accepted(_) { return now == was or now == was.renamed(now.release) }
+
   :checking(file) = was.status else return now == was
   match now.status {
     :checking(_) => now == was
@@ -216,7 +232,7 @@ fn may_become(earlier: Upload?, later: Upload?) -> Bool {
 
 fn State.has_only(self, upload: Upload) -> Bool {
   Upload { lab, release, sha256, .. } = upload
-  @uploads.count_by(it => it.content, (lab, release, sha256)) == 1
+  @uploads.count_by(it => it.content, (lab, upload.sent_as(), sha256)) == 1
     and @uploads.count_by(it => it.release, (lab, release)) == 1
 }
 

@@ -48,6 +48,10 @@ fn State.add_gene(edit self, id: Str) {
   }))
 }
 
+fn State.rename(edit self, release: ReleaseName) {
+  _ = @uploads.update("u", upload => { upload = upload.renamed(release) })
+}
+
 // Returns whether the rules allow this edit of a State with one upload, which has one gene.
 fn is_allowed(take status: Status, make_edit: fn(edit State)) -> Bool {
   var before = State {}
@@ -64,7 +68,7 @@ test "a lab is never removed" {
   expect not is_allowed(checking(), state => state.labs.remove("lab"))
 }
 
-test "an upload is decided once, and is never altered or removed" {
+test "an upload is decided once, and is then only renamed" {
   expect is_allowed(checking(), state => state.set(checking(), "u2", "v2"))
   expect not is_allowed(checking(), state => state.set(accepted(0), "u2", "v2"))
   expect not is_allowed(checking(), state => state.set(checking("another file"), "u2", "v2"))
@@ -73,6 +77,37 @@ test "an upload is decided once, and is never altered or removed" {
   expect not is_allowed(checking(), state => state.set(checking("another file")))
   expect not is_allowed(checking(), state => state.uploads.remove("u"))
   expect not is_allowed(accepted(1), state => state.set(checking()))
+  expect is_allowed(accepted(1), state => state.rename("v2"))
+  expect not is_allowed(each(checking(), rejected(), :failed), state => state.rename("v2"))
+}
+
+test "a rename changes only the name, and keeps the one that was sent" {
+  field = each(0..6)
+  expect not is_allowed(accepted(1), state => {
+    state.rename("v2")
+    _ = state.uploads.update("u", upload => match field {
+      0 => upload.renamed_from = none
+      1 => upload.renamed_from = "v2"
+      2 => upload.lab = "another lab"
+      3 => upload.sha256 = ""
+      4 => upload.received_at += 1s
+      else => upload.status = accepted(1, "another file")
+    })
+  })
+}
+
+test "a rename needs a free name, and frees the old one for any other file" {
+  (contents, is_free) = each(("genes", false), ("new", true))
+  expect is_free == is_allowed(accepted(1), state => {
+    state.rename("v2")
+    state.rename("v3")
+    state.set(checking(contents), "u2", "v1", contents)
+  })
+
+  expect not is_allowed(accepted(1), state => {
+    state.set(checking(contents), "u2", "v2", contents)
+    state.rename("v2")
+  })
 }
 
 test "a new upload isn't a retry, and its release is free" {

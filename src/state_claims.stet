@@ -11,7 +11,7 @@ spec fn Upload.may_be_resent(self) -> Bool {
 
 // Whether sending this file as this release would be a retry of the upload.
 pub spec fn Upload.is_repeated_by(self, lab: Str, release: Str, sha256: Str) -> Bool {
-  not @may_be_resent() and @lab == lab and @release == release and @sha256 == sha256
+  not @may_be_resent() and @lab == lab and @sent_as() == release and @sha256 == sha256
 }
 
 pub spec fn Upload.holds_name(self, lab: Str, release: Str) -> Bool {
@@ -20,7 +20,7 @@ pub spec fn Upload.holds_name(self, lab: Str, release: Str) -> Bool {
 
 spec fn clash(one: Upload, other: Upload) -> Bool {
   (one.is_live() and other.holds_name(one.lab, one.release))
-    or (not one.may_be_resent() and other.is_repeated_by(one.lab, one.release, one.sha256))
+    or (not one.may_be_resent() and other.is_repeated_by(one.lab, one.sent_as(), one.sha256))
 }
 
 spec fn State.has_no_repeats(self) -> Bool {
