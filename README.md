@@ -45,6 +45,7 @@ end early.
 | `DELETE /labs/:lab/keys/:key` | staff | Revokes a key |
 | `POST /uploads?release=NAME` | a pipeline | Takes a multipart form with one `file`. It answers 202, or 200 to a retry |
 | `GET /uploads/:upload`, `/labs/:lab/uploads` | staff, a pipeline | `status` is `checking`, `accepted`, `rejected` or `failed`. An accepted one has `gene_count` and `skipped` |
+| `PATCH /uploads/:upload` | staff | Takes `release`, renames an accepted upload, and gives it as it now is. It answers 409 `not_accepted` for any other, and 409 `release_taken` if the lab has an accepted or waiting upload of that name |
 | `GET /uploads/:upload/report` | staff, a pipeline | A rejection's line numbers, rules and explanations, separated by tabs |
 | `GET /releases`, `/releases/:release` | curator | Accepted releases. Each has its upload's id, and its `skipped` |
 | `GET /releases/:release/file` | curator | The original file, as `NAME.gff3`, or `NAME.gff3.gz` if it came packed |
@@ -58,6 +59,9 @@ were stored.
 A retry is the same bytes, from the same lab, under the same release name. It gets the first upload's
 status, whichever key sends it and however much later. But a file that was rejected before other
 features were skipped is taken as a new one, and later retries get that new upload.
+
+A rename frees the old name for any other file. The same file under the name that it was sent as is
+still a retry, and gets the upload with its new name.
 
 ## The file
 It's GFF3, with its lines in any order, as in example.gff3. src/problems.stet lists every rule that a

@@ -10,7 +10,8 @@ with scenarios
 fn set_up_lab(name: Str) -> Customer {
   (admin, lab) = (log_in("admin"), add_lab(name))
   (pipeline, old_pipeline) = (lab.new_key(), lab.new_key())
-  _ = pipeline.submit("{name}-1", sound_file("{name}-gene"))
+  accepted = pipeline.submit("{name}-0", sound_file("{name}-gene")).text_at("id")
+  _ = scenes.rename(lab.staff.client, accepted, "{name}-1")
   _ = pipeline.submit("{name}-2", faulty_file())
 
   leaver = scenes.sign_up("{name}-leaver")
@@ -33,6 +34,7 @@ fn set_up_lab(name: Str) -> Customer {
       (curator, "/* except /join /login /logout /me /healthz /labs /releases/* /genes"),
       (curator, "POST /labs"),
       (pipeline.client, "/* except /join /login /healthz /labs /labs/:lab/uploads /uploads/*"),
+      (pipeline.client, "PATCH /uploads/:upload"),
     ],
     leavers: [
       (leaver.client, admin.new_request("DELETE", post, "")),

@@ -94,6 +94,10 @@ pub fn Pipeline.submit(self, release: Str, file: [u8]) -> Reply {
   @outcome_of(@upload(release, file))
 }
 
+pub fn rename(client: TestClient, upload: Str, release: Str) -> Reply {
+  client.patch("/uploads/{upload}", json.object().put("release", release).finish())
+}
+
 // A sound file whose genes take two changes to save, since the first has 5,000 exons.
 pub fn two_batch_file() -> Text {
   exons = gff(["chr1 . exon 100 200 . - . Parent=t1"]).repeat(5_000)

@@ -63,6 +63,20 @@ test "a release that an earlier build accepted reads as it did" {
   })
 }
 
+test "a release that an earlier build accepted can be renamed, and still answers its retry" {
+  with_old_data(key => {
+    before = key.client.get("/uploads/{r7}").body
+    renamed = scenes.rename(log_in("root"), r7, "r8")
+    expect renamed.status() == 200 and renamed.body == before.replace(`"r7"`, `"r8"`)
+
+    power_loss()
+    start([])
+    retry = key.upload("r7", example)
+    expect retry.status() == 200 and retry.body == renamed.body
+    expect key.upload("r8", pipeline_file()).text_at("error") == "release_taken"
+  })
+}
+
 test "a file that an earlier build rejected gets the new rules, and its old report stays" {
   with_old_data(key => {
     paths = ["/uploads/{r8}", "/uploads/{r8}/report"]

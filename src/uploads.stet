@@ -1,4 +1,4 @@
-// Takes in a pipeline's file, and tells its lab what became of it.
+// Takes in a pipeline's file, tells its lab what became of it, and lets the lab rename it.
 import error
 import json { Json }
 import multipart
@@ -32,6 +32,8 @@ pub fn add_routes(edit router: http.Router<Text>) {
     group.stream("GET /uploads/:upload/report", send_report)
     group.read("GET /labs/:lab/uploads", list)
   })
+
+  router.write("PATCH /uploads/:upload", rename)
 }
 
 data UploadView is Json {
@@ -178,6 +180,36 @@ fn record(
 fn show(caller: SignedIn<Text>, request: Request, upload: Str) -> UploadView {
   viewer = access.viewer_for(caller)
   database.read(request, state => view_of(upload, viewer.upload(state, upload)))
+}
+
+data NewName is Json { release: ReleaseName }
+
+fn rename(caller: SignedIn<Text>, request: Request, upload: Str, new: NewName) -> Response {
+  viewer = access.viewer_for(caller)
+  database.write(request, caller, (state, tx) => {
+    was = viewer.upload(state, upload)
+    now = set_name(edit state, upload, new.release)
+    if now.release != was.release { tx.log_after_commit("{caller.id} renamed upload {upload}") }
+    http.json_of(200, view_of(upload, now))
+  })
+}
+
+// Returns the upload as it now is.
+fn set_name(edit state: State, id: Str, release: ReleaseName) -> Upload {
+  upload = error.found(state.uploads.get(id))
+  if upload.status is not :accepted(_) {
+    fail error.conflict("only an accepted upload can be renamed", code: "not_accepted")
+  }
+
+  if upload.release == release { return upload }
+
+  if state.uploads.find(it => it.release, (upload.lab, release)) is not none {
+    fail error.conflict("another of the lab's uploads has this name", code: "release_taken")
+  }
+
+  renamed = upload.renamed(release)
+  state.uploads.put(id, renamed)
+  renamed
 }
 
 fn send_report(caller: SignedIn<Text>, edit out: http.Stream, request: Request, upload: Str) {
