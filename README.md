@@ -60,8 +60,9 @@ A retry is the same bytes, from the same lab, under the same release name. It ge
 status, whichever key sends it and however much later. But a file that was rejected before other
 features were skipped is taken as a new one, and later retries get that new upload.
 
-A rename frees the old name for any other file. The same file under the name that it was sent as is
-still a retry, and gets the upload with its new name.
+A rename frees the old name for any other file. The same file under a name that it was sent as is
+still a retry, and gets the upload with its new name. It also gets 200 and that upload under the new
+name, which from then on is one that it was sent as.
 
 ## The file
 It's GFF3, with its lines in any order, as in example.gff3. src/problems.stet lists every rule that a

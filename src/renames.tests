@@ -191,6 +191,39 @@ test "a retry finds its release after any renames, even once another file has th
   })
 }
 
+test "a release's own file finds it under its new name, and is a retry from then on" {
+  with_server(() => {
+    fly = fly_lab()
+    renamed = fly.rename_to("r6.2")
+    for sent in simulate(
+      only: [],
+      () => tasks.map_index(2, _ => fly.key.upload("r6.2", file_a())),
+    ) {
+      expect sent.status() == 200 and sent.body == renamed.body
+    }
+
+    renamed_again = fly.rename_to("r6.3")
+    power_loss()
+    start([])
+    retry = fly.key.upload("r6.2", file_a())
+    expect retry.status() == 200 and retry.body == renamed_again.body
+
+    expect fly.key.submit("r6.2", file_b()).text_at("status") == "accepted"
+    expect fly.key.upload("r6.2", file_a()).body == renamed_again.body
+    expect fly.key.upload_count() == 2
+    expect scenarios.count_files_containing("ID=g1;Name=Adh") == 1
+    expect add_lab("worm").new_key().upload("r6.2", file_a()).status() == 202
+  })
+}
+
+test "a past name that a file was never sent as is free for that file too" {
+  with_server(() => {
+    fly = fly_lab()
+    for name in ["r6.2", "r6.3"] { expect fly.rename_to(name).status() == 200 }
+    expect fly.key.upload("r6.2", file_a()).status() == 202
+  })
+}
+
 test "two releases of one file can swap names, and each retry finds its own" {
   with_server(() => {
     fly = fly_lab()

@@ -120,6 +120,9 @@ pub type State {
   pub labs: store.Table<Text, Lab> = store.Table(),
   pub staff: store.Table<(Text, Text), Post, store.InMemory, PostIndexes> = store.Table(),
   pub uploads: store.Table<Text, Upload, store.InMemory, UploadIndexes> = store.Table(),
+  // By lab, name and hash: a renamed release whose own file was then sent under its new name. That
+  // request may be retried too, after the release has another name still.
+  pub aliases: store.Table<(Text, Text, Text), Text> = store.Table(),
   // By upload and gene. A release is too large for one change, so its genes are saved while it's
   // still `checking`, and count only once it's `accepted`.
   pub genes: store.Table<(Text, Text), Gene, store.OnDisk> = store.Table(),
@@ -162,7 +165,7 @@ pub State is saved_state.Stored {
   // This runs after every change. If a rule is broken, nothing is saved.
   fn rules(before: State, after: State, edit tx: Tx) {
     // A new table won't compile until it's listed here.
-    State { labs, staff: _, uploads, genes, summaries } = after
+    State { labs, staff: _, uploads, aliases, genes, summaries } = after
 
     labs_stay = labs.all_changes(before.labs, (_, _, lab) => lab is not none)
     kept_labs_stay = tx.keeps_rule("a lab is never removed", labs_stay)
@@ -187,6 +190,18 @@ pub State is saved_state.Stored {
     if not tx.skips_proof {
       proved require if before.has_no_repeats() { after.has_no_repeats() }
     }
+
+    aliases_stay = aliases.all_old_rows(before.aliases, _ => false)
+    kept_aliases_stay = tx.keeps_rule("an alias is never altered or removed", aliases_stay)
+    proved require kept_aliases_stay
+
+    no_alias_repeats = uploads.all_changes(before.uploads, (_, earlier, later) => {
+      upload = later else return true
+      earlier is not none or not aliases.has((upload.lab, upload.release, upload.sha256))
+    })
+
+    kept_no_alias_repeats = tx.keeps_rule("a new upload isn't an alias's retry", no_alias_repeats)
+    proved require kept_no_alias_repeats
 
     only_imports = genes.all_changes(
       before.genes,

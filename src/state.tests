@@ -125,6 +125,24 @@ test "a new upload isn't a retry, and its release is free" {
   expect is_allowed(first, state => state.set(checking(), "u2", lab: "another lab"))
 }
 
+test "an alias stays, and no new upload repeats it" {
+  key: (Text, Text, Text) = ("lab", "v2", attachments.fake_file("genes").sha256)
+  var before = State {}, tx = saved_state.fake_tx("", Moment.epoch())
+  before.set(accepted(0))
+  before.aliases.put(key, "u")
+  var after = copy before
+  change = each(0..4)
+  match change {
+    0 => after.set(checking("new"), "u2", "v2", "new")
+    1 => after.set(checking(), "u2", "v2")
+    2 => after.aliases.put(key, "u2")
+    else => after.aliases.remove(key)
+  }
+
+  saved_state.run_rules(before, after, edit tx)
+  expect (tx.broken_rule is none) == (change == 0)
+}
+
 test "only an undecided upload's genes change" {
   expect is_allowed(checking(), state => state.add_gene("h"))
   expect not is_allowed(each(accepted(1), rejected()), state => state.add_gene("h"))

@@ -154,8 +154,19 @@ fn record(
     return http.json_of(200, view_of(id, earlier))
   }
 
-  if state.uploads.find(it => it.release, (lab, release)) is not none {
-    fail error.conflict("another file was sent as this release", code: "release_taken")
+  if state.aliases.get((lab, release, file.sha256)) is some(id) {
+    earlier = state.uploads.get(id) else panic("an upload is never removed")
+    return http.json_of(200, view_of(id, earlier))
+  }
+
+  if state.uploads.find(it => it.release, (lab, release)) is some((id, holder)) {
+    if holder.sha256 != file.sha256 {
+      fail error.conflict("another file was sent as this release", code: "release_taken")
+    }
+
+    // It was renamed to this, or the file would have been found above.
+    state.aliases.insert((lab, release, file.sha256), id)
+    return http.json_of(200, view_of(id, holder))
   }
 
   if file.blob.size > quota - tx.files.bytes_used_by(lab) {
