@@ -3,7 +3,7 @@
 import server/scenarios { TestClient, anonymous }
 import server/two_worlds
 import ./scenes {
-  add_curator, add_lab, faulty_file, log_in, sound_file, two_batch_file, with_server,
+  add_curator, add_lab, faulty_file, log_in, rename, sound_file, two_batch_file, with_server,
 }
 
 with scenarios
@@ -22,7 +22,8 @@ test "a rejected upload is hidden from curators and other labs, and an accepted 
   two_worlds.run(with_server, worlds => {
     (key, other, cy) = (add_lab("ann").new_key(), add_lab("bo"), add_curator("cy").client)
     other_key = other.new_key()
-    for file in [faulty_file(), sound_file()] { _ = other_key.submit("v1", file) }
+    _ = other_key.submit("v1", faulty_file())
+    _ = rename(other.staff.client, other_key.submit("v1", sound_file()).text_at("id"), "v1")
 
     var outsiders: List<TestClient> = [other.staff.client, other_key.client, anonymous()]
     if not is_sound { outsiders.push(cy) }
@@ -49,6 +50,25 @@ test "a lab can't tell what another sent by sending the same" {
     )
 
     _ = other_key.submit("v1", sound_file("g1"))
+  })
+}
+
+test "no lab can tell what another has renamed a release to, by asking for the same name" {
+  set_time_limit(5m)
+  two_worlds.run(with_server, worlds => {
+    (lab, other) = (add_lab("ann"), add_lab("bo"))
+    (key, other_key) = (lab.new_key(), other.new_key())
+    id = key.submit("v1", sound_file()).text_at("id")
+    other_id = other_key.submit("v1", sound_file()).text_at("id")
+    _ = worlds.secretly_either(
+      owner: lab.staff.client,
+      outsiders: [other.staff.client, other_key.client],
+      () => rename(lab.staff.client, id, "v2"),
+      () => rename(lab.staff.client, id, "v3"),
+    )
+
+    for upload in [id, other_id] { _ = rename(other.staff.client, upload, "v2") }
+    _ = other_key.upload("v2", sound_file())
   })
 }
 

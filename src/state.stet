@@ -179,7 +179,8 @@ pub State is saved_state.Stored {
 
     no_repeats = uploads.all_changes(before.uploads, (_, earlier, later) => {
       upload = later else return true
-      earlier?.release == upload.release or after.has_only(upload)
+      was = earlier else return after.has_only(upload)
+      was.release == upload.release or after.has_one_named(upload.lab, upload.release)
     })
 
     kept_no_repeats =
@@ -248,7 +249,11 @@ fn may_become(earlier: Upload?, later: Upload?) -> Bool {
 fn State.has_only(self, upload: Upload) -> Bool {
   Upload { lab, release, sha256, .. } = upload
   @uploads.count_by(it => it.content, (lab, upload.sent_as(), sha256)) == 1
-    and @uploads.count_by(it => it.release, (lab, release)) == 1
+    and @has_one_named(lab, release)
+}
+
+fn State.has_one_named(self, lab: Text, release: Text) -> Bool {
+  @uploads.count_by(it => it.release, (lab, release)) == 1
 }
 
 fn stays_undecided(before: State, after: State, upload: Str) -> Bool {

@@ -47,6 +47,42 @@ pub proof fn no_release_is_imported_twice(state: State, a: Text, b: Text) {
   }
 }
 
+// Nor is a file imported twice from the same request, whatever either copy is called now.
+pub proof fn no_retry_is_imported(state: State, a: Text, b: Text) {
+  require state.has_no_repeats()
+
+  claim if state.uploads.row(a) is some(one)
+      and state.uploads.row(b) is some(other)
+      and one.status is :accepted(_)
+      and other.status is :accepted(_)
+      and one.lab == other.lab
+      and one.sha256 == other.sha256
+      and one.sent_as() == other.sent_as() {
+    a == b
+  }
+}
+
+// No change, such as a rename, makes a retry look like a new file, except by failing its upload.
+pub proof fn a_retry_stays_one(was: Upload, now: Upload, lab: Text, release: Text, sha256: Text) {
+  require may_become(was, now)
+
+  claim if was.is_repeated_by(lab, release, sha256) {
+    now.is_repeated_by(lab, release, sha256) or now.status is :failed
+  }
+}
+
+// The status has an accepted upload's file, its counts and the time that lists are sorted by.
+pub proof fn a_rename_changes_only_the_name(was: Upload, now: Upload) {
+  require may_become(was, now)
+
+  claim if now.release != was.release {
+    was.status is :accepted(_)
+      and now.status == was.status
+      and (now.lab, now.sha256, now.size, now.received_at)
+        == (was.lab, was.sha256, was.size, was.received_at)
+  }
+}
+
 // The lab's own file, for as long as it's kept.
 spec fn Upload.kept_file(self) -> File? {
   match @status {

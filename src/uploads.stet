@@ -119,9 +119,16 @@ fn record(
   file: File,
   quota: Int = max_bytes_per_lab,
 ) -> Response {
-  spec is_retry = any id: Text {
-    (old state).uploads.row(id) is some(earlier)
-      and earlier.is_repeated_by(arrival.lab, arrival.release, file.sha256)
+  spec is_retry = (old state).aliases.row((arrival.lab, arrival.release, file.sha256)) is not none
+    or any id: Text {
+      (old state).uploads.row(id) is some(earlier)
+        and earlier.is_repeated_by(arrival.lab, arrival.release, file.sha256)
+    }
+
+  spec is_own_file = any id: Text {
+    (old state).uploads.row(id) is some(holder)
+      and holder.holds_name(arrival.lab, arrival.release)
+      and holder.sha256 == file.sha256
   }
 
   spec is_taken = any id: Text {
@@ -134,17 +141,26 @@ fn record(
     succeeds and result.status == 200 and identical(state, old state)
   }
 
+  // Nor is a renamed release's own file refused or taken in, and from then on it's a retry.
+  claim if is_own_file and not is_retry {
+    succeeds
+      and result.status == 200
+      and identical(state.uploads, (old state).uploads)
+      and state.aliases.row((arrival.lab, arrival.release, file.sha256)) is not none
+  }
+
   // Any other file is taken in, unless its name is taken or its lab has no room.
-  claim if not is_retry {
+  claim if not is_retry and not is_own_file {
     fails == (is_taken or file.blob.size + (old tx).files.bytes_used_by(arrival.lab) > quota)
   }
 
-  claim if not is_retry and succeeds {
+  claim if not is_retry and not is_own_file and succeeds {
     result.status == 202 and any id: Text {
       (old state).uploads.row(id) is none
         and state.uploads.row(id) is some(saved)
         and saved.lab == arrival.lab
         and saved.release == arrival.release
+        and saved.sent_as() == arrival.release
         and saved.status == :checking(file)
     }
   }
@@ -207,6 +223,20 @@ fn rename(caller: SignedIn<Text>, request: Request, upload: Str, new: NewName) -
 
 // Returns the upload as it now is.
 fn set_name(edit state: State, id: Str, release: ReleaseName) -> Upload {
+  // An accepted upload gets any name that no other of its lab's holds, and nothing else does.
+  claim succeeds
+    == ((old state).uploads.row(id) is some(was)
+      and was.status is :accepted(_)
+      and (was.release == release or not any other: Text {
+        (old state).uploads.row(other) is some(holder) and holder.holds_name(was.lab, release)
+      }))
+
+  claim if succeeds {
+    result.release == release
+      and state.uploads.row(id) == result
+      and state.uploads.differs_only_at((old state).uploads, id)
+  }
+
   upload = error.found(state.uploads.get(id))
   if upload.status is not :accepted(_) {
     fail error.conflict("only an accepted upload can be renamed", code: "not_accepted")

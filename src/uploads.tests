@@ -5,6 +5,7 @@ import server/attachments
 import server/saved_state
 import server/scenarios { count_files_containing, day, kill, set_disk_fault, start, wait }
 import ./scenes { add_curator, add_lab, sound_file, with_server }
+import ./state { Acceptance, Rejection }
 
 with scenarios
 
@@ -118,6 +119,34 @@ test "a file past the lab's quota is refused, but a retry isn't" {
 
   expect record(edit state, edit tx, arrival, file, quota: 5).status == 202
   expect record(edit state, edit tx, arrival, file, quota: 0).status == 200
+}
+
+// Rules change between builds, so one lab may have had the same bytes accepted and then rejected.
+test "a release can take the name under which its own file was rejected" {
+  var state = State {}, tx = saved_state.fake_tx("", Moment.epoch())
+  (file, at) = (attachments.fake_file("12345"), Moment.epoch())
+  accepted = Upload {
+    lab: "lab",
+    release: "v1",
+    sha256: file.sha256,
+    size: 5,
+    received_at: at,
+    working_copy: "",
+    status: :accepted(Acceptance { original: file, gene_count: 0, at }),
+  }
+
+  rejection = Rejection { report: file, problem_count: 1, at, is_final: true }
+  state.uploads.insert("accepted", accepted)
+  state.uploads.insert("rejected", Upload {
+    ..accepted,
+    release: "v2",
+    status: :rejected(rejection),
+  })
+
+  expect not state.uploads.has_conflict("accepted", set_name(edit state, "accepted", "v2"))
+
+  arrival = Arrival { lab: "lab", release: "v2", working_copy: "" }
+  expect record(edit state, edit tx, arrival, file).status == 200 and state.aliases.size() == 0
 }
 
 test "no working copy outlives its check, or a refusal" {
