@@ -18,6 +18,7 @@ MAX_GENE_FEATURES = 50_000
 MAX_FILE_BYTES = 2 << 30
 MAX_SKIPPED_TYPES = 200
 MAX_PAGE = 1_000
+LONGEST_NAME = "r" * 100
 PASSWORD = "a long password"
 
 
@@ -96,6 +97,13 @@ def outcome(key, upload_id):
     raise AssertionError("the check didn't end")
 
 
+def rename(server, upload_id, release=LONGEST_NAME):
+    began = time.time()
+    renamed = ask("PATCH", f"/uploads/{upload_id}", server.admin, {"release": release})
+    print(f"  renamed in {time.time() - began:.3f} s")
+    return renamed
+
+
 def row(kind, start, end, attributes, phase=".", sequence="chr1", strand="+"):
     return f"{sequence}\tlab\t{kind}\t{start}\t{end}\t.\t{strand}\t{phase}\t{attributes}\n"
 
@@ -126,6 +134,12 @@ def usual(server):
     accepted = outcome(key, release)
     assert accepted["gene_count"] == count and accepted["size"] > MAX_FILE_BYTES * 0.98
 
+    renamed = rename(server, release)
+    assert renamed == {**accepted, "release": LONGEST_NAME}
+    for name in ["v1", LONGEST_NAME]:
+        retry = send(key, usual_genes(count, ";Note=" + "n" * 370), name)
+        assert retry.status == 200 and json.load(retry) == renamed
+
     print(f"  peak {server.peak_mib()} MiB before a kill")
     server.kill()
     server.start()
@@ -133,6 +147,7 @@ def usual(server):
     assert [len(transcript["coding"]) for transcript in gene["transcripts"]] == [5] * 9
     assert len(ask("GET", f"/releases/{release}/genes?limit=1000", server.admin)["items"]) == 1000
     assert len(ask("GET", "/genes?name=name0000003", server.admin)["items"]) == 2
+    assert ask("GET", f"/releases/{release}", server.admin)["name"] == LONGEST_NAME
     digest = hashlib.sha256()
     for chunk in chunks_of(call("GET", f"/releases/{release}/file", server.admin)):
         digest.update(chunk)
@@ -194,6 +209,7 @@ def most_skipped_types(server):
     lines += [row(long(str(t)), 1, 9, ".") for t in range(MAX_SKIPPED_TYPES)]
     sent = [upload(key, lines, f"v{i}") for i in range(MAX_PAGE)]
     lab = outcome(key, sent[-1])["lab"]
+    assert len(rename(server, sent[0])["skipped"]) == MAX_SKIPPED_TYPES
     for path in ["/releases?", f"/labs/{lab}/uploads?", "/genes?name=g&"]:
         releases, cursor = [], ""
         while cursor is not None:  # A page of large items may end early.
