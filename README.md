@@ -61,8 +61,8 @@ status, whichever key sends it and however much later. But a file that was rejec
 features were skipped is taken as a new one, and later retries get that new upload.
 
 A rename frees the old name for any other file. The same file under a name that it was sent as is
-still a retry, and gets the upload with its new name. It also gets 200 and that upload under the new
-name, which from then on is one that it was sent as.
+still a retry, and gets the upload with its new name. Sending that file under the new name also gets
+200 and that upload, and is a retry from then on.
 
 ## The file
 It's GFF3, with its lines in any order, as in example.gff3. src/problems.stet lists every rule that a
@@ -115,10 +115,16 @@ The proofs about stored data assume that the store's library works.
   parser is only tested. So are telling a later feature from sequence, reading the columns, telling the
   other types apart, giving each feature its own values and parent, and saving and showing `skipped`.
 - No route or job saves a retry as a second upload, unless the first one `failed` or was rejected under
-  the old rules, and no new rejection counts as one of those. Nor does any give a lab two accepted or
-  waiting uploads under one release name. The step that records an upload answers a retry with 200 and
-  saves nothing, and takes in any other file unless its name is taken or its lab has no room. That it's
-  given the key's lab and the file's true hash is only tested.
+  the old rules, and no new rejection counts as one of those. A retry stays one through any rename. Nor
+  does any give a lab two accepted or waiting uploads under one release name at once. The step that
+  records an upload answers a retry with 200 and saves nothing. It answers a renamed release's own file
+  under its new name with 200 too, and saves no upload. It takes in any other file unless its name is
+  taken or its lab has no room. That it's given the key's lab and the file's true hash, and that its
+  200 shows the right upload, is only tested.
+- Only an accepted upload is ever renamed, and it keeps its id, lab, genes, original file and times. The
+  step that renames one gives it any name that none of its lab's other accepted or waiting uploads has,
+  and changes no other upload. Who may rename, each refusal's code, the log line, and that every reply
+  shows the new name in the same place in its list are only tested.
 - An upload is accepted, rejected or failed at most once, and no stored gene of it changes after that.
   An accepted upload holds the file that it was received with. No lab or upload is ever removed.
 - Looking up an upload by its id, as for its status or its report, gives someone outside its lab the
@@ -137,7 +143,9 @@ The proofs about stored data assume that the store's library works.
 - Packing changes no verdict, report or gene. Each of those generated files is checked packed too.
 - Data from before other features were skipped still opens and reads as it did, and its rejected files
   get the new rules. src/upgrade.tests runs on a store that the earlier build wrote. That build won't
-  start on the data once this one has decided an upload, so going back takes a backup.
+  start on the data once this one has decided an upload, so going back takes a backup. A release from
+  that store can be renamed. No build from before renames will start once one has been.
+- Of renames and uploads that race for a name, one gets it. A rename that got 200 outlasts a crash.
 - Every upload gets an answer, a retry finds the first, and curators never see part of a release,
   through races, crashes, power losses and a full disk. None of those leaves a working copy for good.
 - Labs take turns. When all four workers are busy, waiting labs go before another lab's next upload,
