@@ -97,44 +97,51 @@ that was tried, 5,000,000 genes with long names, took 6 minutes and 5.8 GB. Four
 They share one core, and a faulty file with all of its features in one gene can hold that for 6 s.
 
 ## What's proved, and what isn't
-The proofs about stored data assume that the store's library works.
+The proofs about stored data assume that the store's library works. Most of the others are about one
+step, such as checking a file or looking up an upload. The code around those steps is only tested:
+that each is given the real caller, name and file, and that its answer is what's saved or sent.
 
-**Proved**
-- In every gene that can be stored, each coding segment is within the gene, on its sequence and
-  strand. A transcript's segments don't overlap, their joined length is a multiple of three, and each
-  phase completes the codon left open before it.
-- Given a transcript and its gene, the check finds just the lines that break those rules, each with
-  the right rule. If there are none, it adds the whole transcript to the gene. Beside a line with no
-  readable place, it applies just the rules that don't need that place. Sorting a report loses
-  nothing. Matching lines to their parents, and carrying what's found into the report, are only
-  tested.
-- The check passes a file only if it found no fault in any line that it parsed, counted each skipped
-  line under its own type, and built genes with as many features as the other lines have. The parser
-  passes over just comments and blank lines. It never skips a `CDS`, or any other type with a phase
-  apart from start and stop codons. Those are counts: that every line before `##FASTA` reaches the
-  parser is only tested. So are telling a later feature from sequence, reading the columns, telling the
-  other types apart, giving each feature its own values and parent, and saving and showing `skipped`.
-- No route or job saves a retry as a second upload, unless the first one `failed` or was rejected under
-  the old rules, and no new rejection counts as one of those. A retry stays one through any rename. Nor
-  does any give a lab two accepted or waiting uploads under one release name at once. The step that
-  records an upload answers a retry with 200 and saves nothing. It answers a renamed release's own file
-  under its new name with 200 too, and saves no upload. It takes in any other file unless its name is
-  taken or its lab has no room. That it's given the key's lab and the file's true hash, and that its
-  200 shows the right upload, is only tested.
-- Only an accepted upload is ever renamed, and it keeps its id, lab, genes, original file and times. The
-  step that renames one gives it any name that none of its lab's other accepted or waiting uploads has,
-  and changes no other upload. Who may rename, each refusal's code, the log line, and that every reply
-  shows the new name in the same place in its list are only tested.
-- An upload is accepted, rejected or failed at most once, and no stored gene of it changes after that.
-  An accepted upload holds the file that it was received with. No lab or upload is ever removed.
-- Looking up an upload by its id, as for its status or its report, gives someone outside its lab the
-  same refusal whether it exists or not, unless they're an admin. Looking up a release, its file or one
-  of its genes doesn't depend on any upload that isn't accepted, and a search finds genes only in
-  accepted ones. That the routes use these lookups, and pass the real caller, is only tested.
+**Proved of genes and files**
+- Every stored coding segment is within its gene, on the same sequence and strand. A transcript's
+  segments don't overlap, their joined length is a multiple of three, and each phase completes the
+  codon left open before it.
+- Checking a transcript against its gene finds just the lines that break those rules, each with the
+  right rule. A transcript that breaks none is added whole. If a line's place can't be read, the rules
+  that don't need it are still applied. Sorting a report loses nothing.
+- A file passes only if no fault was found in any line that was read. Its genes then hold as many
+  features as were read, apart from the skipped lines, which are each counted under their own type.
+- A `CDS` is never skipped, nor is any other type with a phase, apart from start and stop codons. Of the
+  lines read before `##FASTA`, only comments and blank ones are ignored.
 
-**Checked on every change to the data**
-- An accepted upload has as many stored genes as its check found, and a rejected or failed one has
-  none.
+Reading the file is only tested: unpacking it, reaching every line, telling features from sequence,
+and giving each feature its own kind, values and parent. So it isn't proved that a sound file is
+accepted, or that a report names every offending line.
+
+**Proved of uploads**
+- A retry is never saved as a second upload, even after a rename. The exceptions are an upload that
+  `failed`, and one that was rejected before other features were skipped.
+- A retry gets 200 and changes nothing. A renamed release's own file, sent under its new name, gets 200
+  too, and isn't imported again. Which upload the reply shows is only tested.
+- Any other file is taken in, unless its name is taken or its lab is out of room. That proof leaves out
+  the store's own limits: a full disk, and 100,000 files and reports for each lab.
+- No two of a lab's accepted or waiting uploads have the same name at once.
+- An upload is accepted, rejected or failed at most once, and none of its genes changes after that. An
+  accepted one keeps the file that it was first saved with. No lab or upload is ever removed.
+- Only an accepted upload can be renamed. It may have any name that's free in its lab, and it keeps its
+  id, lab, genes, original file and times. No other upload changes. Who may rename, each refusal's
+  code, the log line, and what lists show afterward are only tested.
+
+**Proved of who sees what**
+- Someone outside a lab, other than an admin, who asks for one of its uploads or reports gets the same
+  refusal as if it didn't exist.
+- An upload that isn't accepted makes no difference to looking up a release, its file or one of its
+  genes, and a search never finds its genes.
+
+Lists are only tested, and so is letting the right people in.
+
+**Checked whenever an upload changes**
+- An accepted upload has as many stored genes as its `gene_count` says, and a rejected or failed one
+  has none.
 
 **Only tested**
 - A report names the lines that NOTES.md says it should, and no other. It's compared with a
