@@ -51,3 +51,58 @@ These follow README.md and NOTES.md, or neither covers them, but each could hurt
    `###` followed directly by a CDS outside its gene was accepted, with nothing in `skipped`.
 9. **A lab may keep 100,000 files and reports, whatever their size.** The next upload gets 507
    `too_many_files`, though a retry still gets 200. NOTES.md gives only the limit of 1 TiB.
+
+## 2027-01-07, a second review, at 8b1bb76
+**One bug was found.** Everything here was tried on the built server, where the first review didn't look.
+
+### The bug
+**Starting the server deletes files that aren't its own from `DATA/working`.** It takes a folder that's
+already in use, and no caller can cause it.
+
+    mkdir -p data/working && echo mine > data/working/r6.2.gff3
+    ADMIN_NAME=admin ADMIN_PASSWORD='a long password' tmp/main
+
+- **Right answer:** the file stays, or the server refuses to start. NOTES.md lets it remove only a
+  working copy that a fault left behind, and neither it nor README.md names this folder or warns of it.
+  Files that I put in data/, data/blobs and data/store were all left alone.
+- **What it did:** it started, and r6.2.gff3 was gone for good, with no word of it in the log.
+- **Through a link too.** package.stet lets an operator link a subfolder to another disk. With
+  data/working linked to a scratch folder that `MORE_DATA` names, an assembly.fa there was deleted at the
+  next start. When two servers with their own `DATA` shared that folder, starting the second deleted the
+  first's working copies, and an upload that had got 202 could no longer be checked.
+
+### What else was tried
+- **Disk faults:** about 500 failed system calls (sync, write, read, rename, delete and open, for a full
+  disk, an I/O error or too many open files) during 420 uploads, each then retried, and a kill. Every
+  file was saved once, with the right report, or the right gene count and original. No working copy
+  outlasted the restart.
+- **Many callers:** 3,000 labs made at once, each with an upload, and 3,000 racing requests from one lab
+  for 500 releases. All were answered, that lab's in order, and paging gave each item once.
+- **Size:** 60 releases of 3,600,000 lines and 62,000 genes took 4 to 7 s each, while 150,000 searches
+  and lookups found their genes. Four of the largest usual releases were all accepted in 2 GB of memory.
+  The largest gene was read with five kinds of awkward character, and by 24 callers at once.
+- **Turns:** beside six kinds of huge file, another lab's release that takes 0.6 s alone took at most 9.1 s.
+- **Transfers:** a file near 2 GiB and ranges of it, 5,000,000 HTTP chunks of one line each, an upload
+  and a download of 150 s, and odd forms, queries and cursors. Dismissing a curator ended their download.
+- **Files:** 276 ways of packing one text, by zlib, Go and hand-made headers, were all accepted with all
+  of their genes. tar, xz, bzip2 and UTF-16 were rejected. Also 21 small files of odd attributes and IDs.
+- **Not tried:** a power loss, a clock that's set back, and the sweep of working copies, which takes hours.
+
+### For the owner to decide
+These are besides the nine above. The worst is first.
+
+1. **Rotating with an old key's id ends the lab's current key.** Replace K1 with K2, and K2 with K3. If
+   whoever made K3 then sends `replaces` K1 again, as a script with a stale id would, they get 201 and K3
+   gets 401. The log says only that K1 was replaced. The library does this so that a rotation whose reply
+   was lost can be repeated, but README.md and NOTES.md don't say so.
+2. **A release can be accepted without its original.** I deleted a waiting upload's file from data/blobs,
+   as a damaged disk might. It was accepted, its working copy was deleted, and its download gets 503. A
+   retry with the whole file gets 200, and doesn't mend it.
+3. **No route lists the curators, or finds a member by name.** Dismissing one takes their id, so an admin
+   who didn't keep it has to dig it out of the log. Staff can be listed.
+4. **A gene that's named by `gene_name`, as GENCODE's are, is stored with no name,** so curators can't
+   search for its symbol, and the lab isn't told. `Name=Adh,Adh1` is stored as one name.
+5. **Some reports mislead, or take a second round.** `Name=50% identity` gets `bad_attribute`, whose
+   explanation doesn't mention percent escapes. A CDS that's outside both of its transcript's two Parents
+   isn't named. If two genes' transcripts share an ID, the second one's sound CDS is `outside_gene`.
+6. **If data/working is removed while the server runs, an upload gets 500,** and `/healthz` still says `ok`.
