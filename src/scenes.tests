@@ -70,6 +70,14 @@ pub fn sound_file(gene: Str = "g1") -> Text {
   ])
 }
 
+pub fn adh_file() -> Text {
+  gff([
+    "c1 x gene 1 90 . + . ID=g1;Name=Adh",
+    "c1 x mRNA 1 90 . + . ID=t1;Parent=g1",
+    "c1 x CDS 1 90 . + 0 Parent=t1",
+  ])
+}
+
 pub fn Pipeline.send_form(self, release: Str, parts: [multipart.Part]) -> Reply {
   form = multipart.encode(parts) catch e { panic("the test made a bad form: {e}") }
   @client.with_header("content-type", form.content_type)

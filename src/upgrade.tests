@@ -21,16 +21,17 @@ const r7 = "06647bd3f65091df164584fe95383cea"
 const r8 = "06647bd3f673b8b6005428f448547769"
 const waiting = "06647bd3fe8a085dfdcae920ded29781"
 
-fn with_old_data(scene: fn(Pipeline)) {
-  paths = old_data.map(((name, _)) => "data/{name}")
-  files = List.filled_by(paths.size, i => (paths[i][..], old_data[i].1))
+fn with_old_data(scene: fn(Pipeline)) { with_data(old_data, lab, it => scene(it.new_key())) }
+
+// Starts the server on these files. An admin stands in for the lab's staff.
+pub fn with_data(saved: [(Str, [u8])], lab_id: Str, scene: fn(TestLab)) {
+  paths = saved.map(((name, _)) => "data/{name}")
+  files = List.filled_by(paths.size, i => (paths[i][..], saved[i].1))
   scenarios.run(
     main.main,
     settings: ["ADMIN_NAME=root", "ADMIN_PASSWORD=root password"],
     files: files,
-    () => {
-      scene(TestLab { id: lab, staff: Person { id: "", client: log_in("root") } }.new_key())
-    },
+    () => scene(TestLab { id: lab_id, staff: Person { id: "", client: log_in("root") } }),
   )
 }
 

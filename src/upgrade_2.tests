@@ -1,0 +1,52 @@
+// Runs this build on test/old_data_2, which the last build to know a retry by its bytes wrote. Its
+// admin replaced its one lab's first key, and the lab had these accepted, where A is `adh_file()`:
+// - r5: A without its last line feed
+// - r6: A with gene_name=TP53 in place of its Name
+// - nightly: A packed, which was renamed r7, sent again as r7, and renamed r8
+import server/scenarios
+import ./scenes { adh_file, TestLab }
+import ./upgrade
+
+with scenarios
+
+const old_data = embed "../test/old_data_2/"
+
+const lab_id = "06648020213a8095f892999aeaa9b821"
+const r5 = "0664802021fdd11a0ab053ed56b5bcdf"
+const r6 = "06648020226f18c80454331ef4e8e7da"
+const nightly = "06648020230b5860162573ce0e2f43a7"
+
+fn with_old_data(scene: fn(TestLab)) { upgrade.with_data(old_data, lab_id, scene) }
+
+test "releases with no last line feed or only a gene_name read as they did, and answer retries" {
+  with_old_data(lab => {
+    (admin, key) = (lab.staff.client, lab.new_key())
+    releases = [
+      (r5, "r5", adh_file().trim_suffix("\n") + "", `"name":"Adh",`),
+      (r6, "r6", adh_file().replace("Name=Adh", "gene_name=TP53"), ""),
+    ]
+
+    for (id, name, file, gene_name) in releases {
+      retry = key.upload(name, file)
+      expect retry.status() == 200 and retry.text_at("id") == id
+      expect retry.text_at("status") == "accepted"
+      expect admin.get("/releases/{id}/file").body == file
+      expect admin.get("/releases/{id}/genes").json_at("items")
+        == `[{"id":"g1","type":"gene",`
+          + gene_name
+          + `"location":{"sequence":"c1","start":1,"end":90,"strand":"plus"},"transcript_count":1}]`
+    }
+
+    expect admin.get("/genes?name=TP53").int_at("items.size") == 0
+  })
+}
+
+test "an earlier packed release answers its bytes under each name that they were sent as" {
+  with_old_data(lab => {
+    (file, key) = (lab.staff.client.get("/releases/{nightly}/file").bytes(), lab.new_key())
+    for name in ["nightly", "r7", "r8"] {
+      retry = key.upload(name, file)
+      expect retry.status() == 200 and retry.text_at("id") == nightly
+    }
+  })
+}
