@@ -1,4 +1,5 @@
-import server/scenarios { day, kill, read_file, start, wait, write_file }
+import io
+import server/scenarios { day, kill, power_loss, read_file, start, wait, write_file }
 import ./scenes { add_lab, adh_file, with_server }
 
 with scenarios
@@ -16,4 +17,60 @@ test "files that the service didn't make stay in its working folder" {
     wait(day)
     for name in names { expect read_file("data/working/{name}") == name }
   })
+}
+
+type Step = send | send_half | add_files | kill | lose_power | wait_for_sweep
+type Steps = List<Step> where it.size <= 12
+
+// Begins an upload that never ends.
+fn send_half(key: scenes.Pipeline, connection: Str) {
+  head = "POST /uploads?release=half HTTP/1.1\r\nhost: 127.0.0.1\r\n"
+    + "authorization: Bearer {key.secret}\r\ncontent-length: 9999\r\n"
+    + "content-type: multipart/form-data; boundary=edge\r\n\r\n"
+    + "--edge\r\ncontent-disposition: form-data; name=\"file\"; filename=\"a\"\r\n\r\n"
+  _ = scenarios.write(connection, head + adh_file(), 0s)
+  wait(1s)
+}
+
+// Names as like this one as can be, whatever the service calls its own files.
+fn look_alikes(name: Str) -> List<Text> {
+  ["{name}.bak", "{name.first_bytes(name.size - 4)}0000", "0000{name.last_bytes(name.size - 4)}"]
+}
+
+fn expect_only_others_files_stay(steps: [Step]) {
+  with_server(() => {
+    key = add_lab("ann").new_key()
+    var others = Set<Text>()
+    for at, step in steps {
+      match step {
+        :send => expect key.upload("v{at / 2}", adh_file()).status() is 200 | 202
+        :send_half => send_half(key, "half {at}")
+        :add_files => {
+          own = io.list_names("data/working").filter(name => not others.has(name))
+          for name in own.flat_map(it => look_alikes(it)) + ["file{at}.gff3"] {
+            write_file("data/working/{name}", name)
+            others.add(name)
+          }
+        }
+        :kill | :lose_power => {
+          if step is :kill { kill() } else { power_loss() }
+          start([])
+        }
+        :wait_for_sweep => wait(9h)
+      }
+    }
+
+    wait(day)
+    expect Set.of(io.list_names("data/working")) == others
+    for name in others { expect read_file("data/working/{name}") == name }
+  })
+}
+
+test "whatever happens, all of the service's own files go, and no others" (steps: Steps) {
+  set_time_limit(2m)
+  expect_only_others_files_stay(steps)
+}
+
+test "a half-sent file goes, but not those that are named like it" {
+  expect_only_others_files_stay([:send_half, :add_files, each(:kill, :lose_power, :wait_for_sweep)])
 }
