@@ -25,6 +25,7 @@
 12. A rename changes only the name. The release keeps its id, genes, original file, times and place in
     every list.
 13. No two of a lab's accepted or waiting uploads have the same name at once.
+14. The service removes no file that it didn't make for its own data.
 
 ## Other rules
 - Anyone may sign up, but an account can do nothing until an admin makes it staff or a curator.
@@ -61,7 +62,10 @@
   Backups leave that out, so an upload that's restored while waiting ends as `failed`. Until then, a
   retry is told `checking`.
 - A file has four hours to arrive. A working copy that a fault leaves behind is removed within nine
-  hours, or at the next start.
+  hours, or at the next start. One that the store has no record of stays: it's from before copies were
+  recorded, or from after the backup that the store was restored from.
+- A copy of the data keeps the record of the uploads that were then arriving or waiting. If both services
+  share a working folder, either may remove those working copies.
 - A rejected or failed upload's file is deleted. Reports are kept for good.
 - A lab's files and reports may take 1 TiB. Past that, an upload gets 403 `over_quota`. Stored genes
   and working copies don't count. A report is written whole, even past the limit, and can be about 40

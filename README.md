@@ -9,8 +9,11 @@ accepted.
     stet build
     ADMIN_NAME=admin ADMIN_PASSWORD='a long password' tmp/main
 
-It listens on `HOST` and `PORT` (127.0.0.1:8080), and keeps its data in `DATA` (data/). In another
-shell, add a lab, make its key, upload a release and look at a gene:
+It listens on `HOST` and `PORT` (127.0.0.1:8080), and keeps its data in `DATA` (data/). Uploads wait in
+DATA/working, which may link to a scratch folder that `MORE_DATA` names. Other files and other services
+may share that folder, since the service removes only the copies that it has recorded making.
+
+In another shell, add a lab, make its key, upload a release and look at a gene:
 
     url=http://127.0.0.1:8080
     field() { python3 -c "import json, sys; print(json.load(sys.stdin)['$1'])"; }
@@ -155,6 +158,8 @@ Lists are only tested, and so is letting the right people in.
 - Of renames and uploads that race for a name, one gets it. A rename that got 200 outlasts a crash.
 - Every upload gets an answer, a retry finds the first, and curators never see part of a release,
   through races, crashes, power losses and a full disk. None of those leaves a working copy for good.
+- No other file in the working folder is removed, whatever its name, and even by a service whose data
+  began as a copy of another's. test/shared_scratch.py has services share one.
 - Labs take turns. When all four workers are busy, waiting labs go before another lab's next upload,
   and a check that keeps failing holds no worker between its tries.
 - Keys outlast staff, and each caller reaches only what the table above says. No route logs

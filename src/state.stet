@@ -123,6 +123,8 @@ pub type State {
   // By lab, name and hash: a renamed release whose own file was then sent under its new name. That
   // request may be retried too, after the release has another name still.
   pub aliases: store.Table<(Text, Text, Text), Text> = store.Table(),
+  // The names of the files that working_copies.stet has begun to write, and hasn't yet removed.
+  pub working_copies: store.Table<Text, ()> = store.Table(),
   // By upload and gene. A release is too large for one change, so its genes are saved while it's
   // still `checking`, and count only once it's `accepted`.
   pub genes: store.Table<(Text, Text), Gene, store.OnDisk> = store.Table(),
@@ -165,7 +167,7 @@ pub State is saved_state.Stored {
   // This runs after every change. If a rule is broken, nothing is saved.
   fn rules(before: State, after: State, edit tx: Tx) {
     // A new table won't compile until it's listed here.
-    State { labs, staff: _, uploads, aliases, genes, summaries } = after
+    State { labs, staff: _, uploads, aliases, working_copies: _, genes, summaries } = after
 
     labs_stay = labs.all_changes(before.labs, (_, _, lab) => lab is not none)
     kept_labs_stay = tx.keeps_rule("a lab is never removed", labs_stay)

@@ -158,18 +158,13 @@ test "no working copy outlives its check, or a refusal" {
     expect key.upload("v1", sound_file("g2")).status() == 409
     wait(1s)
     expect io.list_names("data/working").is_empty()
-
-    kill()
-    io.save("data/working/left-by-a-crash", "x")
-    start([])
-    expect io.list_names("data/working").is_empty()
   })
 }
 
 test "an upload that a disk error refused leaves no working copy" {
   with_server(() => {
     key = add_lab("ann").new_key()
-    set_disk_fault(:error_after(1))
+    set_disk_fault(:error_after(each(1..4)))
     expect key.upload("v1", sound_file()).status() >= 500
     set_disk_fault(:ok)
     wait(day)

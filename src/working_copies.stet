@@ -1,10 +1,14 @@
 // A copy of each waiting upload's file, for its check to read. server/attachments keeps the
 // original, but can only send it to a client.
+//
+// The folder may hold other people's files, and other services' copies. So each copy's name is in
+// the store for as long as its file may exist, and nothing is removed for being in the folder.
 import codec
 import error
 import io
 import sha256
 import tasks
+import server/rules
 import ./state { database }
 
 // The longest that a request may take to send a file and have it recorded.
@@ -23,41 +27,66 @@ pub fn prepare() {
 // unclaimed too, so one goes only if it has stayed so for longer than that can take.
 pub fn sweep() {
   loop {
-    suspects = unclaimed() catch e { fail e.no_effect_error() }
+    suspects = unclaimed()
     if tasks.sleep(max_arrival_time + 10m) is not :woke { return }
 
-    left = unclaimed() catch e { fail e.no_effect_error() }
-    for name in suspects.intersection(left) { remove(name) }
+    for name in suspects.intersection(unclaimed()) { remove(name) }
   }
 }
 
 // The copies that no waiting upload has.
 fn unclaimed() -> Set<Text> {
-  names = Set.of(io.list_names(folder()))
-  waiting = database.state().uploads.all_by(it => it.waiting_by_lab).values()
+  state = database.state()
+  names = Set.of(state.working_copies.all().keys())
+  waiting = state.uploads.all_by(it => it.waiting_by_lab).values()
   names.difference(Set.of(waiting.map(upload => upload.working_copy)))
 }
 
 // Returns the copy's name once all of it is safely on disk. If `source` fails, none is made.
 pub fn save(max_bytes: Int, source: fn() -> List<u8>? fails error.Error) -> Text {
   name = codec.hex(Random.bytes(16))
-  var room = max_bytes
-  io.save_with(path_of(name), add => {
-    while source() is some(chunk) {
-      if chunk.size > room { fail error.new(413, "the file is too large") }
-      room -= chunk.size
-      add(chunk)
-    }
-  }) catch io.Error(e) {
-    fail e.no_effect_error()
+  database.change(rules.no_caller(), (state, tx) => {
+    tx.allow_when_full()  // A retry is answered even then.
+    state.working_copies.insert(name, ())
+  })
+
+  write(path_of(name), max_bytes, source) catch e {
+    as_cleanup(() => remove(name))
+    fail e
   }
 
   name
 }
 
+// This writes in place, since a crash in `io.save_with` would leave a file of an unknown name.
+fn write(path: Path, max_bytes: Int, source: fn() -> List<u8>? fails error.Error) {
+  var room = max_bytes
+  {
+    io.stage_with(path, at: path, add => {
+      while source() is some(chunk) {
+        if chunk.size > room { fail error.new(413, "the file is too large") }
+        room -= chunk.size
+        add(chunk)
+      }
+    })
+
+    io.sync_parent(path)
+  } catch io.Error(e) {
+    fail e.no_effect_error()
+  }
+}
+
 // A copy that stays behind is left to `sweep`.
 pub fn remove(name: Str) {
-  io.remove(path_of(name)) catch e { Log.line("couldn't remove a working copy: {e}") }
+  {
+    io.remove(path_of(name))
+    database.change(rules.no_caller(), (state, tx) => {
+      tx.allow_when_full()
+      state.working_copies.remove(name)
+    })
+  } catch e {
+    Log.line("couldn't remove a working copy: {e}")
+  }
 }
 
 pub fn open(name: Str) -> Reader {

@@ -74,3 +74,18 @@ test "whatever happens, all of the service's own files go, and no others" (steps
 test "a half-sent file goes, but not those that are named like it" {
   expect_only_others_files_stay([:send_half, :add_files, each(:kill, :lose_power, :wait_for_sweep)])
 }
+
+test "a copy that a crash left goes at the next start, and its name is then forgotten" {
+  with_server(() => {
+    send_half(add_lab("ann").new_key(), "half")
+    kill()
+    [name] = io.list_names("data/working") else panic("it isn't one file")
+    start([])
+    expect io.list_names("data/working").is_empty()
+
+    kill()
+    write_file("data/working/{name}", "another's")
+    start([])
+    expect io.list_names("data/working") == [name]
+  })
+}
