@@ -3,7 +3,7 @@ import codec
 import gzip
 import sha256
 import server/scenarios { Reply, TestClient }
-import ./scenes { add_curator, add_lab, gff, Pipeline, with_server }
+import ./scenes { add_curator, add_lab, adh_file, gff, ldh_file, Pipeline, with_server }
 
 with scenarios
 
@@ -172,4 +172,31 @@ test "a packed file with a wrong checksum is rejected" {
 
 test "one byte of the signature doesn't make a file packed" {
   expect_report([0x1f], ["1 wrong_column_count"])
+}
+
+test "a file that's cut in mid-line is rejected, and none of its genes is found" {
+  text = adh_file() + ldh_file().cut_text("dh").0
+  file = each(concat([text]), gzip.compress(text))
+  with_server(() => {
+    (cy, key) = (add_curator("cy").client, add_lab("ann").new_key())
+    expect report_of(key, key.upload("v1", file)) == ["4 no_line_ending"]
+    for name in ["Adh", "L"] {
+      expect cy.get("/genes?name={name}").int_at("items.size") == 0
+    }
+  })
+}
+
+test "a last line of any kind needs its line feed, besides its other faults" {
+  file = adh_file()
+  cases: List<(Text, List<Text>)> = [
+    (file + "###", ["4 no_line_ending"]),
+    (file + "##gff-version 3\r" + ldh_file().replace("\n", "\r"), ["4 no_line_ending"]),
+    (file.trim_suffix("\n"), ["3 no_line_ending"]),
+    (file + "c1\tx", ["4 wrong_column_count", "4 no_line_ending"]),
+    ("", ["1 no_genes"]),
+    (file.replace("\n", "\r\n"), []),
+  ]
+
+  (text, expected) = cases[each(0..cases.size)]
+  expect_report(text, expected)
 }
