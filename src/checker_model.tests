@@ -125,3 +125,25 @@ test "in a sound file, an unreadable place or phase is blamed on no other line" 
 
   expect blamed == spoiled
 }
+
+fn faults_in(edit rng: random.Rng, file: [u8]) -> List<model.Fault> {
+  :faulty(found) = verdict_on(edit rng, file) else return []
+  found.map(it => (Int(it.line), "{it.rule.name}")).sorted()
+}
+
+// Nor does this.
+test "wherever a line is cut, that's reported, besides the faults of what's left" (seed: u32) {
+  var rng = random.new(seed), rows = model.sound_release(edit rng, 1)
+  rng.shuffle(edit rows)
+  if rng.below(2) == 0 { model.add_sequence(edit rng, edit rows) }
+
+  text = text_of(edit rng, rows).into_bytes()
+  for _ in 0..50 {
+    cut = text[..1 + rng.below(text.size)]
+    if cut.ends_with("\n") { continue }
+
+    last_line = cut.count(byte => byte == '\n') + 1
+    expected = faults_in(edit rng, concat([cut, "\n"])) + [(last_line, "no_line_ending")]
+    expect faults_in(edit rng, cut) == expected.sorted()
+  }
+}
