@@ -73,6 +73,9 @@
 - A report is in the order of its lines, which count from 1 and include comments. It names every
   segment of an overlap, the transcript's line for a length that isn't a multiple of three, the later
   line of a duplicate ID, and line 1 for a file with no features but skipped ones.
+- A last line with no line feed is `no_line_ending`, after its other faults, even if it's a comment,
+  sequence or only a CR. A report that stops early, at `bad_gzip`, `file_too_large` or
+  `too_many_features`, leaves that out.
 - A partial transcript is rejected: its first coding segment has phase 0, and its last codon is whole.
 - Only coding segments must nest. Nothing checks where an exon or a transcript lies, or that a coding
   segment is inside an exon.

@@ -89,9 +89,11 @@ doesn't begin with `>` or `#`, is reported as `feature_after_fasta`.
 The file may be packed by gzip or bgzip, whatever its name. A report then numbers the unpacked lines,
 while the original, `size` and `sha256` are of the bytes that were sent. It's unpacked once only.
 
-**A packed file that's cut short exactly between two members is checked as the shorter text,** and may
-be accepted, since bgzip's end marker isn't required. To be sure that all of a file arrived, compare
-the upload's `sha256` with the whole file's.
+Text that isn't empty must end with a line feed, or its last line is reported as `no_line_ending`.
+**Any file that's cut exactly between lines may still be accepted,** since it's checked as the shorter
+text. That goes for one that was cut before it was packed, and for a packed one that's cut between two
+members, since bgzip's end marker isn't required. To be sure that all of a file arrived, compare the
+upload's `sha256` with the whole file's.
 
 A file may have 2 GiB, both as it's sent and unpacked. It may have 5,000,000 features, with 50,000
 under one gene, and any number of skipped lines of up to 200 types. On a four-core machine, one of that
@@ -148,8 +150,9 @@ Lists are only tested, and so is letting the right people in.
 
 **Only tested**
 - A report names the lines that NOTES.md says it should, and no other. It's compared with a
-  base-by-base model on generated files, which between them break all 24 rules. Every stored field of
+  base-by-base model on generated files, which between them break all 25 rules. Every stored field of
   a sound file is compared too, and for one such file, as a curator gets it after a power loss.
+- A file that's cut in mid-line is rejected, wherever the cut falls.
 - Packing changes no verdict, report or gene. Each of those generated files is checked packed too.
 - Data from before other features were skipped still opens and reads as it did, and its rejected files
   get the new rules. src/upgrade.tests runs on a store that the earlier build wrote. That build won't

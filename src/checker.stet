@@ -81,6 +81,7 @@ pub fn check<E>(
     draft.add(reader.number, feature)
   }
 
+  if reader.stops_mid_line { draft.report(reader.number, :no_line_ending) }
   if features == 0 {
     return :faulty([Problem { line: 1, rule: :no_genes }] + draft.problems)
   }

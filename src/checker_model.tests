@@ -69,8 +69,13 @@ fn compare_one_file(edit rng: random.Rng) -> List<Text> {
     skipped_types: 1 + rng.below(12),
   }
 
-  expected = model.report(rows, limits.features, limits.features_per_gene, limits.skipped_types)
-  text = text_of(edit rng, rows)
+  // Without its line feed, an empty last line would be no line at all.
+  var text = text_of(edit rng, rows)
+  is_cut = rng.below(20) == 0 and text.size > 1 and not text.ends_with("\n\n")
+  if is_cut { text.truncate(text.size - 1) }
+
+  expected =
+    model.report(rows, is_cut, limits.features, limits.features_per_gene, limits.skipped_types)
   verdict = verdict_on(edit rng, text, limits)
   match verdict {
     :sound(genes, skipped) => {

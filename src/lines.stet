@@ -10,8 +10,9 @@ pub unique type Reader {
   max_bytes: Size,  // This counts a line's ending too.
   input: streams.Buffer = streams.Buffer.new(),
   has_ended: Bool = false,
-  pub readonly number: Size = 0,  // The current line's, counting from 1.
-  line_bytes: Size = 0,           // How much of `input` the current line takes.
+  pub readonly number: Size = 0,              // The current line's, counting from 1.
+  pub readonly stops_mid_line: Bool = false,  // Whether the bytes so far end in anything but LF.
+  line_bytes: Size = 0,                       // How much of `input` the current line takes.
   long_line: LongLine? = none,
 }
 
@@ -74,7 +75,10 @@ fn Reader.read_more<E>(edit self, source: fn() -> List<u8>? fails E) -> Bool fai
   if @has_ended { return false }
 
   match source() {
-    some(chunk) => @input.push(chunk)
+    some(chunk) => {
+      if chunk.last() is some(byte) { @stops_mid_line = byte != '\n' }
+      @input.push(chunk)
+    }
     none => @has_ended = true
   }
 

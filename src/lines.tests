@@ -35,5 +35,7 @@ test "lines are split and limited as std's reader does it, wherever the chunks e
       expect ours.line() == :whole(theirs.line())
       expect ours.number == theirs.number
     }
+
+    expect ours.stops_mid_line == (not file.is_empty() and not file.ends_with("\n"))
   }
 }

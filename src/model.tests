@@ -111,7 +111,14 @@ fn Line.place(self, strand: Str) -> (Int, Int) {
 // A line's number, and the name of a rule that it breaks.
 pub type Fault = (Int, Text)
 
-pub fn report(rows: [Row], max_features: Int, max_per_gene: Int, max_types: Int) -> List<Fault> {
+// `is_cut` says that the last row has no line feed.
+pub fn report(
+  rows: [Row],
+  is_cut: Bool,
+  max_features: Int,
+  max_per_gene: Int,
+  max_types: Int,
+) -> List<Fault> {
   var found = Set<Fault>(), present = List<Line>(), features = 0, types = Set<Text>()
   fasta_at = rows.find_where(row => row.kind is :fasta) else rows.size
   for line in numbered(rows).filter(line => line.row.kind is not :comment | :fasta | :bases) {
@@ -143,6 +150,7 @@ pub fn report(rows: [Row], max_features: Int, max_per_gene: Int, max_types: Int)
     present.push(Line { number: line.number, row: readable })
   }
 
+  if is_cut { found.add((rows.size, "no_line_ending")) }
   if features == 0 { found.add((1, "no_genes")) }
   for line in present { found.extend(family_faults(present, line, max_per_gene)) }
   found.keys().sorted()

@@ -171,7 +171,7 @@ test "a packed file with a wrong checksum is rejected" {
 }
 
 test "one byte of the signature doesn't make a file packed" {
-  expect_report([0x1f], ["1 wrong_column_count"])
+  expect_report([0x1f], ["1 wrong_column_count", "1 no_line_ending"])
 }
 
 test "a file that's cut in mid-line is rejected, and none of its genes is found" {

@@ -26,6 +26,7 @@ pub table Rule        | explanation: Str {
   overlap             | "A transcript's coding segments must not overlap."
   wrong_phase         | "The phase must be the number of bases that complete the open codon."
   incomplete_codon    | "A transcript's joined coding length must be a multiple of three."
+  no_line_ending      | "The last line must end with a line feed. The file may have been cut short."
 }
 
 // Lines are counted from 1, including comments and blank lines.

@@ -78,7 +78,9 @@ pub fn adh_file() -> Text {
   ])
 }
 
-pub fn ldh_file() -> Text { adh_file().replace("g1", "g2").replace("t1", "t2").replace("Adh", "Ldh") }
+pub fn ldh_file() -> Text {
+  adh_file().replace("g1", "g2").replace("t1", "t2").replace("Adh", "Ldh")
+}
 
 pub fn Pipeline.send_form(self, release: Str, parts: [multipart.Part]) -> Reply {
   form = multipart.encode(parts) catch e { panic("the test made a bad form: {e}") }

@@ -176,12 +176,12 @@ def packed(pieces):
 def longest_sequence(server):
     """A packed file may unpack to 2 GiB, even as one line, and to no more."""
     head = row("gene", 1, 9, "ID=g") + "##FASTA\n>chr1\n"
-    first, rest, one_more = packed([head.ljust(1 << 20, "A"), "A" * (1 << 20), "A"])
-    members = [first] + [rest] * ((MAX_FILE_BYTES >> 20) - 1)
+    first, rest, last = packed([head.ljust(1 << 20, "A"), "A" * (1 << 20), "\n".rjust(1 << 20, "A")])
+    members = [first] + [rest] * ((MAX_FILE_BYTES >> 20) - 2) + [last]
     expect_accepted(server, members)
 
     key = server.new_lab_key()
-    found = outcome(key, upload(key, members + [one_more]))
+    found = outcome(key, upload(key, members + list(packed(["\n"]))))
     report = b"".join(chunks_of(call("GET", f"/uploads/{found['id']}/report", key)))
     assert [line.split(b"\t")[:2] for line in report.splitlines()[1:]] == [[b"1", b"file_too_large"]]
 
@@ -290,7 +290,7 @@ def only_blank_lines(server):
 
 
 def one_long_line(server):
-    expect_problems(server, ("x" * (1 << 20) for _ in range(MAX_FILE_BYTES >> 20)), 1)
+    expect_problems(server, ("x" * (1 << 20) for _ in range(MAX_FILE_BYTES >> 20)), 2)
 
 
 def one_byte_too_many(server):
