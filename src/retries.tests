@@ -1,5 +1,6 @@
 // A retry is known by its text, however that's packed.
 import gzip
+import random
 import tasks
 import server/scenarios { kill, Reply, start }
 import ./scenes { add_curator, add_lab, adh_file, ldh_file, rename, with_server }
@@ -15,10 +16,7 @@ fn packed_later(text: [u8]) -> List<u8> {
 
 fn packed_in_two(text: [u8]) -> List<u8> { gzip.compress(text[..20]) + gzip.compress(text[20..]) }
 
-fn packed_and_cut(text: [u8]) -> List<u8> {
-  file = gzip.compress(text)
-  copy file[..file.size - 4]
-}
+fn cut_short(file: [u8]) -> List<u8> { copy file[..file.size - 4] }
 
 fn is_retry_of(reply: Reply, first: Reply) -> Bool {
   reply.status() == 200 and reply.body == first.body
@@ -49,7 +47,7 @@ test "the same text is a retry however it's packed, before and after a rename" {
 }
 
 test "a damaged file goes by its bytes, and one that's packed twice is unpacked once" {
-  (cut, whole) = (packed_and_cut(adh_file()), gzip.compress(adh_file()))
+  (cut, whole) = (cut_short(gzip.compress(adh_file())), gzip.compress(adh_file()))
   with_server(() => {
     key = add_lab("ann").new_key()
     rejected = key.submit("r6", cut)
@@ -70,5 +68,96 @@ test "of a plain file and a packed one that race, one is saved" {
     replies = simulate(only: [], () => tasks.map_index(2, i => key.upload("r7", files[i])))
     expect replies.map(reply => reply.status()).sorted() == [200, 202]
     expect replies[0].text_at("id") == replies[1].text_at("id")
+  })
+}
+
+// The rest plays drawn histories against a model of NOTES.md's rules, which never sees any bytes.
+
+// Files with the same text and `group` are the same to a retry. Only the first group is readable.
+table Packing | group: Int {
+  plain       | 0
+  packed      | 0
+  later       | 0
+  in_two      | 0
+  padded      | 0
+  twice       | 1
+  twice_later | 1
+  cut         | 2
+  cut_later   | 3
+  cut_packed  | 4
+}
+
+fn Packing.apply(self, text: [u8]) -> List<u8> {
+  match self {
+    :plain => copy text
+    :packed => gzip.compress(text)
+    :later => packed_later(text)
+    :in_two => packed_in_two(text)
+    :padded => gzip.compress(text) + List.filled(512, u8(0))
+    :twice => gzip.compress(gzip.compress(text))
+    :twice_later => packed_later(gzip.compress(text))
+    :cut => cut_short(gzip.compress(text))
+    :cut_later => cut_short(packed_later(text))
+    :cut_packed => gzip.compress(cut_short(gzip.compress(text)))
+  }
+}
+
+// A text's number, and a packing's group.
+type Content = (Int, Int)
+
+type Model {
+  sent: Map<(Text, Content), Text> = Map(),     // The upload that answered each name and content.
+  holders: Map<Text, (Text, Content)> = Map(),  // The accepted upload that has each name.
+}
+
+fn Model.send(edit self, edit rng: random.Rng, key: scenes.Pipeline, name: Text) {
+  (number, packing) = (rng.below(3), Packing.all[rng.below(Packing.all.size)])
+  content: Content = (number, packing.group)
+  reply = key.upload(name, packing.apply([adh_file(), ldh_file(), scenes.faulty_file()][number]))
+  if @sent.get((name, content)) is some(id) {
+    expect reply.status() == 200 and reply.text_at("id") == id
+    return
+  }
+
+  if @holders.get(name) is some((id, held)) {
+    if held != content {
+      expect reply.status() == 409
+      return
+    }
+
+    expect reply.status() == 200 and reply.text_at("id") == id
+  } else {
+    is_sound = content is (0 | 1, 0)
+    expect reply.status() == 202
+    expect key.outcome_of(reply).text_at("status") == if is_sound { "accepted" } else { "rejected" }
+    if is_sound { @holders[name] = (reply.text_at("id"), content) }
+  }
+
+  @sent[(name, content)] = reply.text_at("id")
+}
+
+test "in any history, packing makes no difference to what's a retry" (seed: u32) {
+  set_time_limit(2m)
+  with_server(() => {
+    lab = add_lab("ann")
+    key = lab.new_key()
+    var rng = random.new(seed), model = Model {}
+    for _ in 0..40 {
+      (name, new_name) = ("r{rng.below(3)}", "r{rng.below(5)}")
+      match rng.below(20) {
+        0 => {
+          kill()
+          start([])
+        }
+        1..=5 => if not model.holders.has(new_name)
+            and model.holders.swap_remove(name) is some(held) {
+          expect rename(lab.staff.client, held.0, new_name).status() == 200
+          model.holders[new_name] = held
+        }
+        else => model.send(edit rng, key, name)
+      }
+    }
+
+    expect key.upload_count() == Set.of(model.sent.values()).size
   })
 }
