@@ -1,9 +1,7 @@
 # Notes
 
 ## Open questions about the spec
-- **Is a renamed release's old name free for the same file too?** It's free for any other file. The same
-  bytes under a name that they were sent as can't be told from a late retry, so rule 5 wins: they get
-  200 and the renamed upload. To have that file twice, send it under a fresh name, and rename that.
+None.
 
 ## Rules that must always hold
 1. Every accepted coding segment lies within its gene, on the same sequence and strand.
@@ -12,7 +10,8 @@
 3. A release is accepted whole, with its original file, or not at all. A rejected upload changes no
    stored annotation.
 4. A rejected upload's report names every offending line, and the rule that it broke.
-5. A retried upload is never imported twice, even with a new key, after a crash or after a rename.
+5. A retried upload is never imported twice, however it's packed, and even with a new key, after a
+   crash or after a rename.
 6. Every upload that was acknowledged gets an answer, and one lab's huge release doesn't stall
    another's.
 7. A lab's key works until it's replaced or revoked, whoever leaves, and only for that lab.
@@ -45,10 +44,12 @@
 - Each rename is logged with the member's and the upload's ids, and neither name. Asking for the name
   that a release already has isn't logged.
 - A retry goes by the name that it was sent under, whichever upload has that name now, and its reply
-  shows today's name. A renamed release's own file, sent under its present name, gets 200 and that
+  shows today's name. A renamed release's own text, sent under its present name, gets 200 and that
   release, and is a retry from then on. Under a past name that it was never sent as, it's another release.
-- The same file under another name is another release. The same text packed differently is another
-  file.
+- The same text under a name that it was sent as is a retry, even after a rename. To have that text
+  twice, send it under a fresh name, and rename that.
+- The same text under another name is another release.
+- A file that's packed twice has the inner packed file as its text, and isn't a retry of that file.
 - A file that was rejected before other features were skipped is a new file when it's sent again, so it
   gets 409 if its name has been taken since. Later retries get the new upload, and the old one and its
   report stay. An upload that was waiting at that upgrade is judged by the new rules, once.

@@ -59,13 +59,18 @@ end early.
 A gene or a transcript has its `type` as the file wrote it, unless its release is from before types
 were stored.
 
-A retry is the same bytes, from the same lab, under the same release name. It gets the first upload's
-status, whichever key sends it and however much later. But a file that was rejected before other
-features were skipped is taken as a new one, and later retries get that new upload.
+A retry is the same text, unpacked once if it's packed, from the same lab and under the same release
+name. It gets the first upload's status, whichever key sends it and however much later. The original,
+`size` and `sha256` stay the first upload's. But a file that was rejected before other features were
+skipped is taken as a new one, and later retries get that new upload.
 
-A rename frees the old name for any other file. The same file under a name that it was sent as is
-still a retry, and gets the upload with its new name. Sending that file under the new name also gets
+A rename frees the old name for any other text. The same text under a name that it was sent as is
+still a retry, and gets the upload with its new name. Sending that text under the new name also gets
 200 and that upload, and is a retry from then on.
+
+A packed file that's damaged, or unpacks past the limit, goes by its bytes instead. **So does every
+upload from before retries went by the text.** If one of those is packed differently and sent again,
+it's another file: it gets 409 while the name is taken, and is imported again after a rename.
 
 ## The file
 It's GFF3, with its lines in any order, as in example.gff3. src/problems.stet lists every rule that a
@@ -124,9 +129,10 @@ accepted, or that a report names every offending line.
 
 **Proved of uploads**
 - A retry is never saved as a second upload, even after a rename. The exceptions are an upload that
-  `failed`, and one that was rejected before other features were skipped.
-- A retry gets 200 and changes nothing. A renamed release's own file, sent under its new name, gets 200
-  too, and isn't imported again. Which upload the reply shows is only tested.
+  `failed`, and one that was rejected before other features were skipped. The proofs know a retry by
+  the hash of its bytes or of its text. That any packing of a text gives that hash is only tested.
+- A retry gets 200, and changes no upload or gene. A renamed release's own text, sent under its new name,
+  gets 200 too, and isn't imported again. Which upload the reply shows is only tested.
 - Any other file is taken in, unless its name is taken or its lab is out of room. That proof leaves out
   the store's own limits: a full disk, and 100,000 files and reports for each lab.
 - No two of a lab's accepted or waiting uploads have the same name at once.
@@ -154,6 +160,7 @@ Lists are only tested, and so is letting the right people in.
   a sound file is compared too, and for one such file, as a curator gets it after a power loss.
 - A file that's cut in mid-line is rejected, wherever the cut falls.
 - Packing changes no verdict, report or gene. Each of those generated files is checked packed too.
+  Nor does it change what's a retry, in generated histories of uploads, renames and restarts.
 - Data from before other features were skipped still opens and reads as it did, and its rejected files
   get the new rules. src/upgrade.tests runs on a store that the earlier build wrote. That build won't
   start on the data once this one has decided an upload, so going back takes a backup. A release from

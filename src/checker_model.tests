@@ -1,7 +1,9 @@
 // Compares the checker with the model in model.tests, on generated files, both plain and packed.
+import codec
 import gzip
 import json
 import random
+import sha256
 import ./checker { Limits, Verdict }
 import ./model { Row }
 import ./packed
@@ -23,6 +25,15 @@ fn verdict_on(edit rng: random.Rng, file: [u8], limits: Limits = Limits {}) -> V
   checker.check(() => next_chunk(edit rng, file, edit at), () => {}, limits)
 }
 
+fn contents_of(edit rng: random.Rng, file: [u8], limits: Limits) -> packed.Contents {
+  var hasher = packed.Hasher(limits), at = 0
+  while next_chunk(edit rng, file, edit at) is some(chunk) {
+    hasher.add(chunk, () => {})
+  }
+
+  hasher.finish()
+}
+
 // Packs the text as two members, and may spoil that. Returns the rules that it broke by doing so.
 fn compare_packed(edit rng: random.Rng, text: [u8], limits: Limits, plain: Verdict) -> List<Text> {
   middle = rng.below(text.size + 1)
@@ -40,17 +51,17 @@ fn compare_packed(edit rng: random.Rng, text: [u8], limits: Limits, plain: Verdi
     else => {}
   }
 
-  verdict = packed.check(() => next_chunk(edit rng, file, edit at), () => {}, Limits {
-    ..limits,
-    unpacked_bytes,
-  })
+  packed_limits = Limits { ..limits, unpacked_bytes }
+  verdict = packed.check(() => next_chunk(edit rng, file, edit at), () => {}, packed_limits)
+  contents = contents_of(edit rng, file, packed_limits)
+  expect contents_of(edit rng, text, limits) == :plain
 
   rule = fault else {
-    expect verdict == plain
+    expect verdict == plain and contents == :unpacked(codec.hex(sha256.sha256(text)))
     return []
   }
 
-  expect verdict == :faulty([Problem { line: 1, rule }])
+  expect verdict == :faulty([Problem { line: 1, rule }]) and contents == :unreadable
   [rule.name]
 }
 

@@ -2,9 +2,20 @@ import codec
 import streams
 import ./scenes { gff, sound_file }
 
+// It also expects the file to have a text's hash just if its report isn't about the packing.
 fn report(file: [u8], limits: Limits = Limits {}) -> List<Text> {
-  var at: Size = 0
-  :faulty(found) = check(() => streams.next_from(file, edit at), () => {}, limits) else return []
+  var at: Size = 0, hasher = Hasher(limits)
+  found = match check(() => streams.next_from(file, edit at), () => {}, limits) {
+    :sound(_, _) => []
+    :faulty(all) => all
+  }
+
+  for byte in file {
+    hasher.add([byte], () => {})
+  }
+
+  expect (hasher.finish() is :unpacked(_))
+    != found.any(it => it.rule is :bad_gzip | :file_too_large)
   found.map(problem => "{problem.line} {problem.rule.name}")
 }
 

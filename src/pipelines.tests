@@ -145,11 +145,9 @@ test "a packed release is checked through all of its members, and kept as it was
     expect original.bytes() == file and original.header("content-type") == "application/gzip"
     expect original.header("content-disposition").contains(`"r6.gff3.gz"`)
 
-    retry = key.upload("r6", file)
-    expect retry.status() == 200 and retry.body == outcome.body
-    for other in [concat([plain]), gzip.compress(plain)] {
-      refusal = key.upload("r6", other)
-      expect refusal.status() == 409 and refusal.text_at("error") == "release_taken"
+    for again in [file, concat([plain]), gzip.compress(plain)] {
+      retry = key.upload("r6", again)
+      expect retry.status() == 200 and retry.body == outcome.body
     }
   })
 }

@@ -43,6 +43,14 @@ pub data Rejection { report: File, problem_count: Int, at: Moment, is_final: Boo
 // of a rejected or failed upload is deleted, since nothing holds it then.
 pub type Status = checking(File) | accepted(Acceptance) | rejected(Rejection) | failed
 
+// What a file is known by. `text_sha256` is that of its text, unpacked once if it's packed. A
+// packed file that's damaged or too large has none, and nor has one from before that was kept.
+pub data Fingerprint { sha256: Text, text_sha256: Text? }
+
+pub fn Fingerprint.matches(self, other: Fingerprint) -> Bool {
+  @sha256 == other.sha256 or (@text_sha256 is not none and @text_sha256 == other.text_sha256)
+}
+
 // One file that a lab sent as one of its releases.
 pub data Upload {
   lab: Text,
@@ -53,6 +61,11 @@ pub data Upload {
   working_copy: Text,  // Its name in working_copies.stet, while it's `checking`.
   status: Status,
   renamed_from: ReleaseName? = none,  // Its first name, if it has ever been renamed.
+  text_sha256: Text? = none,
+}
+
+pub fn Upload.fingerprint(self) -> Fingerprint {
+  Fingerprint { sha256: @sha256, text_sha256: @text_sha256 }
 }
 
 // The name that its pipeline gave it, and that a retry will have.
@@ -72,9 +85,10 @@ fn Upload.answers_retries(self) -> Bool {
 
 pub data UploadIndexes {
   lab: store.Index<Text>,
-  // A retry has the same lab, name and hash as were sent. It doesn't matter which key sent it, or
-  // when, or what the release is called now.
+  // A retry has the same lab and name as were sent, and the same hash of its bytes or of its text.
+  // It doesn't matter which key sent it, or when, or what the release is called now.
   content: store.Index<(Text, Text, Text)>,
+  text: store.Index<(Text, Text, Text)>,
   // The upload that has taken a lab's name for a release.
   release: store.Index<(Text, Text)>,
   waiting_by_lab: store.Index<Text>,
@@ -86,6 +100,7 @@ pub UploadIndexes is store.Indexes<Text, Upload> {
     @lab.add(upload.lab)
     if upload.answers_retries() {
       @content.add_unique((upload.lab, upload.sent_as(), upload.sha256))
+      if upload.text_sha256 is some(hash) { @text.add_unique((upload.lab, upload.sent_as(), hash)) }
     }
 
     if upload.status is :checking(_) | :accepted(_) {
@@ -123,6 +138,9 @@ pub type State {
   // By lab, name and hash: a renamed release whose own file was then sent under its new name. That
   // request may be retried too, after the release has another name still.
   pub aliases: store.Table<(Text, Text, Text), Text> = store.Table(),
+  // The same by the hash of the text. One file's text can be another's bytes, so they're kept
+  // apart.
+  pub text_aliases: store.Table<(Text, Text, Text), Text> = store.Table(),
   // The names of the files that working_copies.stet has begun to write, and hasn't yet removed.
   pub working_copies: store.Table<Text, ()> = store.Table(),
   // By upload and gene. A release is too large for one change, so its genes are saved while it's
@@ -137,6 +155,18 @@ pub const database = saved_state.Database<State>.new()
 
 pub fn State.is_checking(self, upload: Str) -> Bool {
   @uploads.get(upload)?.status is some(:checking(_))
+}
+
+// Returns the id of the upload that answered when this file was first sent under this name. The
+// bytes come first, since an upload that's known only by those may share its text with a later one.
+pub fn State.retried_upload(self, lab: Text, release: Text, file: Fingerprint) -> Text? {
+  by_bytes = (lab, release, file.sha256)
+  if @uploads.find(it => it.content, by_bytes) is some((id, _)) { return id }
+  if @aliases.get(by_bytes) is some(id) { return id }
+
+  by_text = (lab, release, try file.text_sha256)
+  if @uploads.find(it => it.text, by_text) is some((id, _)) { return id }
+  @text_aliases.get(by_text)
 }
 
 pub fn State.put_gene(edit self, upload: Str, gene: Gene) {
@@ -167,7 +197,8 @@ pub State is saved_state.Stored {
   // This runs after every change. If a rule is broken, nothing is saved.
   fn rules(before: State, after: State, edit tx: Tx) {
     // A new table won't compile until it's listed here.
-    State { labs, staff: _, uploads, aliases, working_copies: _, genes, summaries } = after
+    State { labs, staff: _, uploads, aliases, text_aliases, working_copies: _, genes, summaries } =
+      after
 
     labs_stay = labs.all_changes(before.labs, (_, _, lab) => lab is not none)
     kept_labs_stay = tx.keeps_rule("a lab is never removed", labs_stay)
@@ -195,12 +226,13 @@ pub State is saved_state.Stored {
     }
 
     aliases_stay = aliases.all_old_rows(before.aliases, _ => false)
+      and text_aliases.all_old_rows(before.text_aliases, _ => false)
     kept_aliases_stay = tx.keeps_rule("an alias is never altered or removed", aliases_stay)
     proved require kept_aliases_stay
 
     no_alias_repeats = uploads.all_changes(before.uploads, (_, earlier, later) => {
       upload = later else return true
-      earlier is not none or not aliases.has((upload.lab, upload.release, upload.sha256))
+      earlier is not none or not after.has_alias_for(upload)
     })
 
     kept_no_alias_repeats = tx.keeps_rule("a new upload isn't an alias's retry", no_alias_repeats)
@@ -251,7 +283,15 @@ fn may_become(earlier: Upload?, later: Upload?) -> Bool {
 fn State.has_only(self, upload: Upload) -> Bool {
   Upload { lab, release, sha256, .. } = upload
   @uploads.count_by(it => it.content, (lab, upload.sent_as(), sha256)) == 1
+    and (upload.text_sha256 is not some(hash)
+      or @uploads.count_by(it => it.text, (lab, upload.sent_as(), hash)) == 1)
     and @has_one_named(lab, release)
+}
+
+fn State.has_alias_for(self, upload: Upload) -> Bool {
+  Upload { lab, release, sha256, text_sha256, .. } = upload
+  @aliases.has((lab, release, sha256))
+    or (text_sha256 is some(hash) and @text_aliases.has((lab, release, hash)))
 }
 
 fn State.has_one_named(self, lab: Text, release: Text) -> Bool {

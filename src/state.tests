@@ -27,11 +27,13 @@ fn State.set(
   release: ReleaseName = "v1",
   contents: Str = "genes",
   lab: Str = "lab",
+  text: Str? = none,
 ) {
   @uploads.put(id, Upload {
     lab,
     release,
     sha256: attachments.fake_file(contents).sha256,
+    text_sha256: text else contents,
     working_copy: "",
     size: 5,
     received_at: Moment.epoch(),
@@ -82,7 +84,7 @@ test "an upload is decided once, and is then only renamed" {
 }
 
 test "a rename changes only the name, and keeps the one that was sent" {
-  field = each(0..6)
+  field = each(0..7)
   expect not is_allowed(accepted(1), state => {
     state.rename("v2")
     _ = state.uploads.update("u", upload => match field {
@@ -91,6 +93,7 @@ test "a rename changes only the name, and keeps the one that was sent" {
       2 => upload.lab = "another lab"
       3 => upload.sha256 = ""
       4 => upload.received_at += 1s
+      5 => upload.text_sha256 = none
       else => upload.status = accepted(1, "another file")
     })
   })
@@ -119,6 +122,11 @@ test "a new upload isn't a retry, and its release is free" {
     (Status.failed, true, true),
   )
   expect is_allowed(first, state => state.set(checking(), "u2")) == may_resend
+  expect is_allowed(first, state => state.set(checking(), "u2", text: "new")) == may_resend
+  expect is_allowed(first, state => {
+    state.set(checking("packed"), "u2", contents: "packed", text: "genes")
+  }) == may_resend
+
   expect is_allowed(first, state => state.set(checking("new"), "u2", contents: "new"))
     == may_correct
   expect is_allowed(first, state => state.set(checking(), "u2", "v2"))
@@ -127,15 +135,20 @@ test "a new upload isn't a retry, and its release is free" {
 
 test "an alias stays, and no new upload repeats it" {
   key: (Text, Text, Text) = ("lab", "v2", attachments.fake_file("genes").sha256)
+  text_key: (Text, Text, Text) = ("lab", "v2", "genes")
   var before = State {}, tx = saved_state.fake_tx("", Moment.epoch())
   before.set(accepted(0))
   before.aliases.put(key, "u")
+  before.text_aliases.put(text_key, "u")
   var after = copy before
-  change = each(0..4)
+  change = each(0..7)
   match change {
     0 => after.set(checking("new"), "u2", "v2", "new")
-    1 => after.set(checking(), "u2", "v2")
-    2 => after.aliases.put(key, "u2")
+    1 => after.set(checking(), "u2", "v2", text: "new")
+    2 => after.set(checking("packed"), "u2", "v2", "packed", text: "genes")
+    3 => after.text_aliases.put(text_key, "u2")
+    4 => after.text_aliases.remove(text_key)
+    5 => after.aliases.put(key, "u2")
     else => after.aliases.remove(key)
   }
 

@@ -9,9 +9,20 @@ spec fn Upload.may_be_resent(self) -> Bool {
   @status is :failed or (@status is :rejected(how) and not how.is_final)
 }
 
+// Whether it has the same bytes or the same text.
+pub spec fn Upload.is_file(self, file: Fingerprint) -> Bool {
+  @sha256 == file.sha256 or (@text_sha256 is some(hash) and file.text_sha256 == hash)
+}
+
 // Whether sending this file as this release would be a retry of the upload.
-pub spec fn Upload.is_repeated_by(self, lab: Str, release: Str, sha256: Str) -> Bool {
-  not @may_be_resent() and @lab == lab and @sent_as() == release and @sha256 == sha256
+pub spec fn Upload.is_repeated_by(self, lab: Str, release: Str, file: Fingerprint) -> Bool {
+  not @may_be_resent() and @lab == lab and @sent_as() == release and @is_file(file)
+}
+
+// Whether a renamed release has answered this file under this name.
+pub spec fn State.is_alias(self, lab: Text, release: Text, file: Fingerprint) -> Bool {
+  @aliases.row((lab, release, file.sha256)) is not none
+    or (file.text_sha256 is some(hash) and @text_aliases.row((lab, release, hash)) is not none)
 }
 
 pub spec fn Upload.holds_name(self, lab: Str, release: Str) -> Bool {
@@ -20,7 +31,7 @@ pub spec fn Upload.holds_name(self, lab: Str, release: Str) -> Bool {
 
 spec fn clash(one: Upload, other: Upload) -> Bool {
   (one.is_live() and other.holds_name(one.lab, one.release))
-    or (not one.may_be_resent() and other.is_repeated_by(one.lab, one.sent_as(), one.sha256))
+    or (not one.may_be_resent() and other.is_repeated_by(one.lab, one.sent_as(), one.fingerprint()))
 }
 
 spec fn State.has_no_repeats(self) -> Bool {
@@ -47,7 +58,8 @@ pub proof fn no_release_is_imported_twice(state: State, a: Text, b: Text) {
   }
 }
 
-// Nor is a file imported twice from the same request, whatever either copy is called now.
+// Nor is a file imported twice from the same request, however either copy was packed, and whatever
+// it's called now.
 pub proof fn no_retry_is_imported(state: State, a: Text, b: Text) {
   require state.has_no_repeats()
 
@@ -56,18 +68,25 @@ pub proof fn no_retry_is_imported(state: State, a: Text, b: Text) {
       and one.status is :accepted(_)
       and other.status is :accepted(_)
       and one.lab == other.lab
-      and one.sha256 == other.sha256
+      and (one.sha256 == other.sha256
+        or (one.text_sha256 is not none and one.text_sha256 == other.text_sha256))
       and one.sent_as() == other.sent_as() {
     a == b
   }
 }
 
 // No change, such as a rename, makes a retry look like a new file, except by failing its upload.
-pub proof fn a_retry_stays_one(was: Upload, now: Upload, lab: Text, release: Text, sha256: Text) {
+pub proof fn a_retry_stays_one(
+  was: Upload,
+  now: Upload,
+  lab: Text,
+  release: Text,
+  file: Fingerprint,
+) {
   require may_become(was, now)
 
-  claim if was.is_repeated_by(lab, release, sha256) {
-    now.is_repeated_by(lab, release, sha256) or now.status is :failed
+  claim if was.is_repeated_by(lab, release, file) {
+    now.is_repeated_by(lab, release, file) or now.status is :failed
   }
 }
 
@@ -78,8 +97,8 @@ pub proof fn a_rename_changes_only_the_name(was: Upload, now: Upload) {
   claim if now.release != was.release {
     was.status is :accepted(_)
       and now.status == was.status
-      and (now.lab, now.sha256, now.size, now.received_at)
-        == (was.lab, was.sha256, was.size, was.received_at)
+      and (now.lab, now.sha256, now.text_sha256, now.size, now.received_at)
+        == (was.lab, was.sha256, was.text_sha256, was.size, was.received_at)
   }
 }
 

@@ -3,7 +3,8 @@
 // - r5: A without its last line feed
 // - r6: A with gene_name=TP53 in place of its Name
 // - nightly: A packed, which was renamed r7, sent again as r7, and renamed r8
-import server/scenarios
+import gzip
+import server/scenarios { wait }
 import ./scenes { adh_file, TestLab }
 import ./upgrade
 
@@ -47,6 +48,22 @@ test "an earlier packed release answers its bytes under each name that they were
     for name in ["nightly", "r7", "r8"] {
       retry = key.upload(name, file)
       expect retry.status() == 200 and retry.text_at("id") == nightly
+    }
+  })
+}
+
+test "an earlier release goes by its bytes alone, even once a later one has its text" {
+  with_old_data(lab => {
+    (file, key) = (lab.staff.client.get("/releases/{nightly}/file").bytes(), lab.new_key())
+    for other in [concat([adh_file()]), gzip.compress(file)] {
+      expect key.upload("r8", other).text_at("error") == "release_taken"
+    }
+
+    for name in ["nightly", "r7"] {
+      expect key.upload(name, gzip.compress(file)).status() == 202
+      wait(1m)
+      expect key.submit(name, adh_file()).text_at("id") != nightly
+      expect key.upload(name, file).text_at("id") == nightly
     }
   })
 }

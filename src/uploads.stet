@@ -2,13 +2,15 @@
 import error
 import json { Json }
 import multipart
+import tasks
 import server/attachments { File }
 import server/http { Request, Response, SignedIn }
 import server/saved_state { Tx }
 import server/verbs { Verbs }
 import ./access
+import ./packed
 import ./paging { Page, Wanted }
-import ./state { database, ReleaseName, State, Upload }
+import ./state { database, Fingerprint, ReleaseName, State, Upload }
 import ./working_copies
 
 const max_file_bytes = 2 << 30
@@ -85,9 +87,16 @@ fn receive(caller: SignedIn<Text>, edit out: http.Stream, request: Request, nami
   }
 
   // The file's last chunk comes only once the form has ended properly, so no part of one is saved.
-  working_copy =
-    working_copies.save(max_file_bytes, () => form.next_chunk(() => out.next_chunk(request)))
-  response = attach(caller, Arrival { lab, release: naming.release, working_copy }) catch e {
+  // It's unpacked as it arrives, since this route's limit on CPU time is from one read to the next.
+  var hasher = packed.Hasher()
+  working_copy = working_copies.save(max_file_bytes, () => {
+    chunk = try form.next_chunk(() => out.next_chunk(request))
+    hasher.add(chunk, pause)
+    chunk
+  })
+
+  arrival = Arrival { lab, release: naming.release, working_copy, contents: hasher.finish() }
+  response = attach(caller, arrival) catch e {
     if e.had_no_effect() { working_copies.remove(working_copy) }
     fail e
   }
@@ -96,7 +105,15 @@ fn receive(caller: SignedIn<Text>, edit out: http.Stream, request: Request, nami
   out.send(response)
 }
 
-data Arrival { lab: Text, release: ReleaseName, working_copy: Text }
+fn pause() {
+  if not tasks.yield_now() { fail error.unavailable("the upload was stopped") }
+}
+
+data Arrival { lab: Text, release: ReleaseName, working_copy: Text, contents: packed.Contents }
+
+fn Arrival.fingerprint(self, file: File) -> Fingerprint {
+  Fingerprint { sha256: file.sha256, text_sha256: @contents.text_sha256(file.sha256) }
+}
 
 fn attach(caller: SignedIn<Text>, arrival: Arrival) -> Response {
   var reader = working_copies.open(arrival.working_copy)
@@ -119,16 +136,16 @@ fn record(
   file: File,
   quota: Int = max_bytes_per_lab,
 ) -> Response {
-  spec is_retry = (old state).aliases.row((arrival.lab, arrival.release, file.sha256)) is not none
-    or any id: Text {
-      (old state).uploads.row(id) is some(earlier)
-        and earlier.is_repeated_by(arrival.lab, arrival.release, file.sha256)
-    }
+  spec sent = arrival.fingerprint(file)
+  spec is_retry = (old state).is_alias(arrival.lab, arrival.release, sent) or any id: Text {
+    (old state).uploads.row(id) is some(earlier)
+      and earlier.is_repeated_by(arrival.lab, arrival.release, sent)
+  }
 
   spec is_own_file = any id: Text {
     (old state).uploads.row(id) is some(holder)
       and holder.holds_name(arrival.lab, arrival.release)
-      and holder.sha256 == file.sha256
+      and holder.is_file(sent)
   }
 
   spec is_taken = any id: Text {
@@ -149,6 +166,17 @@ fn record(
       and state.aliases.row((arrival.lab, arrival.release, file.sha256)) is not none
   }
 
+  // So is its text, however that's packed.
+  claim if not is_retry and sent.text_sha256 is some(hash) {
+    every id: Text {
+      if (old state).uploads.row(id) is some(holder)
+          and holder.holds_name(arrival.lab, arrival.release)
+          and holder.text_sha256 == hash {
+        state.text_aliases.row((arrival.lab, arrival.release, hash)) is not none
+      }
+    }
+  }
+
   // Any other file is taken in, unless its name is taken or its lab has no room.
   claim if not is_retry and not is_own_file {
     fails == (is_taken or file.blob.size + (old tx).files.bytes_used_by(arrival.lab) > quota)
@@ -161,27 +189,26 @@ fn record(
         and saved.lab == arrival.lab
         and saved.release == arrival.release
         and saved.sent_as() == arrival.release
+        and saved.fingerprint() == sent
         and saved.status == :checking(file)
     }
   }
 
-  Arrival { lab, release, working_copy } = arrival
-  if state.uploads.find(it => it.content, (lab, release, file.sha256)) is some((id, earlier)) {
-    return http.json_of(200, view_of(id, earlier))
-  }
-
-  if state.aliases.get((lab, release, file.sha256)) is some(id) {
+  Arrival { lab, release, working_copy, .. } = arrival
+  fingerprint = arrival.fingerprint(file)
+  if state.retried_upload(lab, release, fingerprint) is some(id) {
     earlier = state.uploads.get(id) else panic("an upload is never removed")
     return http.json_of(200, view_of(id, earlier))
   }
 
   if state.uploads.find(it => it.release, (lab, release)) is some((id, holder)) {
-    if holder.sha256 != file.sha256 {
+    if not holder.fingerprint().matches(fingerprint) {
       fail error.conflict("another file was sent as this release", code: "release_taken")
     }
 
     // It was renamed to this, or the file would have been found above.
     state.aliases.insert((lab, release, file.sha256), id)
+    if holder.text_sha256 is some(hash) { state.text_aliases.insert((lab, release, hash), id) }
     return http.json_of(200, view_of(id, holder))
   }
 
@@ -194,6 +221,7 @@ fn record(
     lab,
     release,
     sha256: file.sha256,
+    text_sha256: fingerprint.text_sha256,
     size: file.blob.size,
     received_at: tx.now,
     working_copy,

@@ -114,7 +114,7 @@ test "only a pipeline uploads, and only its lab sees what it sent" {
 test "a file past the lab's quota is refused, but a retry isn't" {
   var state = State {}, tx = saved_state.fake_tx("", Moment.epoch())
   file = attachments.fake_file("12345")
-  arrival = Arrival { lab: "lab", release: "v1", working_copy: "" }
+  arrival = Arrival { lab: "lab", release: "v1", working_copy: "", contents: :plain }
   expect record(edit state, edit tx, arrival, file, quota: 4) fails error.Error { status: 403, .. }
 
   expect record(edit state, edit tx, arrival, file, quota: 5).status == 202
@@ -145,7 +145,7 @@ test "a release can take the name under which its own file was rejected" {
 
   expect not state.uploads.has_conflict("accepted", set_name(edit state, "accepted", "v2"))
 
-  arrival = Arrival { lab: "lab", release: "v2", working_copy: "" }
+  arrival = Arrival { lab: "lab", release: "v2", working_copy: "", contents: :plain }
   expect record(edit state, edit tx, arrival, file).status == 200 and state.aliases.size() == 0
 }
 

@@ -178,16 +178,22 @@ def longest_sequence(server):
     head = row("gene", 1, 9, "ID=g") + "##FASTA\n>chr1\n"
     first, rest, last = packed([head.ljust(1 << 20, "A"), "A" * (1 << 20), "\n".rjust(1 << 20, "A")])
     members = [first] + [rest] * ((MAX_FILE_BYTES >> 20) - 2) + [last]
-    expect_accepted(server, members)
-
     key = server.new_lab_key()
-    found = outcome(key, upload(key, members + list(packed(["\n"]))))
+    accepted = outcome(key, upload(key, members))
+    retry = send(key, members + list(packed([""])))
+    assert accepted["status"] == "accepted" and retry.status == 200 and json.load(retry) == accepted
+
+    found = outcome(key, upload(key, members + list(packed(["\n"])), "v2"))
     report = b"".join(chunks_of(call("GET", f"/uploads/{found['id']}/report", key)))
     assert [line.split(b"\t")[:2] for line in report.splitlines()[1:]] == [[b"1", b"file_too_large"]]
 
 
 def usual_packed(server):
-    expect_accepted(server, packed(usual_genes(MAX_FEATURES // 100, ";Note=" + "n" * 370)))
+    """Its plain text is a retry."""
+    key, count, note = server.new_lab_key(), MAX_FEATURES // 100, ";Note=" + "n" * 370
+    accepted = outcome(key, upload(key, packed(usual_genes(count, note))))
+    retry = send(key, usual_genes(count, note))
+    assert accepted["status"] == "accepted" and retry.status == 200 and json.load(retry) == accepted
 
 
 def most_members(server):
