@@ -1,5 +1,6 @@
-import server/scenarios { checkpoint, day, wait }
-import ./scenes { add_curator, add_lab, ask_for_key, log_in, with_server }
+import tasks
+import server/scenarios { checkpoint, day, Reply, wait }
+import ./scenes { add_curator, add_lab, ask_for_key, log_in, sign_up, with_server }
 
 with scenarios
 
@@ -69,5 +70,52 @@ test "only a lab's staff and an admin manage its keys" {
     expect ask_for_key(log_in("admin"), lab.id).status() == 201
     expect lab.staff.client.get("/labs/{lab.id}/keys").int_at("items.size") == 2
     expect key.client.get("/labs").status() == 200
+  })
+}
+
+fn is_already_replaced(reply: Reply) -> Bool {
+  reply.status() == 409 and reply.text_at("error") == "already_replaced"
+}
+
+fn works(secret: Str) -> Bool {
+  scenarios.anonymous().with_header("authorization", "Bearer {secret}").get("/labs").status() == 200
+}
+
+fn add_colleague(lab: scenes.TestLab) -> scenarios.TestClient {
+  colleague = sign_up("bo")
+  expect log_in("admin").put("/labs/{lab.id}/staff/{colleague.id}", "").status() == 204
+  colleague.client
+}
+
+test "naming a key that's been replaced changes nothing, whoever asks" {
+  with_server(() => {
+    lab = add_lab("ann")
+    (ann, bo, first) = (lab.staff.client, add_colleague(lab), lab.new_key())
+    second = lab.new_key(replaces: first.key_id)
+    third = lab.new_key(replaces: second.key_id)
+    (listed, since) = (ann.get("/labs/{lab.id}/keys").body, checkpoint())
+    for stale in [first, second] {
+      for member in [ann, bo] {
+        expect is_already_replaced(ask_for_key(member, lab.id, replaces: stale.key_id))
+      }
+    }
+
+    expect ann.get("/labs/{lab.id}/keys").body == listed and not since.was_logged("made key")
+    expect works(third.secret)
+    expect ask_for_key(ann, lab.id, replaces: third.key_id).status() == 201
+    expect third.client.get("/labs").status() == 401
+  })
+}
+
+test "of one member's requests that race to replace a key, one does" {
+  with_server(() => {
+    lab = add_lab("ann")
+    key = lab.new_key()
+    replies = simulate(only: [], () => {
+      tasks.map_index(2, _ => ask_for_key(lab.staff.client, lab.id, replaces: key.key_id))
+    })
+
+    winner = if replies[0].status() == 201 { 0 } else { 1 }
+    expect is_already_replaced(replies[1 - winner]) and works(replies[winner].text_at("key"))
   })
 }
