@@ -1,3 +1,4 @@
+import random
 import tasks
 import server/scenarios { checkpoint, day, Reply, wait }
 import ./scenes { add_curator, add_lab, ask_for_key, log_in, sign_up, with_server }
@@ -117,5 +118,45 @@ test "of one member's requests that race to replace a key, one does" {
 
     winner = if replies[0].status() == 201 { 0 } else { 1 }
     expect is_already_replaced(replies[1 - winner]) and works(replies[winner].text_at("key"))
+  })
+}
+
+type Fate = working | replaced | revoked
+data MadeKey { id: Text, secret: Text, fate: Fate = :working }
+
+fn key_in(reply: Reply) -> MadeKey {
+  MadeKey { id: reply.text_at("id"), secret: reply.text_at("key") }
+}
+
+test "in any history, a key works until it's named, and is replaced at most once" (seed: u32) {
+  set_time_limit(2m)
+  with_server(() => {
+    lab = add_lab("ann")
+    members = [lab.staff.client, add_colleague(lab), log_in("admin")]
+    var rng = random.new(seed), keys: List<MadeKey> = [key_in(ask_for_key(members[0], lab.id))]
+    for _ in 0..20 {
+      (member, at) = (members[rng.below(3)], rng.below(keys.size))
+      MadeKey { id, fate, .. } = keys[at]
+      match rng.below(6) {
+        0 => keys.push(key_in(ask_for_key(member, lab.id)))
+        1 => {
+          _ = member.delete("/labs/{lab.id}/keys/{id}")
+          if fate is :working { keys[at].fate = :revoked }
+        }
+        else => {
+          reply = ask_for_key(member, lab.id, replaces: id)
+          match fate {
+            :working => {
+              keys[at].fate = :replaced
+              keys.push(key_in(reply))
+            }
+            :replaced => expect is_already_replaced(reply)
+            :revoked => expect reply.status() == 404
+          }
+        }
+      }
+
+      for key in keys { expect works(key.secret) == (key.fate is :working) }
+    }
   })
 }
