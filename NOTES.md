@@ -25,6 +25,7 @@ None.
     every list.
 13. No two of a lab's accepted or waiting uploads have the same name at once.
 14. The service removes no file that it didn't make for its own data.
+15. A rotation ends only the key that it names.
 
 ## Other rules
 - Anyone may sign up, but an account can do nothing until an admin makes it staff or a curator.
@@ -33,6 +34,8 @@ None.
 - Rotation isn't enforced: one key may send any number of releases.
 - A key can't make or rotate keys. Replacing one ends it at once, even during an upload, which then
   has to be sent again.
+- A replaced key's id gets 409 `already_replaced` for good, even once it has left the lab's list. One
+  that was replaced before this rule gets that while it's listed, and then 404, as a revoked key does.
 - Each change to a lab's keys or staff, or to the curators, is logged with its ids once it's saved.
 - Only curators and admins browse releases.
 - A release's name is 1 to 100 letters, digits, dots, dashes or underscores, and is the lab's own.

@@ -56,6 +56,10 @@ end early.
 | `GET /releases/:release/gene?id=ID` | curator | One gene in full, even if a path can't hold its ID, as with `.` or `a/../b` |
 | `GET /genes?name=NAME` | curator | The genes with exactly that ID or name, in every release |
 
+A rotation ends only the key that it names. Naming one that's been replaced gets 409 `already_replaced`,
+whoever asks, and changes nothing. If a rotation's reply is lost, find the new key's id in the lab's
+list, where it isn't marked `revoked`, and replace that.
+
 A gene or a transcript has its `type` as the file wrote it, unless its release is from before types
 were stored.
 
@@ -172,6 +176,7 @@ Lists are only tested, and so is letting the right people in.
   began as a copy of another's. test/shared_scratch.py has services share one.
 - Labs take turns. When all four workers are busy, waiting labs go before another lab's next upload,
   and a check that keeps failing holds no worker between its tries.
+- A rotation ends only the key that it names, and of two that race to replace one key, one does.
 - Keys outlast staff, and each caller reaches only what the table above says. No route logs
   a secret that's sent in its path.
 - No reply to another lab, including a list's `next`, depends on a lab's uploads or reports, and none

@@ -46,8 +46,11 @@ test "a key that's sent in place of its id isn't logged" {
 test "a lab can go on rotating past its limit of 100 keys" {
   with_server(() => {
     lab = add_lab("ann")
-    var key = lab.new_key()
+    first = lab.new_key()
+    var key = first
     for _ in 0..110 { key = lab.new_key(replaces: key.key_id) }
+    expect not lab.staff.client.get("/labs/{lab.id}/keys").contains("\"{first.key_id}\"")
+    expect is_already_replaced(ask_for_key(lab.staff.client, lab.id, replaces: first.key_id))
     expect key.client.get("/labs").status() == 200
   })
 }
@@ -158,5 +161,33 @@ test "in any history, a key works until it's named, and is replaced at most once
 
       for key in keys { expect works(key.secret) == (key.fate is :working) }
     }
+  })
+}
+
+test "a replaced key is no more to a stranger, or with a wrong password, than any other" {
+  with_server(() => {
+    (lab, other) = (add_lab("ann"), add_lab("bo"))
+    stale = lab.new_key().key_id
+    _ = lab.new_key(replaces: stale)
+    for id in [lab.id, other.id] {
+      expect ask_for_key(other.staff.client, id, replaces: stale).status() == 404
+    }
+
+    body = json.object().put("label", "x").put("password", "a guess").put("replaces", stale)
+    expect lab.staff.client.post("/labs/{lab.id}/keys", body.finish()).status() == 403
+  })
+}
+
+test "after a lost reply, the lab's list shows which key to replace" {
+  with_server(() => {
+    lab = add_lab("ann")
+    first = lab.new_key()
+    unseen = lab.new_key(replaces: first.key_id)
+    listed = lab.staff.client.get("/labs/{lab.id}/keys")
+    expect listed.text_at("items.0.id") == first.key_id
+      and listed.json_at("items.0.revoked") == "true"
+    expect listed.json_at("items.1.revoked") == "false"
+    expect works(lab.new_key(replaces: listed.text_at("items.1.id")).secret)
+    expect not works(unseen.secret)
   })
 }

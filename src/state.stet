@@ -134,6 +134,8 @@ pub SummaryIndexes is store.Indexes<(Text, Text), Summary> {
 pub type State {
   pub labs: store.Table<Text, Lab> = store.Table(),
   pub staff: store.Table<(Text, Text), Post, store.InMemory, PostIndexes> = store.Table(),
+  // By lab and key. A key is replaced at most once.
+  pub replaced_keys: store.Table<(Text, Text), ()> = store.Table(),
   pub uploads: store.Table<Text, Upload, store.InMemory, UploadIndexes> = store.Table(),
   // By lab, name and hash: a renamed release whose own file was then sent under its new name. That
   // request may be retried too, after the release has another name still.
@@ -197,8 +199,17 @@ pub State is saved_state.Stored {
   // This runs after every change. If a rule is broken, nothing is saved.
   fn rules(before: State, after: State, edit tx: Tx) {
     // A new table won't compile until it's listed here.
-    State { labs, staff: _, uploads, aliases, text_aliases, working_copies: _, genes, summaries } =
-      after
+    State {
+      labs,
+      staff: _,
+      replaced_keys: _,
+      uploads,
+      aliases,
+      text_aliases,
+      working_copies: _,
+      genes,
+      summaries,
+    } = after
 
     labs_stay = labs.all_changes(before.labs, (_, _, lab) => lab is not none)
     kept_labs_stay = tx.keeps_rule("a lab is never removed", labs_stay)
