@@ -29,6 +29,8 @@ pub data Row {
   type_name: Text = "",  // An exon and a CDS don't use this.
   id: Text? = none,
   name: Text? = none,
+  is_gencode: Bool = false,  // Whether its name is written as gene_name or transcript_name.
+  has_decoys: Bool = false,  // Whether it has bad values for those of the two that aren't read.
   parents: List<Text> = [],
   sequence: Text = "chr1",
   start: Int = 10,
@@ -51,9 +53,13 @@ fn Row.text(self) -> Text {
 
   var tags: List<Text> = ["Note=ID"]
   if @id is some(id) { tags.push(@write(:id, "ID={id.percent_encode()}", "ID=")) }
+  tags.extend(@decoys())
   if @name is some(name) {
-    tags.push(@write(:name, "Name={name.percent_encode()}", "Name=%"))
+    tag = if @is_gencode { @gencode_tag() else "Name" } else { "Name" }
+    tags.push(@write(:name, "{tag}={name.percent_encode()}", "{tag}=%"))
   }
+
+  tags.extend(@decoys())
 
   if not @parents.is_empty() {
     parents = @parents.map(id => id.percent_encode()).join(",")
@@ -79,6 +85,21 @@ fn Row.text(self) -> Text {
     if has_phase { "{@phase}" } else { "." },
     tags.join(";"),
   ].join("\t")
+}
+
+fn Row.gencode_tag(self) -> Str? {
+  match @kind {
+    :gene => "gene_name"
+    :mrna => "transcript_name"
+    else => none
+  }
+}
+
+fn Row.decoys(self) -> List<Text> {
+  has_name_tag = @name is not none and not @is_gencode
+  ["gene_name", "transcript_name"]
+    .filter(tag => @has_decoys and (has_name_tag or tag != @gencode_tag()))
+    .map(tag => "{tag}=%")
 }
 
 fn Row.write(self, flaw: Flaw, sound: Str, flawed: Str) -> Text {
@@ -341,6 +362,11 @@ pub fn sound_release(edit rng: random.Rng, gene_count: Int) -> List<Row> {
         rows.push(Row { ..gene, kind: :exon, parents, start, end: start + rng.below(9) })
       }
     }
+  }
+
+  for edit row in rows {
+    row.is_gencode = rng.below(2) == 0
+    row.has_decoys = rng.below(2) == 0
   }
 
   rows
