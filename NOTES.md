@@ -94,7 +94,9 @@ None.
   isn't looked up. If a transcript's gene is absent or has no readable place, its segments are read in
   the transcript's own direction.
 - Of a feature's attributes, only Parent, and a gene's or a transcript's ID and Name, are checked and
-  stored. The rest, and the source and score, are only in the original file.
+  stored, or the `gene_name` or `transcript_name` that stands in for Name. The rest, and the source and
+  score, are only in the original file. A Name that's empty or unreadable is reported, and nothing
+  stands in for it.
 - A type is taken as written, with no escapes undone. `gene`, `pseudogene` and any that ends in `_gene`
   are genes. `transcript` and any that ends in `RNA`, `_transcript` or `_gene_segment` are transcripts,
   even `MRNA`. Curators see each one's `type`, except in releases accepted before it was stored.

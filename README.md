@@ -92,6 +92,10 @@ partial transcript. A skipped line can't be a Parent. A line that may be mistype
 reported as `unknown_type`: one with a phase, other than `start_codon` and `stop_codon`, or one that
 would be `gene`, `mRNA`, `transcript`, `exon` or `CDS` but for its case or surrounding spaces.
 
+Where a gene has no `Name`, its `gene_name` is read and checked in its place, and so is a transcript's
+`transcript_name`. Elsewhere, both are unchecked. A release that was accepted before they were read
+doesn't gain those names.
+
 What follows a `##FASTA` line is sequence, and is passed over. A line there that holds a tab, and
 doesn't begin with `>` or `#`, is reported as `feature_after_fasta`.
 

@@ -161,6 +161,12 @@ fn Feature.read_location(
   @location = Location { sequence: sequence else return, start, end, strand: strand else return }
 }
 
+// GENCODE writes no Name, but has a tag of its own for each kind.
+fn name_tag_in(column: [u8], kind: Kind) -> Str {
+  if column.split(';').any(attribute => attribute.trim().starts_with("Name=")) { return "Name" }
+  if kind is :gene { "gene_name" } else { "transcript_name" }
+}
+
 // Attributes that aren't stored aren't checked. They stay in the original file.
 fn Feature.read_attributes(edit self, kind: Kind, column: [u8]) {
   proved require @parents.is_empty() and kind is not :skipped
@@ -168,6 +174,7 @@ fn Feature.read_attributes(edit self, kind: Kind, column: [u8]) {
   claim if @broken.is_empty() { (old @broken).is_empty() and @has_attributes_for(kind) }
 
   is_named = kind is :gene | :transcript
+  name_tag = if is_named { name_tag_in(column, kind) } else { "" }
   var has_id = false, has_name = false, has_parent = false
   for attribute in column.split(';') {
     invariant if @broken.is_empty() {
@@ -181,7 +188,7 @@ fn Feature.read_attributes(edit self, kind: Kind, column: [u8]) {
     if tag == "ID" and is_named {
       @id = @read_name(value, is_repeat: has_id) else @id
       has_id = true
-    } else if tag == "Name" and is_named {
+    } else if tag == name_tag and is_named {
       @name = @read_name(value, is_repeat: has_name) else @name
       has_name = true
     } else if tag == "Parent" {

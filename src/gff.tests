@@ -91,6 +91,18 @@ test "a name is printable, not too long and given once" {
   expect broken("c . exon 1 9 . + . Parent={each("t,", "t;Parent=u")}") == [:bad_attribute]
 }
 
+test "GENCODE's tag stands in for Name just where there's none" {
+  (start, tag) = each(
+    ("c . gene 1 9 . + . ID=g", "gene_name"),
+    ("c . mRNA 1 9 . + . ID=t;Parent=g", "transcript_name"),
+  )
+  expect parse("{start};Name;myName=x;{tag}=a%2Cb").name == "a,b"
+  expect broken("{start};{tag}=a;{tag}=a") == [:bad_attribute]
+  expect broken("{start};{tag}={"a".repeat(256)}") == [:bad_attribute]
+  expect parse("{start};{tag}=a;Name=") is Feature { name: none, broken: [:bad_attribute], .. }
+  expect parse_line("{start};{tag}=a;".replace(" ", "\t") + " Name=b")?.name == "b"
+}
+
 test "each kind has its number of parents" {
   (kind, attributes) = each(
     ("gene", "ID=g;Parent=x"),

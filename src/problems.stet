@@ -14,7 +14,7 @@ pub table Rule        | explanation: Str {
   too_many_types      | "A release may skip at most 200 different types."
   bad_coordinates     | "The start and end must be whole numbers from 1 to 10^12, with the start no greater."
   bad_strand          | "The strand must be + or -."
-  bad_attribute       | "ID, Name and Parent must be given at most once, as 1 to 255 bytes of printable UTF-8."
+  bad_attribute       | "ID, Name and Parent must be given at most once, as 1 to 255 bytes of printable UTF-8. So must a gene_name or a transcript_name that stands in for Name."
   missing_id          | "A gene or a transcript must have an ID."
   wrong_parent_count  | "A gene must have no Parent, a transcript one, and an exon or a CDS at least one."
   duplicate_id        | "An earlier gene or transcript has this ID."
