@@ -114,6 +114,13 @@ size and a usual shape took 11 s and 0.9 GB of memory to check and import, packe
 that was tried, 5,000,000 genes with long names, took 6 minutes and 5.8 GB. Four checks can run at once.
 They share one core, and a faulty file with all of its features in one gene can hold that for 6 s.
 
+## Limits
+- Whatever is joined to the end of a comment or a sequence header is passed over, even a feature. That
+  can happen when files are joined, and the first has no last line feed.
+- No admin can remove another. An admin keeps their access until they delete their own account.
+- A lab may keep 100,000 files and reports, whatever their size. Its next upload gets 507
+  `too_many_files`, though a retry still gets 200.
+
 ## What's proved, and what isn't
 The proofs about stored data assume that the store's library works. Most of the others are about one
 step, such as checking a file or looking up an upload. The code around those steps is only tested:
@@ -173,6 +180,8 @@ Lists are only tested, and so is letting the right people in.
   get the new rules. src/upgrade.tests runs on a store that the earlier build wrote. That build won't
   start on the data once this one has decided an upload, so going back takes a backup. A release from
   that store can be renamed. No build from before renames will start once one has been.
+- Data from before retries went by the text reads as it did too, and answers the same bytes as a retry.
+  src/upgrade_2.tests runs on such a store. Going back from this build may take a backup too.
 - Of renames and uploads that race for a name, one gets it. A rename that got 200 outlasts a crash.
 - Every upload gets an answer, a retry finds the first, and curators never see part of a release,
   through races, crashes, power losses and a full disk. None of those leaves a working copy for good.
