@@ -181,7 +181,8 @@ Lists are only tested, and so is letting the right people in.
   start on the data once this one has decided an upload, so going back takes a backup. A release from
   that store can be renamed. No build from before renames will start once one has been.
 - Data from before retries went by the text reads as it did too, and answers the same bytes as a retry.
-  src/upgrade_2.tests runs on such a store. Going back from this build may take a backup too.
+  src/upgrade_2.tests runs on such a store. That build won't start once this one has saved an upload or
+  a rotation.
 - Of renames and uploads that race for a name, one gets it. A rename that got 200 outlasts a crash.
 - Every upload gets an answer, a retry finds the first, and curators never see part of a release,
   through races, crashes, power losses and a full disk. None of those leaves a working copy for good.
