@@ -146,8 +146,8 @@ accepted, or that a report names every offending line.
 - A retry is never saved as a second upload, even after a rename. The exceptions are an upload that
   `failed`, and one that was rejected before other features were skipped. The proofs know a retry by
   the hash of its bytes or of its text. That any packing of a text gives that hash is only tested.
-- A retry gets 200, and changes no upload or gene. A renamed release's own text, sent under its new name,
-  gets 200 too, and isn't imported again. Which upload the reply shows is only tested.
+- A retry gets 200, and changes no upload or gene. A renamed release's own text, sent under its new
+  name, gets 200 too, and isn't imported again. Which upload the reply shows is only tested.
 - Any other file is taken in, unless its name is taken or its lab is out of room. That proof leaves out
   the store's own limits: a full disk, and 100,000 files and reports for each lab.
 - No two of a lab's accepted or waiting uploads have the same name at once.
@@ -186,8 +186,8 @@ Lists are only tested, and so is letting the right people in.
 - Of renames and uploads that race for a name, one gets it. A rename that got 200 outlasts a crash.
 - Every upload gets an answer, a retry finds the first, and curators never see part of a release,
   through races, crashes, power losses and a full disk. None of those leaves a working copy for good.
-- No other file in the working folder is removed, whatever its name, and even by a service whose data
-  began as a copy of another's. test/shared_scratch.py has services share one.
+- No other file in the working folder is removed, whatever its name. test/shared_scratch.py has three
+  services share one, of which one began as a copy of another's data.
 - Labs take turns. When all four workers are busy, waiting labs go before another lab's next upload,
   and a check that keeps failing holds no worker between its tries.
 - A rotation ends only the key that it names, and of two that race to replace one key, one does.

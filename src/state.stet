@@ -44,7 +44,7 @@ pub data Rejection { report: File, problem_count: Int, at: Moment, is_final: Boo
 pub type Status = checking(File) | accepted(Acceptance) | rejected(Rejection) | failed
 
 // What a file is known by. `text_sha256` is that of its text, unpacked once if it's packed. A
-// packed file that's damaged or too large has none, and nor has one from before that was kept.
+// packed file that's damaged or too large has none, and nor has an upload from before it was kept.
 pub data Fingerprint { sha256: Text, text_sha256: Text? }
 
 pub fn Fingerprint.matches(self, other: Fingerprint) -> Bool {
@@ -140,8 +140,7 @@ pub type State {
   // By lab, name and hash: a renamed release whose own file was then sent under its new name. That
   // request may be retried too, after the release has another name still.
   pub aliases: store.Table<(Text, Text, Text), Text> = store.Table(),
-  // The same by the hash of the text. One file's text can be another's bytes, so they're kept
-  // apart.
+  // The same by the text's hash. They're kept apart, since one file's text can be another's bytes.
   pub text_aliases: store.Table<(Text, Text, Text), Text> = store.Table(),
   // The names of the files that working_copies.stet has begun to write, and hasn't yet removed.
   pub working_copies: store.Table<Text, ()> = store.Table(),
