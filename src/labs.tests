@@ -1,5 +1,5 @@
 import server/scenarios { anonymous, wait }
-import ./scenes { add_curator, add_lab, log_in, sign_up, with_server }
+import ./scenes { add_curator, add_lab, adh_file, log_in, sign_up, with_server }
 
 with scenarios
 
@@ -51,5 +51,26 @@ test "a curator sees every lab until they're dismissed, but manages none" {
 
     expect log_in("admin").delete("/curators/{cy.id}").status() == 204
     expect cy.client.get("/labs").int_at("items.size") == 0
+  })
+}
+
+test "a member of two labs can be added again, and leaves one without leaving the other" {
+  with_server(() => {
+    (admin, fly, worm) = (log_in("admin"), add_lab("fly"), add_lab("worm"))
+    (member, id) = (fly.staff.client, fly.staff.id)
+    expect admin.put("/labs/{worm.id}/staff/{id}", "").status() == 204
+    accepted = [fly, worm].map(lab => lab.new_key().submit("r6", adh_file()))
+    uploads = accepted.map(it => "/uploads/{it.text_at("id")}")
+    for path in uploads { expect member.get(path).text_at("status") == "accepted" }
+
+    staff = admin.get("/labs/{fly.id}/staff")
+    wait(1m)
+    expect admin.put("/labs/{fly.id}/staff/{id}", "").status() == 204
+    expect staff.contains("since") and admin.get("/labs/{fly.id}/staff").body == staff.body
+
+    expect admin.delete("/labs/{worm.id}/staff/{id}").status() == 204
+    expect uploads.map(path => member.get(path).status()) == [200, 404]
+    labs = member.get("/labs")
+    expect labs.int_at("items.size") == 1 and labs.text_at("items.0.id") == fly.id
   })
 }

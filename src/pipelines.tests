@@ -238,3 +238,28 @@ test "a gene's Name comes before its gene_name, which is then unchecked" {
 test "a gene_name that stands in for a Name is checked" {
   expect_report(named_file("gene_name="), ["1 bad_attribute"])
 }
+
+test "a packed file's report is plain text, and is named for its release" {
+  file = gzip.compress(adh_file().replace("CDS\t1\t90", "CDS\t1\t91"))
+  with_server(() => {
+    key = add_lab("ann").new_key()
+    sent = key.upload("r6", file)
+    expect report_of(key, sent) == ["2 incomplete_codon", "3 outside_gene"]
+
+    report = key.client.get("/uploads/{sent.text_at("id")}/report")
+    expect report.header("content-type") == "text/tab-separated-values"
+    expect report.header("content-disposition").contains(`"r6.report.tsv"`)
+  })
+}
+
+test "a feature that's joined to the end of a comment is passed over, and isn't counted" {
+  file = adh_file() + "###" + gff(["c1 x CDS 500 502 . + 0 Parent=t1"])
+  with_server(() => {
+    outcome = add_lab("ann").new_key().submit("v1", file)
+    expect outcome.text_at("status") == "accepted" and outcome.json_at("skipped") == "\{}"
+
+    gene = add_curator("cy").client.get("/releases/{outcome.text_at("id")}/genes/g1")
+    expect gene.text_at("transcripts.0.id") == "t1"
+      and gene.int_at("transcripts.0.coding.size") == 1
+  })
+}

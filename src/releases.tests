@@ -185,3 +185,50 @@ test "a curator sees each gene's and transcript's type, in a list, a search and 
     }
   })
 }
+
+// Returns a file of genes that have these attributes, and no transcripts.
+fn file_of_genes(attributes: [Str]) -> Text {
+  attributes.map(it => scenes.gff(["c1 x gene 1 90 . + . {it}"])).join("")
+}
+
+test "a page has 100 genes, unless it's asked for 1 to 1,000" {
+  file = List.filled_by(101, i => file_of_genes(["ID=g{i + 1};Name=Adh"])).join("")
+  with_server(() => {
+    cy = add_curator("cy").client
+    id = add_lab("ann").new_key().submit("v1", file).text_at("id")
+    routes: List<(Text, Str, Str)> = [
+      ("/releases/{id}/genes?", "items.0.id", "g99"),
+      ("/genes?name=Adh&", "items.0.gene.id", "g1"),
+    ]
+
+    for (route, first_id, left_over) in routes {
+      page = cy.get(route)
+      expect page.int_at("items.size") == 100
+
+      last_page = cy.get("{route}from={page.text_at("next")}")
+      expect last_page.int_at("items.size") == 1 and last_page.text_at(first_id) == left_over
+      expect last_page.json_at("next") == "null"
+      expect [0, 1_001, 1_000].map(it => cy.get("{route}limit={it}").status()) == [400, 400, 200]
+    }
+  })
+}
+
+test "a search matches a whole ID or name exactly, and gives each gene once" {
+  file = file_of_genes(["ID=Adh;Name=Adh", "ID=g2;Name=Adh", "ID=g3;Name=Adh,Adh1"])
+  cases: List<(Str, List<Text>)> = [
+    ("Adh", ["g2", "Adh"]),
+    ("Adh,Adh1", ["g3"]),
+    ("Adh1", []),
+    ("adh", []),
+  ]
+
+  with_server(() => {
+    cy = add_curator("cy").client
+    _ = add_lab("ann").new_key().submit("v1", file)
+    for (name, ids) in cases {
+      found = cy.get("/genes?name={name}")
+      expect List.filled_by(found.int_at("items.size"), i => found.text_at("items.{i}.gene.id"))
+        == ids
+    }
+  })
+}

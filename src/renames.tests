@@ -125,6 +125,16 @@ test "the name that it has changes nothing, and a bad one is refused" {
   })
 }
 
+test "a bad name is refused before the upload is looked up" {
+  with_server(() => {
+    (fly, outsider) = (fly_lab(scenes.adh_file()), scenes.sign_up("bo").client)
+    for upload in [fly.id, "no-such-id"] {
+      expect rename(outsider, upload, "r6 2").status() == 400
+      expect rename(outsider, upload, "r6.2").status() == 404
+    }
+  })
+}
+
 test "only the lab's staff and admins rename, and each rename is logged" {
   with_server(() => {
     fly = fly_lab()
