@@ -178,6 +178,24 @@ test "a replaced key is no more to a stranger, or with a wrong password, than an
   })
 }
 
+test "a bad label or a repeated request is told so, even if it names a replaced key" {
+  with_server(() => {
+    lab = add_lab("ann")
+    (ann, stale) = (lab.staff.client, lab.new_key().key_id)
+    repeater = ann.with_header("idempotency-key", "the-first-rotation")
+    expect ask_for_key(repeater, lab.id, replaces: stale).status() == 201
+    if each(true, false) {
+      expect ann.delete("/labs/{lab.id}/keys/{stale}").status() == 204
+    }
+
+    expect ask_for_key(repeater, lab.id, replaces: stale).text_at("error") == "already_done"
+    body = json.object().put("label", "x".repeat(201)).put("password", "ann password")
+    refusal = ann.post("/labs/{lab.id}/keys", body.put("replaces", stale).finish())
+    expect refusal.text_at("error") == "bad_label"
+    expect is_already_replaced(ask_for_key(ann, lab.id, replaces: stale))
+  })
+}
+
 test "after a lost reply, the lab's list shows which key to replace" {
   with_server(() => {
     lab = add_lab("ann")
