@@ -4,7 +4,7 @@ import server/saved_state { Tx }
 import server/store
 import ./annotation { Gene, Location }
 
-part state_claims
+part state_claims, state_retries
 
 pub type LabName = Text where 1 <= it.size <= 200 and not it.is_blank()
 pub data Lab { name: LabName }
@@ -43,14 +43,6 @@ pub data Rejection { report: File, problem_count: Int, at: Moment, is_final: Boo
 // of a rejected or failed upload is deleted, since nothing holds it then.
 pub type Status = checking(File) | accepted(Acceptance) | rejected(Rejection) | failed
 
-// What a file is known by. `text_sha256` is that of its text, unpacked once if it's packed. A
-// packed file that's damaged or too large has none, and nor has an upload from before it was kept.
-pub data Fingerprint { sha256: Text, text_sha256: Text? }
-
-pub fn Fingerprint.matches(self, other: Fingerprint) -> Bool {
-  @sha256 == other.sha256 or (@text_sha256 is not none and @text_sha256 == other.text_sha256)
-}
-
 // One file that a lab sent as one of its releases.
 pub data Upload {
   lab: Text,
@@ -64,10 +56,6 @@ pub data Upload {
   text_sha256: Text? = none,
 }
 
-pub fn Upload.fingerprint(self) -> Fingerprint {
-  Fingerprint { sha256: @sha256, text_sha256: @text_sha256 }
-}
-
 // The name that its pipeline gave it, and that a retry will have.
 pub fn Upload.sent_as(self) -> ReleaseName { @renamed_from else @release }
 
@@ -75,20 +63,11 @@ pub fn Upload.renamed(self, release: ReleaseName) -> Upload {
   Upload { ..self, release, renamed_from: @sent_as() }
 }
 
-fn Upload.answers_retries(self) -> Bool {
-  match @status {
-    :checking(_) | :accepted(_) => true
-    :rejected(how) => how.is_final
-    :failed => false
-  }
-}
-
 pub data UploadIndexes {
   lab: store.Index<Text>,
-  // A retry has the same lab and name as were sent, and the same hash of its bytes or of its text.
-  // It doesn't matter which key sent it, or when, or what the release is called now.
-  content: store.Index<(Text, Text, Text)>,
-  text: store.Index<(Text, Text, Text)>,
+  // The upload that answers a retry. See state_retries.stet.
+  by_bytes: store.Index<RetryKey>,
+  by_text: store.Index<RetryKey>,
   // The upload that has taken a lab's name for a release.
   release: store.Index<(Text, Text)>,
   waiting_by_lab: store.Index<Text>,
@@ -98,11 +77,7 @@ pub data UploadIndexes {
 pub UploadIndexes is store.Indexes<Text, Upload> {
   fn add_keys(edit self, _id: Text, upload: Upload) {
     @lab.add(upload.lab)
-    if upload.answers_retries() {
-      @content.add_unique((upload.lab, upload.sent_as(), upload.sha256))
-      if upload.text_sha256 is some(hash) { @text.add_unique((upload.lab, upload.sent_as(), hash)) }
-    }
-
+    @add_retry_keys(upload)
     if upload.status is :checking(_) | :accepted(_) {
       @release.add_unique((upload.lab, upload.release))
     }
@@ -137,11 +112,9 @@ pub type State {
   // By lab and key. A key is replaced at most once.
   pub replaced_keys: store.Table<(Text, Text), ()> = store.Table(),
   pub uploads: store.Table<Text, Upload, store.InMemory, UploadIndexes> = store.Table(),
-  // By lab, name and hash: a renamed release whose own file was then sent under its new name. That
-  // request may be retried too, after the release has another name still.
-  pub aliases: store.Table<(Text, Text, Text), Text> = store.Table(),
-  // The same by the text's hash. They're kept apart, since one file's text can be another's bytes.
-  pub text_aliases: store.Table<(Text, Text, Text), Text> = store.Table(),
+  // The id of a renamed release whose own file was sent under its new name. See state_retries.stet.
+  pub aliases_by_bytes: store.Table<RetryKey, Text> = store.Table(),
+  pub aliases_by_text: store.Table<RetryKey, Text> = store.Table(),
   // The names of the files that working_copies.stet has begun to write, and hasn't yet removed.
   pub working_copies: store.Table<Text, ()> = store.Table(),
   // By upload and gene. A release is too large for one change, so its genes are saved while it's
@@ -150,24 +123,15 @@ pub type State {
   pub summaries: store.Table<(Text, Text), Summary, store.OnDisk, SummaryIndexes> = store.Table(),
 }
 
-pub State is store.Tables
+pub State is store.Tables {
+  aliases_by_bytes as "aliases"
+  aliases_by_text as "text_aliases"
+}
 
 pub const database = saved_state.Database<State>.new()
 
 pub fn State.is_checking(self, upload: Str) -> Bool {
   @uploads.get(upload)?.status is some(:checking(_))
-}
-
-// Returns the id of the upload that answered when this file was first sent under this name. The
-// bytes come first, since an upload that's known only by those may share its text with a later one.
-pub fn State.retried_upload(self, lab: Text, release: Text, file: Fingerprint) -> Text? {
-  by_bytes = (lab, release, file.sha256)
-  if @uploads.find(it => it.content, by_bytes) is some((id, _)) { return id }
-  if @aliases.get(by_bytes) is some(id) { return id }
-
-  by_text = (lab, release, try file.text_sha256)
-  if @uploads.find(it => it.text, by_text) is some((id, _)) { return id }
-  @text_aliases.get(by_text)
 }
 
 pub fn State.put_gene(edit self, upload: Str, gene: Gene) {
@@ -203,8 +167,8 @@ pub State is saved_state.Stored {
       staff: _,
       replaced_keys: _,
       uploads,
-      aliases,
-      text_aliases,
+      aliases_by_bytes,
+      aliases_by_text,
       working_copies: _,
       genes,
       summaries,
@@ -222,8 +186,8 @@ pub State is saved_state.Stored {
 
     no_repeats = uploads.all_changes(before.uploads, (_, earlier, later) => {
       upload = later else return true
-      was = earlier else return after.has_only(upload)
-      was.release == upload.release or after.has_one_named(upload.lab, upload.release)
+      if earlier is none and not after.is_sole_answer_to_its_retries(upload) { return false }
+      earlier?.release == upload.release or after.has_one_named(upload.lab, upload.release)
     })
 
     kept_no_repeats =
@@ -235,14 +199,14 @@ pub State is saved_state.Stored {
       proved require if before.has_no_repeats() { after.has_no_repeats() }
     }
 
-    aliases_stay = aliases.all_old_rows(before.aliases, _ => false)
-      and text_aliases.all_old_rows(before.text_aliases, _ => false)
+    aliases_stay = aliases_by_bytes.all_old_rows(before.aliases_by_bytes, _ => false)
+      and aliases_by_text.all_old_rows(before.aliases_by_text, _ => false)
     kept_aliases_stay = tx.keeps_rule("an alias is never altered or removed", aliases_stay)
     proved require kept_aliases_stay
 
     no_alias_repeats = uploads.all_changes(before.uploads, (_, earlier, later) => {
       upload = later else return true
-      earlier is not none or not after.has_alias_for(upload)
+      earlier is not none or not after.repeats_an_alias(upload)
     })
 
     kept_no_alias_repeats = tx.keeps_rule("a new upload isn't an alias's retry", no_alias_repeats)
@@ -288,20 +252,6 @@ fn may_become(earlier: Upload?, later: Upload?) -> Bool {
     :rejected(how) if not how.is_final => false
     :accepted(_) | :rejected(_) | :failed => now == Upload { ..was, status: now.status }
   }
-}
-
-fn State.has_only(self, upload: Upload) -> Bool {
-  Upload { lab, release, sha256, .. } = upload
-  @uploads.count_by(it => it.content, (lab, upload.sent_as(), sha256)) == 1
-    and (upload.text_sha256 is not some(hash)
-      or @uploads.count_by(it => it.text, (lab, upload.sent_as(), hash)) == 1)
-    and @has_one_named(lab, release)
-}
-
-fn State.has_alias_for(self, upload: Upload) -> Bool {
-  Upload { lab, release, sha256, text_sha256, .. } = upload
-  @aliases.has((lab, release, sha256))
-    or (text_sha256 is some(hash) and @text_aliases.has((lab, release, hash)))
 }
 
 fn State.has_one_named(self, lab: Text, release: Text) -> Bool {

@@ -138,18 +138,18 @@ test "an alias stays, and no new upload repeats it" {
   text_key: (Text, Text, Text) = ("lab", "v2", "genes")
   var before = State {}, tx = saved_state.fake_tx("", Moment.epoch())
   before.set(accepted(0))
-  before.aliases.put(key, "u")
-  before.text_aliases.put(text_key, "u")
+  before.aliases_by_bytes.put(key, "u")
+  before.aliases_by_text.put(text_key, "u")
   var after = copy before
   change = each(0..7)
   match change {
     0 => after.set(checking("new"), "u2", "v2", "new")
     1 => after.set(checking(), "u2", "v2", text: "new")
     2 => after.set(checking("packed"), "u2", "v2", "packed", text: "genes")
-    3 => after.text_aliases.put(text_key, "u2")
-    4 => after.text_aliases.remove(text_key)
-    5 => after.aliases.put(key, "u2")
-    else => after.aliases.remove(key)
+    3 => after.aliases_by_text.put(text_key, "u2")
+    4 => after.aliases_by_text.remove(text_key)
+    5 => after.aliases_by_bytes.put(key, "u2")
+    else => after.aliases_by_bytes.remove(key)
   }
 
   saved_state.run_rules(before, after, edit tx)

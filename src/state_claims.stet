@@ -21,8 +21,8 @@ pub spec fn Upload.is_repeated_by(self, lab: Str, release: Str, file: Fingerprin
 
 // Whether a renamed release has answered this file under this name.
 pub spec fn State.is_alias(self, lab: Text, release: Text, file: Fingerprint) -> Bool {
-  @aliases.row((lab, release, file.sha256)) is not none
-    or (file.text_sha256 is some(hash) and @text_aliases.row((lab, release, hash)) is not none)
+  @aliases_by_bytes.row((lab, release, file.sha256)) is not none
+    or (file.text_sha256 is some(hash) and @aliases_by_text.row((lab, release, hash)) is not none)
 }
 
 pub spec fn Upload.holds_name(self, lab: Str, release: Str) -> Bool {

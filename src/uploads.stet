@@ -163,7 +163,7 @@ fn record(
     succeeds
       and result.status == 200
       and identical(state.uploads, (old state).uploads)
-      and state.aliases.row((arrival.lab, arrival.release, file.sha256)) is not none
+      and state.aliases_by_bytes.row((arrival.lab, arrival.release, file.sha256)) is not none
   }
 
   // So is its text, however that's packed.
@@ -172,7 +172,7 @@ fn record(
       if (old state).uploads.row(id) is some(holder)
           and holder.holds_name(arrival.lab, arrival.release)
           and holder.text_sha256 == hash {
-        state.text_aliases.row((arrival.lab, arrival.release, hash)) is not none
+        state.aliases_by_text.row((arrival.lab, arrival.release, hash)) is not none
       }
     }
   }
@@ -206,9 +206,14 @@ fn record(
       fail error.conflict("another file was sent as this release", code: "release_taken")
     }
 
-    // It was renamed to this, or the file would have been found above.
-    state.aliases.insert((lab, release, file.sha256), id)
-    if holder.text_sha256 is some(hash) { state.text_aliases.insert((lab, release, hash), id) }
+    // It was renamed to this, or the file would have been found above. A release that's known only
+    // by its bytes stays so.
+    state.add_alias(
+      lab,
+      release,
+      Fingerprint { ..fingerprint, text_sha256: holder.text_sha256 },
+      id,
+    )
     return http.json_of(200, view_of(id, holder))
   }
 

@@ -146,7 +146,8 @@ test "a release can take the name under which its own file was rejected" {
   expect not state.uploads.has_conflict("accepted", set_name(edit state, "accepted", "v2"))
 
   arrival = Arrival { lab: "lab", release: "v2", working_copy: "", contents: :plain }
-  expect record(edit state, edit tx, arrival, file).status == 200 and state.aliases.size() == 0
+  expect record(edit state, edit tx, arrival, file).status == 200
+    and state.aliases_by_bytes.size() == 0
 }
 
 test "no working copy outlives its check, or a refusal" {
