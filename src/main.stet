@@ -13,9 +13,11 @@ import server/saved_state
 import server/saved_state_disk
 import ./access
 import ./accounts
+import ./arrivals
 import ./labs
 import ./pipeline_keys
 import ./releases
+import ./renames
 import ./state { database }
 import ./turns
 import ./uploads
@@ -25,7 +27,9 @@ fn add_routes(edit router: http.Router<Text>) {
   accounts.add_routes(edit router)
   labs.add_routes(edit router)
   pipeline_keys.add_routes(edit router)
+  arrivals.add_routes(edit router)
   uploads.add_routes(edit router)
+  renames.add_routes(edit router)
   releases.add_routes(edit router)
   router.background(turns.check_uploads)
   router.background(working_copies.sweep)
@@ -36,7 +40,7 @@ fn sign_in(request: http.SignInRequest) -> auth.SignIn<Text> {
   members.identify_caller(request, database.members())
 }
 
-// uploads.stet enforces each lab's quota, so that a lab that's near it can still get its reports.
+// arrivals.stet enforces each lab's quota, so that a lab that's near it can still get its reports.
 const store_options = saved_state.Options {
   files: attachments.Options { max_bytes_per_owner: system.no_limit },
 }
