@@ -48,8 +48,7 @@ fn receive(caller: SignedIn<Text>, edit out: http.Stream, request: Request, nami
     chunk
   })
 
-  arrival = Arrival { lab, release: naming.release, working_copy, contents: hasher.finish() }
-  response = attach(caller, arrival) catch e {
+  response = attach(caller, lab, naming.release, working_copy, hasher) catch e {
     if e.had_no_effect() { working_copies.remove(working_copy) }
     fail e
   }
@@ -62,22 +61,34 @@ fn pause() {
   if not tasks.yield_now() { fail error.unavailable("the upload was stopped") }
 }
 
-data Arrival { lab: Text, release: ReleaseName, working_copy: Text, contents: packed.Contents }
+// A file that has come whole, and what its lab sent it as.
+data Arrival {
+  lab: Text,
+  release: ReleaseName,
+  working_copy: Text,
+  file: File,
+  fingerprint: Fingerprint,
+} where fingerprint.sha256 == file.sha256
 
-fn Arrival.fingerprint(self, file: File) -> Fingerprint {
-  Fingerprint { sha256: file.sha256, text_sha256: @contents.text_sha256(file.sha256) }
-}
-
-fn attach(caller: SignedIn<Text>, arrival: Arrival) -> Response {
-  var reader = working_copies.open(arrival.working_copy)
+fn attach(
+  caller: SignedIn<Text>,
+  lab: Str,
+  release: ReleaseName,
+  working_copy: Str,
+  hasher: packed.Hasher,
+) -> Response {
+  var reader = working_copies.open(working_copy)
   attachments.create(
     caller,
-    arrival.lab,
+    lab,
     database.upload_folder(),
     max_file_bytes,
     () => reader.next(),
     database,
-    (state, tx, file) => record(edit state, edit tx, arrival, file),
+    (state, tx, file) => {
+      fingerprint = hasher.fingerprint(file.sha256)
+      record(edit state, edit tx, Arrival { lab, release, working_copy, file, fingerprint })
+    },
   )
 }
 
@@ -86,10 +97,9 @@ fn record(
   edit state: State,
   edit tx: Tx,
   arrival: Arrival,
-  file: File,
   quota: Int = max_bytes_per_lab,
 ) -> Response {
-  spec sent = arrival.fingerprint(file)
+  spec sent = arrival.fingerprint
   spec is_retry = (old state).is_alias(arrival.lab, arrival.release, sent) or any id: Text {
     (old state).uploads.row(id) is some(earlier)
       and earlier.is_repeated_by(arrival.lab, arrival.release, sent)
@@ -116,7 +126,7 @@ fn record(
     succeeds
       and result.status == 200
       and identical(state.uploads, (old state).uploads)
-      and state.aliases_by_bytes.row((arrival.lab, arrival.release, file.sha256)) is not none
+      and state.aliases_by_bytes.row((arrival.lab, arrival.release, sent.sha256)) is not none
   }
 
   // So is its text, however that's packed.
@@ -132,7 +142,8 @@ fn record(
 
   // Any other file is taken in, unless its name is taken or its lab has no room.
   claim if not is_retry and not is_own_file {
-    fails == (is_taken or file.blob.size + (old tx).files.bytes_used_by(arrival.lab) > quota)
+    fails
+      == (is_taken or arrival.file.blob.size + (old tx).files.bytes_used_by(arrival.lab) > quota)
   }
 
   claim if not is_retry and not is_own_file and succeeds {
@@ -143,12 +154,11 @@ fn record(
         and saved.release == arrival.release
         and saved.sent_as() == arrival.release
         and saved.fingerprint() == sent
-        and saved.status == :checking(file)
+        and saved.status == :checking(arrival.file)
     }
   }
 
-  Arrival { lab, release, working_copy, .. } = arrival
-  fingerprint = arrival.fingerprint(file)
+  Arrival { lab, release, working_copy, file, fingerprint } = arrival
   if state.retried_upload(lab, release, fingerprint) is some(id) {
     earlier = state.uploads.get(id) else panic("an upload is never removed")
     return http.json_of(200, view_of(id, earlier))

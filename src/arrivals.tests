@@ -92,14 +92,18 @@ test "a key that's revoked during an upload saves nothing" {
   })
 }
 
+fn plain_arrival(release: ReleaseName, file: File) -> Arrival {
+  fingerprint = Fingerprint { sha256: file.sha256, text_sha256: file.sha256 }
+  Arrival { lab: "lab", release, working_copy: "", file, fingerprint }
+}
+
 test "a file past the lab's quota is refused, but a retry isn't" {
   var state = State {}, tx = saved_state.fake_tx("", Moment.epoch())
-  file = attachments.fake_file("12345")
-  arrival = Arrival { lab: "lab", release: "v1", working_copy: "", contents: :plain }
-  expect record(edit state, edit tx, arrival, file, quota: 4) fails error.Error { status: 403, .. }
+  arrival = plain_arrival("v1", attachments.fake_file("12345"))
+  expect record(edit state, edit tx, arrival, quota: 4) fails error.Error { status: 403, .. }
 
-  expect record(edit state, edit tx, arrival, file, quota: 5).status == 202
-  expect record(edit state, edit tx, arrival, file, quota: 0).status == 200
+  expect record(edit state, edit tx, arrival, quota: 5).status == 202
+  expect record(edit state, edit tx, arrival, quota: 0).status == 200
 }
 
 // Rules change between builds, so one lab may have had the same bytes accepted and then rejected.
@@ -126,9 +130,8 @@ test "a release can take the name under which its own file was rejected" {
 
   expect not state.uploads.has_conflict("accepted", set_name(edit state, "accepted", "v2"))
 
-  arrival = Arrival { lab: "lab", release: "v2", working_copy: "", contents: :plain }
-  expect record(edit state, edit tx, arrival, file).status == 200
-    and state.aliases_by_bytes.size() == 0
+  arrival = plain_arrival("v2", file)
+  expect record(edit state, edit tx, arrival).status == 200 and state.aliases_by_bytes.size() == 0
 }
 
 test "no working copy outlives its check, or a refusal" {

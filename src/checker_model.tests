@@ -25,14 +25,16 @@ fn verdict_on(edit rng: random.Rng, file: [u8], limits: Limits = Limits {}) -> V
   checker.check(() => next_chunk(edit rng, file, edit at), () => {}, limits)
 }
 
-fn contents_of(edit rng: random.Rng, file: [u8], limits: Limits) -> packed.Contents {
+fn text_hash_of(edit rng: random.Rng, file: [u8], limits: Limits) -> Text? {
   var hasher = packed.Hasher(limits), at = 0
   while next_chunk(edit rng, file, edit at) is some(chunk) {
     hasher.add(chunk, () => {})
   }
 
-  hasher.finish()
+  hasher.fingerprint(hash_of(file)).text_sha256
 }
+
+fn hash_of(bytes: [u8]) -> Text { codec.hex(sha256.sha256(bytes)) }
 
 // Packs the text as two members, and may spoil that. Returns the rules that it broke by doing so.
 fn compare_packed(edit rng: random.Rng, text: [u8], limits: Limits, plain: Verdict) -> List<Text> {
@@ -53,15 +55,15 @@ fn compare_packed(edit rng: random.Rng, text: [u8], limits: Limits, plain: Verdi
 
   packed_limits = Limits { ..limits, unpacked_bytes }
   verdict = packed.check(() => next_chunk(edit rng, file, edit at), () => {}, packed_limits)
-  contents = contents_of(edit rng, file, packed_limits)
-  expect contents_of(edit rng, text, limits) == :plain
+  text_hash = text_hash_of(edit rng, file, packed_limits)
+  expect text_hash_of(edit rng, text, limits) == hash_of(text)
 
   rule = fault else {
-    expect verdict == plain and contents == :unpacked(codec.hex(sha256.sha256(text)))
+    expect verdict == plain and text_hash == hash_of(text)
     return []
   }
 
-  expect verdict == :faulty([Problem { line: 1, rule }]) and contents == :unreadable
+  expect verdict == :faulty([Problem { line: 1, rule }]) and text_hash is none
   [rule.name]
 }
 

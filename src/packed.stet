@@ -6,6 +6,7 @@ import gzip
 import sha256
 import ./checker { Limits, Verdict }
 import ./problems { Problem }
+import ./state { Fingerprint }
 
 pub const signature: [u8] = [0x1f, 0x8b]
 
@@ -43,19 +44,7 @@ fn check_unpacked(
   verdict
 }
 
-// A packed file is `unreadable` if it's damaged, or unpacks past the limit.
-pub type Contents = plain | unpacked(sha256: Text) | unreadable
-
-// Returns the hash of a file's text, given that of its bytes.
-pub fn Contents.text_sha256(self, file_sha256: Str) -> Text? {
-  match self {
-    :plain => file_sha256
-    :unpacked(hash) => hash
-    :unreadable => none
-  }
-}
-
-// Finds what any file holds, from its chunks.
+// Hashes the text in a file's chunks, if the file turns out to be packed.
 pub unique type Hasher {
   head: List<u8> = [],           // As many of the first bytes as the signature has.
   unpacker: gzip.Decompressor?,  // It's dropped when it fails, as it soon does on a plain file.
@@ -83,10 +72,16 @@ pub fn Hasher.add(edit self, chunk: [u8], pause: fn() fails error.Error) {
   @unpacker = none
 }
 
-pub fn Hasher.finish(take self) -> Contents {
-  if @head != signature { return :plain }
+// Call this after the last chunk. It takes the hash of the file's bytes, since server/attachments
+// has worked that out already.
+pub fn Hasher.fingerprint(self, file_sha256: Str) -> Fingerprint {
+  text_sha256: Text? = if @head == signature { @unpacked_sha256() } else { file_sha256 }
+  Fingerprint { sha256: file_sha256, text_sha256 }
+}
 
-  unpacker = @unpacker else return :unreadable
-  unpacker.finish() catch _ { return :unreadable }
-  :unpacked(codec.hex(@hash.digest()))
+// Returns none if the file is damaged, or unpacks past the limit.
+fn Hasher.unpacked_sha256(self) -> Text? {
+  unpacker = try @unpacker
+  unpacker.finish() catch _ { return none }
+  codec.hex(@hash.digest())
 }

@@ -14,8 +14,9 @@ fn report(file: [u8], limits: Limits = Limits {}) -> List<Text> {
     hasher.add([byte], () => {})
   }
 
-  expect (hasher.finish() is :unpacked(_))
-    != found.any(it => it.rule is :bad_gzip | :file_too_large)
+  text_sha256 = hasher.fingerprint("its bytes' hash").text_sha256
+  expect (text_sha256 is none) == found.any(it => it.rule is :bad_gzip | :file_too_large)
+  expect text_sha256 != "its bytes' hash"
   found.map(problem => "{problem.line} {problem.rule.name}")
 }
 
