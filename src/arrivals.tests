@@ -1,12 +1,12 @@
 import io
 import multipart
 import tasks
-import server/attachments
-import server/saved_state
+import server/attachments { File }
+import server/saved_state { Tx }
 import server/scenarios { count_files_containing, day, kill, set_disk_fault, start, wait }
 import ./renames { set_name }
 import ./scenes { add_lab, sound_file, with_server }
-import ./state { Acceptance, Rejection }
+import ./state { Acceptance, Fingerprint, Rejection, Upload }
 
 with scenarios
 
@@ -97,13 +97,18 @@ fn plain_arrival(release: ReleaseName, file: File) -> Arrival {
   Arrival { lab: "lab", release, working_copy: "", file, fingerprint }
 }
 
+fn answer(edit state: State, edit tx: Tx, arrival: Arrival, quota: Int = 100) -> Response {
+  decision = admission.decide(edit state, edit tx, arrival, quota)
+  reply_to(state, decision)
+}
+
 test "a file past the lab's quota is refused, but a retry isn't" {
   var state = State {}, tx = saved_state.fake_tx("", Moment.epoch())
   arrival = plain_arrival("v1", attachments.fake_file("12345"))
-  expect record(edit state, edit tx, arrival, quota: 4) fails error.Error { status: 403, .. }
+  expect answer(edit state, edit tx, arrival, quota: 4) fails error.Error { status: 403, .. }
 
-  expect record(edit state, edit tx, arrival, quota: 5).status == 202
-  expect record(edit state, edit tx, arrival, quota: 0).status == 200
+  expect answer(edit state, edit tx, arrival, quota: 5).status == 202
+  expect answer(edit state, edit tx, arrival, quota: 0).status == 200
 }
 
 // Rules change between builds, so one lab may have had the same bytes accepted and then rejected.
@@ -131,7 +136,7 @@ test "a release can take the name under which its own file was rejected" {
   expect not state.uploads.has_conflict("accepted", set_name(edit state, "accepted", "v2"))
 
   arrival = plain_arrival("v2", file)
-  expect record(edit state, edit tx, arrival).status == 200 and state.aliases_by_bytes.size() == 0
+  expect answer(edit state, edit tx, arrival).status == 200 and state.aliases_by_bytes.size() == 0
 }
 
 test "no working copy outlives its check, or a refusal" {

@@ -40,7 +40,7 @@ fn sign_in(request: http.SignInRequest) -> auth.SignIn<Text> {
   members.identify_caller(request, database.members())
 }
 
-// arrivals.stet enforces each lab's quota, so that a lab that's near it can still get its reports.
+// admission.stet enforces each lab's quota, so that a lab that's near it can still get its reports.
 const store_options = saved_state.Options {
   files: attachments.Options { max_bytes_per_owner: system.no_limit },
 }
