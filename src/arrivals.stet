@@ -1,18 +1,18 @@
 // Takes in a pipeline's file, and answers the pipeline.
 import error
 import multipart
-import tasks
 import server/attachments
 import server/http { Request, Response, SignedIn }
 import server/verbs { Verbs }
 import ./access
 import ./admission { Arrival, Decision }
+import ./checker { max_file_bytes }
 import ./packed
+import ./pausing { pause }
 import ./state { database, ReleaseName, State }
 import ./uploads
 import ./working_copies
 
-const max_file_bytes = 2 << 30
 const max_form_bytes = max_file_bytes + (2 << 20)
 
 const large_body = http.Options {
@@ -54,10 +54,6 @@ fn receive(caller: SignedIn<Text>, edit out: http.Stream, request: Request, nami
 
   if response.status != 202 { working_copies.remove(working_copy) }
   out.send(response)
-}
-
-fn pause() {
-  if not tasks.yield_now() { fail error.unavailable("the upload was stopped") }
 }
 
 // Stores the original, which is deleted again unless it becomes a new upload's.

@@ -8,6 +8,9 @@ import ./problems { Problem, Rule }
 
 part checker_claims
 
+// A file is held to this as it arrives, and a packed one again as it's unpacked.
+pub const max_file_bytes = 2 << 30
+
 // These bound a check's memory and a stored gene's size. The explanations in problems.stet give the
 // same numbers. A line counts as a feature once for each of its parents, unless it's skipped.
 pub data Limits {
@@ -15,7 +18,7 @@ pub data Limits {
   features_per_gene: Size = 50_000,
   line_bytes: Size = 1 << 20,
   skipped_types: Size = 200,
-  unpacked_bytes: Size = 2 << 30,  // A plain file is held to this as it arrives.
+  unpacked_bytes: Size = max_file_bytes,
 }
 
 // `skipped` has the number of lines of each type that isn't stored.

@@ -1,13 +1,13 @@
 // Checks one upload, and accepts or rejects it. This may be cut off anywhere and run again.
 import error
 import system
-import tasks
 import server/attachments
 import server/rules
 import server/store
 import ./annotation { Gene }
 import ./checker
 import ./packed
+import ./pausing { pause }
 import ./problems { Problem }
 import ./state { Acceptance, database, Rejection, State, Status, Upload }
 import ./working_copies
@@ -32,7 +32,7 @@ fn check(id: Str, upload: Upload) {
   }
 
   var file = working_copies.open(upload.working_copy)
-  is_packed = file.starts_with(packed.signature)
+  is_packed = packed.is_packed(file.peek(packed.head_size))
   verdict = if is_packed {
     packed.check(() => file.next(), pause)
   } else {
@@ -43,10 +43,6 @@ fn check(id: Str, upload: Upload) {
     :sound(genes, skipped) => accept(id, genes, skipped, is_packed)
     :faulty(found) => reject(id, upload.lab, found)
   }
-}
-
-fn pause() {
-  if not tasks.yield_now() { fail error.unavailable("the check was stopped") }
 }
 
 fn accept(id: Str, genes: [Gene], skipped: Map<Text, Int>, is_packed: Bool) {

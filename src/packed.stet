@@ -8,7 +8,11 @@ import ./checker { Limits, Verdict }
 import ./problems { Problem }
 import ./state { Fingerprint }
 
-pub const signature: [u8] = [0x1f, 0x8b]
+const signature: [u8] = [0x1f, 0x8b]
+pub const head_size = signature.size
+
+// `head` is a file's first `head_size` bytes, or all of a shorter one.
+pub fn is_packed(head: [u8]) -> Bool { head == signature }
 
 // Takes what `checker.check` does, but `source` gives the packed bytes.
 pub fn check(
@@ -46,7 +50,7 @@ fn check_unpacked(
 
 // Hashes the text in a file's chunks, if the file turns out to be packed.
 pub unique type Hasher {
-  head: List<u8> = [],           // As many of the first bytes as the signature has.
+  head: List<u8> = [],           // The bytes that `is_packed` needs.
   unpacker: gzip.Decompressor?,  // It's dropped when it fails, as it soon does on a plain file.
   hash: sha256.Sha256 = sha256.Sha256.new(),
 }
@@ -58,7 +62,7 @@ pub fn Hasher.new(limits: Limits = Limits {}) -> Hasher {
 }
 
 pub fn Hasher.add(edit self, chunk: [u8], pause: fn() fails error.Error) {
-  @head.extend(chunk.first_items(signature.size - @head.size))
+  @head.extend(chunk.first_items(head_size - @head.size))
   edit unpacker = @unpacker else return
   unpacker.push(chunk)
   loop {
@@ -75,7 +79,7 @@ pub fn Hasher.add(edit self, chunk: [u8], pause: fn() fails error.Error) {
 // Call this after the last chunk. It takes the hash of the file's bytes, since server/attachments
 // has worked that out already.
 pub fn Hasher.fingerprint(self, file_sha256: Str) -> Fingerprint {
-  text_sha256: Text? = if @head == signature { @unpacked_sha256() } else { file_sha256 }
+  text_sha256: Text? = if is_packed(@head) { @unpacked_sha256() } else { file_sha256 }
   Fingerprint { sha256: file_sha256, text_sha256 }
 }
 

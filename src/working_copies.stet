@@ -9,6 +9,7 @@ import io
 import sha256
 import tasks
 import server/rules
+import ./pausing { pause }
 import ./state { database }
 
 // The longest that a request may take to send a file and have it recorded.
@@ -96,14 +97,14 @@ pub fn open(name: Str) -> Reader {
 pub type Reader { file: io.Reader }
 
 pub fn Reader.next(edit self) -> List<u8>? {
-  if not tasks.yield_now() { fail error.unavailable("the read was stopped") }
+  pause()
   @file.next() catch e { fail e.no_effect_error() }
 }
 
-// Whether what's still to be read begins with these bytes. It uses none of them up.
-pub fn Reader.starts_with(edit self, bytes: [u8]) -> Bool {
-  _ = @file.fill(bytes.size) catch e { fail e.no_effect_error() }
-  @file.buffered().starts_with(bytes)
+// Returns the next `count` bytes, or as many as are left. It uses none of them up.
+pub fn Reader.peek(edit self, count: Size) -> List<u8> {
+  _ = @file.fill(count) catch e { fail e.no_effect_error() }
+  copy @file.buffered().first_items(count)
 }
 
 pub fn sha256_of(name: Str) -> Text {
