@@ -174,7 +174,7 @@ fn Feature.read_attributes(edit self, kind: Kind, column: [u8]) {
   claim if @broken.is_empty() { (old @broken).is_empty() and @has_attributes_for(kind) }
 
   is_named = kind is :gene | :transcript
-  name_tag = if is_named { name_tag_in(column, kind) } else { "" }
+  name_tag: Str? = if is_named { name_tag_in(column, kind) } else { none }
   var has_id = false, has_name = false, has_parent = false
   for attribute in column.split(';') {
     invariant if @broken.is_empty() {
@@ -188,7 +188,7 @@ fn Feature.read_attributes(edit self, kind: Kind, column: [u8]) {
     if tag == "ID" and is_named {
       @id = @read_name(value, is_repeat: has_id) else @id
       has_id = true
-    } else if tag == name_tag and is_named {
+    } else if name_tag is some(wanted) and tag == wanted {
       @name = @read_name(value, is_repeat: has_name) else @name
       has_name = true
     } else if tag == "Parent" {

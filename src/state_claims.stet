@@ -44,8 +44,9 @@ spec fn State.has_no_repeats(self) -> Bool {
 
 pub proof fn a_new_store_has_no_repeats() { claim State {}.has_no_repeats() }
 
-// However often a lab sends a release, and whatever is in it, it's imported at most once.
-pub proof fn no_release_is_imported_twice(state: State, a: Text, b: Text) {
+// Each of a lab's releases has a name of its own. A rename frees a name, so this alone wouldn't
+// stop a second import.
+pub proof fn a_labs_releases_have_different_names(state: State, a: Text, b: Text) {
   require state.has_no_repeats()
 
   claim if state.uploads.row(a) is some(one)
@@ -58,7 +59,7 @@ pub proof fn no_release_is_imported_twice(state: State, a: Text, b: Text) {
   }
 }
 
-// Nor is a file imported twice from the same request, however either copy was packed, and whatever
+// No file is imported twice from the same request, however either copy was packed, and whatever
 // it's called now.
 pub proof fn no_retry_is_imported(state: State, a: Text, b: Text) {
   require state.has_no_repeats()
