@@ -2,7 +2,8 @@
 import server/access_test { Customer }
 import server/request_search
 import server/scenarios { checkpoint, fill_in_path, served_routes, wait }
-import ./scenes { add_curator, add_lab, faulty_file, log_in, sound_file, with_server }
+import ./samples { faulty_file, sound_file }
+import ./scenes { add_curator, add_lab, log_in, rename, sign_up, with_server }
 
 with scenarios
 
@@ -11,10 +12,10 @@ fn set_up_lab(name: Str) -> Customer {
   (admin, lab) = (log_in("admin"), add_lab(name))
   (pipeline, old_pipeline) = (lab.new_key(), lab.new_key())
   accepted = pipeline.submit("{name}-0", sound_file("{name}-gene")).text_at("id")
-  _ = scenes.rename(lab.staff.client, accepted, "{name}-1")
+  _ = rename(lab.staff.client, accepted, "{name}-1")
   _ = pipeline.submit("{name}-2", faulty_file())
 
-  leaver = scenes.sign_up("{name}-leaver")
+  leaver = sign_up("{name}-leaver")
   post = "/labs/{lab.id}/staff/{leaver.id}"
   _ = admin.put(post, "")
 

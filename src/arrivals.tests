@@ -5,7 +5,8 @@ import server/attachments { File }
 import server/saved_state { Tx }
 import server/scenarios { count_files_containing, day, kill, set_disk_fault, start, wait }
 import ./renames { set_name }
-import ./scenes { add_lab, sound_file, with_server }
+import ./samples { faulty_file, sound_file, two_batch_file }
+import ./scenes { add_lab, lose_working_copies, Pipeline, with_server }
 import ./state { Acceptance, Fingerprint, Rejection, Upload }
 
 with scenarios
@@ -80,7 +81,7 @@ test "a key that's revoked during an upload saves nothing" {
   with_server(() => {
     lab = add_lab("ann")
     key = lab.new_key()
-    slow = scenes.Pipeline { ..key, client: key.client.with_slow_body(10s) }
+    slow = Pipeline { ..key, client: key.client.with_slow_body(10s) }
     (reply, _) = tasks.all(
       () => slow.upload("v1", sound_file()),
       () => {
@@ -143,7 +144,7 @@ test "no working copy outlives its check, or a refusal" {
   with_server(() => {
     key = add_lab("ann").new_key()
     _ = key.submit("v1", sound_file())
-    _ = key.submit("v2", scenes.faulty_file())
+    _ = key.submit("v2", faulty_file())
     expect key.upload("v1", sound_file()).status() == 200
     expect key.upload("v1", sound_file("g2")).status() == 409
     wait(1s)
@@ -200,10 +201,10 @@ test "a sweep spares the file of an upload that waits all day" {
   set_time_limit(2m)
   with_server(() => {
     key = add_lab("ann").new_key()
-    _ = key.import_half(scenes.two_batch_file())
+    _ = key.import_half(two_batch_file())
     for i in 0..150 {  // Each of these holds up the lab for some minutes.
       _ = key.upload("lost{i}", sound_file())
-      scenes.lose_working_copies()
+      lose_working_copies()
     }
 
     last = key.upload("last", sound_file())

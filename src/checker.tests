@@ -1,3 +1,5 @@
+import ./samples
+
 // Gives the file to the checker a few bytes at a time.
 fn check_text(file: Str, limits: Limits = Limits {}) -> Verdict {
   var at = 0
@@ -12,13 +14,8 @@ fn check_text(file: Str, limits: Limits = Limits {}) -> Verdict {
   )
 }
 
-// Spaces stand for tabs.
-fn file_of(lines: [Str], ending: Str = "\n") -> Text {
-  (lines.join(ending) + ending).replace(" ", "\t")
-}
-
 fn report(lines: [Str], limits: Limits = Limits {}) -> List<Text> {
-  report_on(file_of(lines), limits)
+  report_on(samples.gff(lines), limits)
 }
 
 fn report_on(file: Str, limits: Limits = Limits {}) -> List<Text> {
@@ -40,7 +37,8 @@ test "children may come first, and a part may be shared" {
     mrna,
     gene,
   ]
-  :sound([only], _) = check_text(file_of(lines, each("\n", "\r\n"))) else panic("one gene")
+  file = samples.gff(lines).replace("\n", each("\n", "\r\n"))
+  :sound([only], _) = check_text(file) else panic("one gene")
   expect only.id == "g" and only.line == 7
   expect only.transcripts.map(transcript => transcript.id) == ["u", "t"]
   expect only.transcripts.all(it => it.exons.size == 1 and it.coding.size == 1)
@@ -55,7 +53,8 @@ fn other(type_name: Str) -> Text { "c . {type_name} 1 9 . . . ID=x" }
 
 test "skipped lines are counted by type, and aren't features" {
   lines = [other("b"), gene, other("a"), other("b"), other("B")]
-  :sound(_, skipped) = check_text(file_of(lines), Limits { features: 1 }) else panic("it's sound")
+  :sound(_, skipped) =
+    check_text(samples.gff(lines), Limits { features: 1 }) else panic("it's sound")
   expect skipped == Map.of_pairs([("a", 1), ("b", 2), ("B", 1)])
 }
 
@@ -162,7 +161,8 @@ test "a file's features are limited, counting each parent but no comment" {
 test "a last line with no line feed is reported, unless the check stops early" {
   expect report_on(each("\u{feff}", "#", " ", "\r")) == ["1 no_genes", "1 no_line_ending"]
 
-  (head, long, limits) = (file_of([gene]), "A".repeat(100), Limits { line_bytes: 50, features: 2 })
+  (head, long, limits) =
+    (samples.gff([gene]), "A".repeat(100), Limits { line_bytes: 50, features: 2 })
   expect report_on(head + long, limits) == ["2 line_too_long", "2 no_line_ending"]
   expect report_on(head + "##FASTA\n" + long, limits) == ["3 no_line_ending"]
   expect report_on(head + "x\nx", limits) == ["2 wrong_column_count", "3 too_many_features"]

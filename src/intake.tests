@@ -1,5 +1,6 @@
 import server/scenarios { count_files_containing, wait }
-import ./scenes { add_lab, faulty_file, gff, sound_file, with_server }
+import ./samples { example_file, faulty_file, gff, sound_file }
+import ./scenes { add_lab, with_server }
 
 with scenarios
 
@@ -14,11 +15,9 @@ test "a sound upload is accepted, and a retry says so" {
   })
 }
 
-const example: [u8] = embed "../example.gff3"
-
 test "README.md's example is accepted" {
   with_server(() => {
-    outcome = add_lab("ann").new_key().submit("r6.1", example.utf8_lossy())
+    outcome = add_lab("ann").new_key().submit("r6.1", example_file)
     expect outcome.text_at("status") == "accepted" and outcome.int_at("gene_count") == 1
   })
 }

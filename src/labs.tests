@@ -1,5 +1,6 @@
 import server/scenarios { anonymous, wait }
-import ./scenes { add_curator, add_lab, adh_file, log_in, sign_up, with_server }
+import ./samples { three_line_file }
+import ./scenes { add_curator, add_lab, log_in, sign_up, with_server }
 
 with scenarios
 
@@ -59,7 +60,7 @@ test "a member of two labs can be added again, and leaves one without leaving th
     (admin, fly, worm) = (log_in("admin"), add_lab("fly"), add_lab("worm"))
     (member, id) = (fly.staff.client, fly.staff.id)
     expect admin.put("/labs/{worm.id}/staff/{id}", "").status() == 204
-    accepted = [fly, worm].map(lab => lab.new_key().submit("r6", adh_file()))
+    accepted = [fly, worm].map(lab => lab.new_key().submit("r6", three_line_file()))
     uploads = accepted.map(it => "/uploads/{it.text_at("id")}")
     for path in uploads { expect member.get(path).text_at("status") == "accepted" }
 

@@ -1,6 +1,6 @@
 import codec
 import streams
-import ./scenes { gff, sound_file }
+import ./samples { gff, sound_file }
 
 // It also expects the file to have a text's hash just if its report isn't about the packing.
 fn report(file: [u8], limits: Limits = Limits {}) -> List<Text> {

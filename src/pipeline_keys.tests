@@ -1,7 +1,7 @@
 import random
 import tasks
 import server/scenarios { checkpoint, day, Reply, wait }
-import ./scenes { add_curator, add_lab, ask_for_key, log_in, sign_up, with_server }
+import ./scenes { add_curator, add_lab, ask_for_key, log_in, sign_up, TestLab, with_server }
 
 with scenarios
 
@@ -85,7 +85,7 @@ fn works(secret: Str) -> Bool {
   scenarios.anonymous().with_header("authorization", "Bearer {secret}").get("/labs").status() == 200
 }
 
-fn add_colleague(lab: scenes.TestLab) -> scenarios.TestClient {
+fn add_colleague(lab: TestLab) -> scenarios.TestClient {
   colleague = sign_up("bo")
   expect log_in("admin").put("/labs/{lab.id}/staff/{colleague.id}", "").status() == 204
   colleague.client

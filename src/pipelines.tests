@@ -3,36 +3,12 @@ import codec
 import gzip
 import sha256
 import server/scenarios { Reply, TestClient }
-import ./scenes { add_curator, add_lab, adh_file, gff, ldh_file, Pipeline, with_server }
+import ./samples {
+  changed_pipeline_file, gff, pipeline_file, pipeline_lines, sound_file, three_line_file,
+}
+import ./scenes { add_curator, add_lab, Pipeline, with_server }
 
 with scenarios
-
-// Spaces stand for tabs.
-const release: List<Text> = [
-  "##gff-version 3",
-  "2L lab chromosome 1 9000 . . . ID=2L",
-  "2L lab gene 1000 2000 . + . ID=g1;Name=Adh",
-  "2L lab mRNA 1000 2000 . + . ID=t1;Parent=g1",
-  "2L lab five_prime_UTR 1000 1099 . + . Parent=t1",
-  "2L lab start_codon 1100 1102 . + 0 Parent=t1",
-  "2L lab CDS 1100 1199 . + 0 Parent=t1",
-  "2L lab CDS 1500 1699 . + 2 Parent=t1",
-  "2L lab ncRNA_gene 3000 3500 . - . ID=g2",
-  "2L lab lnc_RNA 3000 3500 . - . ID=t2;Parent=g2",
-  "2L lab exon 3000 3500 . - . Parent=t2",
-  "##FASTA",
-  ">2L",
-  "ACGT",
-]
-
-pub fn pipeline_file() -> Text { release[0] + "\n" + gff(release[1..]) }
-
-fn with_change(line: Int, from: Str, to: Str) -> Text {
-  var lines = release
-  expect lines[line - 1].contains(from)
-  lines[line - 1] = lines[line - 1].replace(from, to)
-  gff(lines)
-}
 
 // Returns each row's line and rule, or no rows if the upload was accepted.
 fn report_of(key: Pipeline, sent: Reply) -> List<Text> {
@@ -78,38 +54,40 @@ test "a pipeline's release is accepted, and shows what was skipped" {
 test "only an accepted upload shows `skipped`, even if it's empty" {
   with_server(() => {
     key = add_lab("ann").new_key()
-    expect key.submit("v1", scenes.sound_file()).json_at("skipped") == "\{}"
-    expect not key.submit("v2", with_change(8, "CDS", "CSD")).contains("skipped")
+    expect key.submit("v1", sound_file()).json_at("skipped") == "\{}"
+    expect not key.submit("v2", changed_pipeline_file(8, "CDS", "CSD")).contains("skipped")
   })
 }
 
 test "a mistyped coding segment is known by its phase" {
-  expect_report(with_change(8, "CDS", "CSD"), ["4 incomplete_codon", "8 unknown_type"])
+  expect_report(changed_pipeline_file(8, "CDS", "CSD"), ["4 incomplete_codon", "8 unknown_type"])
 }
 
 test "a mistyped coding segment is known by its spelling" {
-  expect_report(with_change(5, "five_prime_UTR", "cds"), ["5 unknown_type"])
+  expect_report(changed_pipeline_file(5, "five_prime_UTR", "cds"), ["5 unknown_type"])
 }
 
 test "a non-coding gene's coding segment has to nest too" {
-  expect_report(with_change(11, "exon 3000 3500 . - .", "CDS 3400 3600 . - 0"), ["11 outside_gene"])
+  expect_report(changed_pipeline_file(11, "exon 3000 3500 . - .", "CDS 3400 3600 . - 0"), [
+    "11 outside_gene",
+  ])
 }
 
 test "a skipped line can't be a Parent" {
-  expect_report(with_change(11, "t2", "2L"), ["11 unknown_parent"])
+  expect_report(changed_pipeline_file(11, "t2", "2L"), ["11 unknown_parent"])
 }
 
 test "a skipped line's attributes aren't checked" {
-  expect_report(with_change(5, "Parent=t1", "ID=g1;Parent=nobody"), [])
+  expect_report(changed_pipeline_file(5, "Parent=t1", "ID=g1;Parent=nobody"), [])
 }
 
 test "a file whose features are all skipped has no genes" {
-  expect_report(gff(release[..2]), ["1 no_genes"])
+  expect_report(gff(pipeline_lines[..2]), ["1 no_genes"])
 }
 
 fn file_of_types(count: Size) -> Text {
-  others = List.filled_by(count, i => release[1].replace("chromosome", "x{i + 1}"))
-  gff([release[2]]) + gff(others)
+  others = List.filled_by(count, i => pipeline_lines[1].replace("chromosome", "x{i + 1}"))
+  gff([pipeline_lines[2]]) + gff(others)
 }
 
 test "a file may skip 200 types" {
@@ -122,7 +100,7 @@ test "a file may skip 200 types" {
 }
 
 test "a feature after the sequence is reported" {
-  expect_report(pipeline_file() + gff([release[6]]), ["15 feature_after_fasta"])
+  expect_report(pipeline_file() + gff([pipeline_lines[6]]), ["15 feature_after_fasta"])
 }
 
 test "a sequence's line may be long, and its heading may hold a tab" {
@@ -153,12 +131,12 @@ test "a packed release is checked through all of its members, and kept as it was
 }
 
 test "a packed file's report numbers its unpacked lines" {
-  file = gzip.compress(with_change(8, "CDS", "CSD"))
+  file = gzip.compress(changed_pipeline_file(8, "CDS", "CSD"))
   expect_report(file, ["4 incomplete_codon", "8 unknown_type"])
 }
 
 test "a packed file that's cut short gets no other report" {
-  file = gzip.compress(with_change(8, "CDS", "CSD"))
+  file = gzip.compress(changed_pipeline_file(8, "CDS", "CSD"))
   expect_report(file[..each(file.size - 4, 2)], ["1 bad_gzip"])
 }
 
@@ -173,7 +151,7 @@ test "one byte of the signature doesn't make a file packed" {
 }
 
 test "a file that's cut in mid-line is rejected, and none of its genes is found" {
-  text = adh_file() + ldh_file().cut_text("dh").0
+  text = three_line_file() + gff(["c1 x gene 1 90 . + . ID=g2;Name=Ldh"]).trim_suffix("dh\n")
   file = each(concat([text]), gzip.compress(text))
   with_server(() => {
     (cy, key) = (add_curator("cy").client, add_lab("ann").new_key())
@@ -185,10 +163,10 @@ test "a file that's cut in mid-line is rejected, and none of its genes is found"
 }
 
 test "a last line of any kind needs its line feed, besides its other faults" {
-  file = adh_file()
+  file = three_line_file()
   cases: List<(Text, List<Text>)> = [
     (file + "###", ["4 no_line_ending"]),
-    (file + "##gff-version 3\r" + ldh_file().replace("\n", "\r"), ["4 no_line_ending"]),
+    (file + "##gff-version 3\r" + sound_file("g2").replace("\n", "\r"), ["4 no_line_ending"]),
     (file.trim_suffix("\n"), ["3 no_line_ending"]),
     (file + "c1\tx", ["4 wrong_column_count", "4 no_line_ending"]),
     ("", ["1 no_genes"]),
@@ -199,10 +177,10 @@ test "a last line of any kind needs its line feed, besides its other faults" {
   expect_report(text, expected)
 }
 
-// Returns adh_file() with these attributes in place of its gene's Name, and after its mRNA's
+// Returns three_line_file() with these attributes in place of its gene's Name, and after its mRNA's
 // Parent.
 fn named_file(gene: Str, transcript: Str = "") -> Text {
-  adh_file().replace("Name=Adh", gene).replace("Parent=g1", "Parent=g1;{transcript}")
+  three_line_file().replace("Name=Adh", gene).replace("Parent=g1", "Parent=g1;{transcript}")
 }
 
 test "a gene and a transcript that are named as GENCODE names them can be found" {
@@ -240,7 +218,7 @@ test "a gene_name that stands in for a Name is checked" {
 }
 
 test "a packed file's report is plain text, and is named for its release" {
-  file = gzip.compress(adh_file().replace("CDS\t1\t90", "CDS\t1\t91"))
+  file = gzip.compress(three_line_file().replace("CDS\t1\t90", "CDS\t1\t91"))
   with_server(() => {
     key = add_lab("ann").new_key()
     sent = key.upload("r6", file)
@@ -253,7 +231,7 @@ test "a packed file's report is plain text, and is named for its release" {
 }
 
 test "a feature that's joined to the end of a comment is passed over, and isn't counted" {
-  file = adh_file() + "###" + gff(["c1 x CDS 500 502 . + 0 Parent=t1"])
+  file = three_line_file() + "###" + gff(["c1 x CDS 500 502 . + 0 Parent=t1"])
   with_server(() => {
     outcome = add_lab("ann").new_key().submit("v1", file)
     expect outcome.text_at("status") == "accepted" and outcome.json_at("skipped") == "\{}"

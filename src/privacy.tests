@@ -2,9 +2,8 @@
 // to be sent the same bytes in both.
 import server/scenarios { TestClient, anonymous }
 import server/two_worlds
-import ./scenes {
-  add_curator, add_lab, faulty_file, log_in, rename, sound_file, two_batch_file, with_server,
-}
+import ./samples { faulty_file, sound_file, two_batch_file }
+import ./scenes { add_curator, add_lab, log_in, rename, sign_up, with_server }
 
 with scenarios
 
@@ -106,7 +105,7 @@ test "no lab can tell that another has joined" {
     _ = key.submit("v1", sound_file())
     _ = worlds.secretly(
       owner: admin,
-      outsiders: [lab.staff.client, key.client, scenes.sign_up("newcomer").client],
+      outsiders: [lab.staff.client, key.client, sign_up("newcomer").client],
       () => admin.post("/labs", `{"name":"Sanger"}`),
     )
 

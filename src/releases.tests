@@ -1,7 +1,8 @@
 import random
 import server/scenarios { anonymous, power_loss, start }
 import ./model
-import ./scenes { add_curator, add_lab, faulty_file, sound_file, with_server }
+import ./samples { faulty_file, gff, sound_file, two_batch_file }
+import ./scenes { add_curator, add_lab, with_server }
 
 with scenarios
 
@@ -45,7 +46,7 @@ test "every gene that's accepted can be found and read, whatever its ID" {
   marks: List<Text> = [".", "/", "\\", "%", ";", "?", "#", "&", "+", " ", "é"]
   pairs = marks.flat_map(first => marks.map(second => first + second))
   ids = marks + pairs + pairs.map(pair => "a/{pair}/b") + marks.map(it => it.repeat(255 / it.size))
-  file = ids.map(id => scenes.gff(["c . gene 1 9 . + . ID={id.percent_encode()}"])).join("")
+  file = ids.map(id => gff(["c . gene 1 9 . + . ID={id.percent_encode()}"])).join("")
 
   with_server(() => {
     cy = add_curator("cy").client
@@ -109,10 +110,9 @@ test "a gene is found in every release, by its ID or its name" {
 test "a search's pages have each accepted gene once, on both sides of a half-imported release" {
   with_server(() => {
     (cy, key) = (add_curator("cy").client, add_lab("ann").new_key())
-    file =
-      ["a", "b.é", "c"].map(id => scenes.gff(["chr1 . gene 1 9 . + . ID={id};Name=Adh"])).join("")
+    file = ["a", "b.é", "c"].map(id => gff(["chr1 . gene 1 9 . + . ID={id};Name=Adh"])).join("")
     _ = key.submit("old", file)
-    _ = add_lab("bo").new_key().import_half(scenes.two_batch_file())
+    _ = add_lab("bo").new_key().import_half(two_batch_file())
     _ = key.submit("new", file)
 
     limit = each(1..=7)
@@ -188,7 +188,7 @@ test "a curator sees each gene's and transcript's type, in a list, a search and 
 
 // Returns a file of genes that have these attributes, and no transcripts.
 fn file_of_genes(attributes: [Str]) -> Text {
-  attributes.map(it => scenes.gff(["c1 x gene 1 90 . + . {it}"])).join("")
+  attributes.map(it => gff(["c1 x gene 1 90 . + . {it}"])).join("")
 }
 
 test "a page has 100 genes, unless it's asked for 1 to 1,000" {

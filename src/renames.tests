@@ -2,19 +2,15 @@
 import gzip
 import tasks
 import server/scenarios { checkpoint, power_loss, Reply, start, wait }
-import ./scenes {
-  add_curator, add_lab, faulty_file, log_in, Pipeline, rename, sound_file, TestLab, with_server,
-}
+import ./samples { faulty_file, sound_file, three_line_file, two_batch_file }
+import ./scenes { add_curator, add_lab, log_in, Pipeline, rename, sign_up, TestLab, with_server }
 
 with scenarios
-
-fn file_a() -> Text { sound_file() }
-fn file_b() -> Text { sound_file().replace("Adh", "Ldh") }
 
 // A lab whose pipeline has had a file accepted as nightly-0105.
 data Fly { lab: TestLab, key: Pipeline, id: Text }
 
-fn fly_lab(file: [u8] = file_a()) -> Fly {
+fn fly_lab(file: [u8] = sound_file()) -> Fly {
   lab = add_lab("fly")
   key = lab.new_key()
   accepted = key.submit("nightly-0105", file)
@@ -30,7 +26,8 @@ fn is_conflict(reply: Reply, code: Str) -> Bool {
 }
 
 test "the new name shows everywhere and nothing else changes, even after a power loss" {
-  (file, ending) = each((file_a().into_bytes(), "gff3"), (gzip.compress(file_a()), "gff3.gz"))
+  (file, ending) =
+    each((sound_file().into_bytes(), "gff3"), (gzip.compress(sound_file()), "gff3.gz"))
   with_server(() => {
     (fly, cy) = (fly_lab(file), add_curator("cy").client)
     views = [
@@ -63,9 +60,9 @@ test "a rename takes the new name, frees the old one, and keeps the release's pl
   with_server(() => {
     (fly, cy) = (fly_lab(), add_curator("cy").client)
     expect fly.rename_to("r6.2").status() == 200
-    expect is_conflict(fly.key.upload("r6.2", file_b()), "release_taken")
+    expect is_conflict(fly.key.upload("r6.2", sound_file(name: "Ldh")), "release_taken")
 
-    b = fly.key.upload("nightly-0105", file_b())
+    b = fly.key.upload("nightly-0105", sound_file(name: "Ldh"))
     expect b.status() == 202 and fly.key.outcome_of(b).text_at("status") == "accepted"
     expect is_conflict(fly.rename_to("nightly-0105"), "release_taken")
     expect fly.rename_to("r6.3").status() == 200
@@ -83,7 +80,8 @@ test "a rejected upload can't be renamed, and neither it nor another lab holds a
     paths = ["/uploads/{rejected}", "/uploads/{rejected}/report"]
     before = paths.map(path => fly.key.client.get(path).body)
     expect before[0].contains(`"release":"r6.2"`) and before[1].contains("wrong_phase")
-    expect add_lab("worm").new_key().submit("r6.2", file_b()).text_at("status") == "accepted"
+    expect add_lab("worm").new_key().submit("r6.2", sound_file(name: "Ldh")).text_at("status")
+      == "accepted"
 
     expect fly.rename_to("r6.2").status() == 200
     expect is_conflict(rename(fly.lab.staff.client, rejected, each("r7", "r6.2")), "not_accepted")
@@ -95,7 +93,7 @@ test "a rejected upload can't be renamed, and neither it nor another lab holds a
 test "a waiting upload holds its name until it fails, and can't be renamed either way" {
   with_server(() => {
     fly = fly_lab()
-    sent = fly.key.import_half(scenes.two_batch_file())
+    sent = fly.key.import_half(two_batch_file())
     expect is_conflict(fly.rename_to("v1"), "release_taken")
     expect is_conflict(rename(fly.lab.staff.client, sent.text_at("id"), "r7"), "not_accepted")
 
@@ -127,7 +125,7 @@ test "the name that it has changes nothing, and a bad one is refused" {
 
 test "a bad name is refused before the upload is looked up" {
   with_server(() => {
-    (fly, outsider) = (fly_lab(scenes.adh_file()), scenes.sign_up("bo").client)
+    (fly, outsider) = (fly_lab(three_line_file()), sign_up("bo").client)
     for upload in [fly.id, "no-such-id"] {
       expect rename(outsider, upload, "r6 2").status() == 400
       expect rename(outsider, upload, "r6.2").status() == 404
@@ -159,7 +157,7 @@ test "only the lab's staff and admins rename, and each rename is logged" {
 test "of two renames that race for a name, one gets it" {
   with_server(() => {
     fly = fly_lab()
-    ids = [fly.id, fly.key.submit("nightly-0106", file_b()).text_at("id")]
+    ids = [fly.id, fly.key.submit("nightly-0106", sound_file(name: "Ldh")).text_at("id")]
     replies = simulate(
       only: [],
       () => tasks.map_index(2, i => rename(fly.lab.staff.client, ids[i], "r6.2")),
@@ -176,7 +174,7 @@ test "of a rename and an upload that race for a name, one gets it" {
   with_server(() => {
     fly = fly_lab()
     (renamed, sent) = simulate(only: [], () => {
-      tasks.all(() => fly.rename_to("r6.2"), () => fly.key.upload("r6.2", file_b()))
+      tasks.all(() => fly.rename_to("r6.2"), () => fly.key.upload("r6.2", sound_file(name: "Ldh")))
     })
 
     expect (renamed.status(), sent.status()) is (200, 409) | (409, 202)
@@ -188,15 +186,15 @@ test "a retry finds its release after any renames, even once another file has th
     fly = fly_lab()
     for name in ["r6.2", "nightly-0105", "r6.3", "r6.4"] {
       renamed = fly.rename_to(name)
-      retry = fly.key.upload("nightly-0105", file_a())
+      retry = fly.key.upload("nightly-0105", sound_file())
       expect retry.status() == 200 and retry.body == renamed.body
     }
 
-    b = fly.key.submit("nightly-0105", file_b())
+    b = fly.key.submit("nightly-0105", sound_file(name: "Ldh"))
     power_loss()
     start([])
-    expect fly.key.upload("nightly-0105", file_a()).text_at("id") == fly.id
-    expect fly.key.upload("nightly-0105", file_b()).text_at("id") == b.text_at("id")
+    expect fly.key.upload("nightly-0105", sound_file()).text_at("id") == fly.id
+    expect fly.key.upload("nightly-0105", sound_file(name: "Ldh")).text_at("id") == b.text_at("id")
     expect fly.key.upload_count() == 2
   })
 }
@@ -207,7 +205,7 @@ test "a release's own file finds it under its new name, and is a retry from then
     renamed = fly.rename_to("r6.2")
     for sent in simulate(
       only: [],
-      () => tasks.map_index(2, _ => fly.key.upload("r6.2", file_a())),
+      () => tasks.map_index(2, _ => fly.key.upload("r6.2", sound_file())),
     ) {
       expect sent.status() == 200 and sent.body == renamed.body
     }
@@ -215,14 +213,14 @@ test "a release's own file finds it under its new name, and is a retry from then
     renamed_again = fly.rename_to("r6.3")
     power_loss()
     start([])
-    retry = fly.key.upload("r6.2", file_a())
+    retry = fly.key.upload("r6.2", sound_file())
     expect retry.status() == 200 and retry.body == renamed_again.body
 
-    expect fly.key.submit("r6.2", file_b()).text_at("status") == "accepted"
-    expect fly.key.upload("r6.2", file_a()).body == renamed_again.body
+    expect fly.key.submit("r6.2", sound_file(name: "Ldh")).text_at("status") == "accepted"
+    expect fly.key.upload("r6.2", sound_file()).body == renamed_again.body
     expect fly.key.upload_count() == 2
     expect scenarios.count_files_containing("ID=g1;Name=Adh") == 1
-    expect add_lab("worm").new_key().upload("r6.2", file_a()).status() == 202
+    expect add_lab("worm").new_key().upload("r6.2", sound_file()).status() == 202
   })
 }
 
@@ -230,20 +228,20 @@ test "a past name that a file was never sent as is free for that file too" {
   with_server(() => {
     fly = fly_lab()
     for name in ["r6.2", "r6.3"] { expect fly.rename_to(name).status() == 200 }
-    expect fly.key.upload("r6.2", file_a()).status() == 202
+    expect fly.key.upload("r6.2", sound_file()).status() == 202
   })
 }
 
 test "two releases of one file can swap names, and each retry finds its own" {
   with_server(() => {
     fly = fly_lab()
-    twin = fly.key.submit("twin", file_a()).text_at("id")
+    twin = fly.key.submit("twin", sound_file()).text_at("id")
     for (id, name) in [(fly.id, "spare"), (twin, "nightly-0105"), (fly.id, "twin")] {
       expect rename(fly.lab.staff.client, id, name).status() == 200
     }
 
-    expect fly.key.upload("nightly-0105", file_a()).text_at("id") == fly.id
-    expect fly.key.upload("twin", file_a()).text_at("id") == twin
+    expect fly.key.upload("nightly-0105", sound_file()).text_at("id") == fly.id
+    expect fly.key.upload("twin", sound_file()).text_at("id") == twin
   })
 }
 
@@ -252,11 +250,11 @@ test "whatever fails, a retry that races a rename imports nothing, and a rename 
   with_server(() => {
     fly = fly_lab()
     (renamed, _) = simulate(() => {
-      tasks.all(() => fly.rename_to("r6.2"), () => fly.key.upload("nightly-0105", file_a()))
+      tasks.all(() => fly.rename_to("r6.2"), () => fly.key.upload("nightly-0105", sound_file()))
     })
 
     if renamed.end is :status(200) { expect fly.shown().text_at("release") == "r6.2" }
-    expect fly.key.upload("nightly-0105", file_a()).text_at("id") == fly.id
+    expect fly.key.upload("nightly-0105", sound_file()).text_at("id") == fly.id
     expect fly.key.upload_count() == 1
   })
 }

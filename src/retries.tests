@@ -3,7 +3,8 @@ import gzip
 import random
 import tasks
 import server/scenarios { kill, Reply, start }
-import ./scenes { add_curator, add_lab, adh_file, ldh_file, rename, with_server }
+import ./samples { faulty_file, sound_file }
+import ./scenes { add_curator, add_lab, Pipeline, rename, with_server }
 
 with scenarios
 
@@ -23,7 +24,7 @@ fn is_retry_of(reply: Reply, first: Reply) -> Bool {
 }
 
 test "the same text is a retry however it's packed, before and after a rename" {
-  (text, file) = (adh_file(), gzip.compress(adh_file()))
+  (text, file) = (sound_file(), gzip.compress(sound_file()))
   repacked = [packed_later(text), packed_in_two(text), concat([text])]
   with_server(() => {
     (cy, lab) = (add_curator("cy").client, add_lab("ann"))
@@ -40,14 +41,14 @@ test "the same text is a retry however it's packed, before and after a rename" {
 
     expect cy.get("/genes?name=Adh").int_at("items.size") == 1
     expect cy.get("/releases/{first.text_at("id")}/file").bytes() == file
-    expect key.upload("r6.2", ldh_file()).text_at("error") == "release_taken"
+    expect key.upload("r6.2", sound_file("g2", "Ldh")).text_at("error") == "release_taken"
     another = key.upload("r7", text)
     expect another.status() == 202 and another.text_at("id") != first.text_at("id")
   })
 }
 
 test "a damaged file goes by its bytes, and one that's packed twice is unpacked once" {
-  (cut, whole) = (cut_short(gzip.compress(adh_file())), gzip.compress(adh_file()))
+  (cut, whole) = (cut_short(gzip.compress(sound_file())), gzip.compress(sound_file()))
   with_server(() => {
     key = add_lab("ann").new_key()
     rejected = key.submit("r6", cut)
@@ -62,7 +63,7 @@ test "a damaged file goes by its bytes, and one that's packed twice is unpacked 
 }
 
 test "of a plain file and a packed one that race, one is saved" {
-  files = [concat([ldh_file()]), gzip.compress(ldh_file())]
+  files = [concat([sound_file("g2", "Ldh")]), gzip.compress(sound_file("g2", "Ldh"))]
   with_server(() => {
     key = add_lab("ann").new_key()
     replies = simulate(only: [], () => tasks.map_index(2, i => key.upload("r7", files[i])))
@@ -110,10 +111,11 @@ type Model {
   holders: Map<Text, (Text, Content)> = Map(),  // The accepted upload that has each name.
 }
 
-fn Model.send(edit self, edit rng: random.Rng, key: scenes.Pipeline, name: Text) {
+fn Model.send(edit self, edit rng: random.Rng, key: Pipeline, name: Text) {
   (number, packing) = (rng.below(3), Packing.all[rng.below(Packing.all.size)])
   content: Content = (number, packing.group)
-  reply = key.upload(name, packing.apply([adh_file(), ldh_file(), scenes.faulty_file()][number]))
+  reply =
+    key.upload(name, packing.apply([sound_file(), sound_file("g2", "Ldh"), faulty_file()][number]))
   if @sent.get((name, content)) is some(id) {
     expect reply.status() == 200 and reply.text_at("id") == id
     return

@@ -7,6 +7,7 @@ import server/scenarios {
   set_disk_fault, start,
 }
 import ./main
+import ./samples { two_batch_file }
 
 pub fn with_server(scene: fn()) {
   scenarios.run(main.main, settings: ["ADMIN_NAME=admin", "ADMIN_PASSWORD=admin password"], scene)
@@ -56,32 +57,6 @@ pub fn TestLab.new_key(self, replaces: Str? = none) -> Pipeline {
   Pipeline { key_id: made.text_at("id"), secret, client }
 }
 
-// Returns a file of these lines, in which spaces stand for tabs.
-pub fn gff(lines: [Str]) -> Text { lines.map(line => line.replace(" ", "\t") + "\n").join("") }
-
-pub fn sound_file(gene: Str = "g1") -> Text {
-  gff([
-    "##gff-version 3",
-    "chr1 . gene 100 200 . - . ID={gene};Name=Adh",
-    "chr1 . mRNA 100 200 . - . ID=t1;Parent={gene}",
-    "chr1 . exon 100 200 . - . Parent=t1",
-    "chr1 . CDS 100 103 . - 1 Parent=t1",
-    "chr1 . CDS 110 114 . - 0 Parent=t1",
-  ])
-}
-
-pub fn adh_file() -> Text {
-  gff([
-    "c1 x gene 1 90 . + . ID=g1;Name=Adh",
-    "c1 x mRNA 1 90 . + . ID=t1;Parent=g1",
-    "c1 x CDS 1 90 . + 0 Parent=t1",
-  ])
-}
-
-pub fn ldh_file() -> Text {
-  adh_file().replace("g1", "g2").replace("t1", "t2").replace("Adh", "Ldh")
-}
-
 pub fn Pipeline.send_form(self, release: Str, parts: [multipart.Part]) -> Reply {
   form = multipart.encode(parts) catch e { panic("the test made a bad form: {e}") }
   @client.with_header("content-type", form.content_type)
@@ -91,9 +66,6 @@ pub fn Pipeline.send_form(self, release: Str, parts: [multipart.Part]) -> Reply 
 pub fn Pipeline.upload(self, release: Str, file: [u8]) -> Reply {
   @send_form(release, [:file("file", "genes.gff3", "text/plain", file)])
 }
-
-// Its second coding segment, on line 6, has the wrong phase.
-pub fn faulty_file() -> Text { sound_file().replace("-\t0", "-\t2") }
 
 // Waits for the upload's check to end, and returns what its lab is then told.
 pub fn Pipeline.outcome_of(self, sent: Reply) -> Reply {
@@ -108,12 +80,6 @@ pub fn Pipeline.submit(self, release: Str, file: [u8]) -> Reply {
 
 pub fn rename(client: TestClient, upload: Str, release: Str) -> Reply {
   client.patch("/uploads/{upload}", json.object().put("release", release).finish())
-}
-
-// A sound file whose genes take two changes to save, since the first has 5,000 exons.
-pub fn two_batch_file() -> Text {
-  exons = gff(["chr1 . exon 100 200 . - . Parent=t1"]).repeat(5_000)
-  sound_file() + exons + gff(["chr1 . gene 1 9 . + . ID=g2"])
 }
 
 // Counts all that the pipeline's lab has sent.

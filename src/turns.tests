@@ -4,7 +4,8 @@ import server/scenarios {
   becomes_true, count_writes_containing, kill, power_loss, send_sigterm, set_disk_fault, start,
   wait,
 }
-import ./scenes { add_curator, add_lab, faulty_file, sound_file, two_batch_file, with_server }
+import ./samples { faulty_file, gff, sound_file, two_batch_file }
+import ./scenes { add_curator, add_lab, lose_working_copies, Pipeline, with_server }
 
 with scenarios
 
@@ -82,8 +83,8 @@ test "an upload whose working copy is lost or altered fails, leaves no genes, an
 
 // A sound file that takes this many changes to save.
 fn file_of_batches(count: Size) -> Text {
-  exons = scenes.gff(["chr1 . exon 1 9 . + . Parent=T"]).repeat(5_000)
-  gene = scenes.gff(["chr1 . gene 1 9 . + . ID=G", "chr1 . mRNA 1 9 . + . ID=T;Parent=G"]) + exons
+  exons = gff(["chr1 . exon 1 9 . + . Parent=T"]).repeat(5_000)
+  gene = gff(["chr1 . gene 1 9 . + . ID=G", "chr1 . mRNA 1 9 . + . ID=T;Parent=G"]) + exons
   List.filled_by(count, i => gene.replace("=G", "=g{i}").replace("=T", "=t{i}")).join("")
 }
 
@@ -116,7 +117,7 @@ test "more labs than workers all get their answers, each in the order that it se
   })
 }
 
-fn is_checking(key: scenes.Pipeline, sent: scenarios.Reply) -> Bool {
+fn is_checking(key: Pipeline, sent: scenarios.Reply) -> Bool {
   key.client.get("/uploads/{sent.text_at("id")}").text_at("status") == "checking"
 }
 
@@ -155,7 +156,7 @@ test "labs whose checks keep failing hold no worker between tries" {
     stuck = tasks.map_index(4, i => keys[i].upload("v1", two_batch_file()))
     kill()
     set_disk_fault(:ok)
-    scenes.lose_working_copies()
+    lose_working_copies()
     start([])
 
     wait(10s)

@@ -8,13 +8,12 @@
 import tasks
 import server/scenarios { power_loss, start }
 import ./main
-import ./pipelines { pipeline_file }
-import ./scenes { log_in, Person, Pipeline, TestLab }
+import ./samples { example_file, pipeline_file }
+import ./scenes { log_in, Person, Pipeline, rename, TestLab }
 
 with scenarios
 
 const old_data = embed "../test/old_data/"
-const example: [u8] = embed "../example.gff3"
 
 const lab = "06647bd3f60a4037de14936d322fd35a"
 const r7 = "06647bd3f65091df164584fe95383cea"
@@ -55,10 +54,10 @@ test "a release that an earlier build accepted reads as it did" {
         + `"location":{"sequence":"2L","start":1500,"end":1699,"strand":"plus"},"phase":2}]}]}`
 
     original = admin.get("/releases/{r7}/file")
-    expect original.bytes() == example
+    expect original.bytes() == example_file
     expect original.header("content-disposition").contains(`"r7.gff3"`)
 
-    retry = key.upload("r7", example)
+    retry = key.upload("r7", example_file)
     expect retry.status() == 200 and retry.text_at("id") == r7
     expect retry.json_at("skipped") == "\{}"
   })
@@ -67,12 +66,12 @@ test "a release that an earlier build accepted reads as it did" {
 test "a release that an earlier build accepted can be renamed, and still answers its retry" {
   with_old_data(key => {
     before = key.client.get("/uploads/{r7}").body
-    renamed = scenes.rename(log_in("root"), r7, "r8")
+    renamed = rename(log_in("root"), r7, "r8")
     expect renamed.status() == 200 and renamed.body == before.replace(`"r7"`, `"r8"`)
 
     power_loss()
     start([])
-    retry = key.upload("r7", example)
+    retry = key.upload("r7", example_file)
     expect retry.status() == 200 and retry.body == renamed.body
     expect key.upload("r8", pipeline_file()).text_at("error") == "release_taken"
   })

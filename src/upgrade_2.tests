@@ -1,11 +1,13 @@
 // Runs this build on test/old_data_2, which the last build to know a retry by its bytes wrote. Its
-// admin replaced its one lab's first key, and the lab had these accepted, where A is `adh_file()`:
+// admin replaced its one lab's first key, and the lab had these accepted, where A is
+// `three_line_file()`:
 // - r5: A without its last line feed
 // - r6: A with gene_name=TP53 in place of its Name
 // - nightly: A packed, which was renamed r7, sent again as r7, and renamed r8
 import gzip
 import server/scenarios { wait }
-import ./scenes { adh_file, TestLab }
+import ./samples { three_line_file }
+import ./scenes { TestLab }
 import ./upgrade
 
 with scenarios
@@ -23,8 +25,8 @@ test "releases with no last line feed or only a gene_name read as they did, and 
   with_old_data(lab => {
     (admin, key) = (lab.staff.client, lab.new_key())
     releases = [
-      (r5, "r5", adh_file().trim_suffix("\n") + "", `"name":"Adh",`),
-      (r6, "r6", adh_file().replace("Name=Adh", "gene_name=TP53"), ""),
+      (r5, "r5", three_line_file().trim_suffix("\n") + "", `"name":"Adh",`),
+      (r6, "r6", three_line_file().replace("Name=Adh", "gene_name=TP53"), ""),
     ]
 
     for (id, name, file, gene_name) in releases {
@@ -55,14 +57,14 @@ test "an earlier packed release answers its bytes under each name that they were
 test "an earlier release goes by its bytes alone, even once a later one has its text" {
   with_old_data(lab => {
     (file, key) = (lab.staff.client.get("/releases/{nightly}/file").bytes(), lab.new_key())
-    for other in [concat([adh_file()]), gzip.compress(file)] {
+    for other in [concat([three_line_file()]), gzip.compress(file)] {
       expect key.upload("r8", other).text_at("error") == "release_taken"
     }
 
     for name in ["nightly", "r7"] {
       expect key.upload(name, gzip.compress(file)).status() == 202
       wait(1m)
-      expect key.submit(name, adh_file()).text_at("id") != nightly
+      expect key.submit(name, three_line_file()).text_at("id") != nightly
       expect key.upload(name, file).text_at("id") == nightly
     }
   })

@@ -1,5 +1,6 @@
 import server/scenarios
-import ./scenes { add_curator, add_lab, sound_file, with_server }
+import ./samples { sound_file }
+import ./scenes { add_curator, add_lab, Pipeline, with_server }
 
 with scenarios
 
@@ -7,8 +8,7 @@ test "only a pipeline uploads, and only its lab sees what it sent" {
   with_server(() => {
     (lab, other) = (add_lab("ann"), add_lab("bo"))
     key = lab.new_key()
-    expect scenes.Pipeline { ..key, client: lab.staff.client }.upload("v1", sound_file()).status()
-      == 401
+    expect Pipeline { ..key, client: lab.staff.client }.upload("v1", sound_file()).status() == 401
 
     id = key.upload("v1", sound_file()).text_at("id")
     for client in [key.client, lab.staff.client] {

@@ -1,6 +1,7 @@
 import io
 import server/scenarios { day, kill, power_loss, read_file, start, wait, write_file }
-import ./scenes { add_lab, adh_file, with_server }
+import ./samples { sound_file }
+import ./scenes { add_lab, Pipeline, with_server }
 
 with scenarios
 
@@ -10,7 +11,7 @@ test "files that the service didn't make stay in its working folder" {
     kill()
     for name in names { write_file("data/working/{name}", name) }
     start([])
-    expect add_lab("ann").new_key().submit("v1", adh_file()).text_at("status") == "accepted"
+    expect add_lab("ann").new_key().submit("v1", sound_file()).text_at("status") == "accepted"
 
     kill()
     start([])
@@ -23,12 +24,12 @@ type Step = send | send_half | add_files | kill | lose_power | wait_for_sweep
 type Steps = List<Step> where it.size <= 12
 
 // Begins an upload that never ends.
-fn send_half(key: scenes.Pipeline, connection: Str) {
+fn send_half(key: Pipeline, connection: Str) {
   head = "POST /uploads?release=half HTTP/1.1\r\nhost: 127.0.0.1\r\n"
     + "authorization: Bearer {key.secret}\r\ncontent-length: 9999\r\n"
     + "content-type: multipart/form-data; boundary=edge\r\n\r\n"
     + "--edge\r\ncontent-disposition: form-data; name=\"file\"; filename=\"a\"\r\n\r\n"
-  _ = scenarios.write(connection, head + adh_file(), 0s)
+  _ = scenarios.write(connection, head + sound_file(), 0s)
   wait(1s)
 }
 
@@ -43,7 +44,7 @@ fn expect_only_others_files_stay(steps: [Step]) {
     var others = Set<Text>()
     for at, step in steps {
       match step {
-        :send => expect key.upload("v{at / 2}", adh_file()).status() is 200 | 202
+        :send => expect key.upload("v{at / 2}", sound_file()).status() is 200 | 202
         :send_half => send_half(key, "half {at}")
         :add_files => {
           own = io.list_names("data/working").filter(name => not others.has(name))
