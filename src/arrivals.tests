@@ -6,7 +6,7 @@ import server/saved_state { Tx }
 import server/scenarios { count_files_containing, day, kill, set_disk_fault, start, wait }
 import ./renames { set_name }
 import ./samples { faulty_file, sound_file, two_batch_file }
-import ./scenes { add_lab, lose_working_copies, Pipeline, with_server }
+import ./scenes { add_lab, finds_upload, is_conflict, lose_working_copies, Pipeline, with_server }
 import ./state { Acceptance, Fingerprint, Rejection, Upload }
 
 with scenarios
@@ -25,7 +25,7 @@ test "a retry finds the first upload, even days later with a new key" {
     expect old_key.upload("v1", sound_file()).status() == 401
     for key in [new_key, lab.new_key()] {
       retry = key.upload("v1", sound_file())
-      expect retry.status() == 200 and retry.text_at("id") == first.text_at("id")
+      expect finds_upload(retry, first.text_at("id"))
     }
 
     wait(1m)
@@ -37,7 +37,7 @@ test "a release's name is one file's, within one lab" {
   with_server(() => {
     (ann, bo) = (add_lab("ann").new_key(), add_lab("bo").new_key())
     expect ann.upload("v1", sound_file()).status() == 202
-    expect ann.upload("v1", sound_file("g2")).text_at("error") == "release_taken"
+    expect is_conflict(ann.upload("v1", sound_file("g2")), "release_taken")
     expect ann.upload("v2", sound_file()).status() == 202
     expect bo.upload("v1", sound_file()).status() == 202
   })
@@ -146,7 +146,7 @@ test "no working copy outlives its check, or a refusal" {
     _ = key.submit("v1", sound_file())
     _ = key.submit("v2", faulty_file())
     expect key.upload("v1", sound_file()).status() == 200
-    expect key.upload("v1", sound_file("g2")).status() == 409
+    expect is_conflict(key.upload("v1", sound_file("g2")), "release_taken")
     wait(1s)
     expect io.list_names("data/working").is_empty()
   })
@@ -177,22 +177,19 @@ test "a sweep spares a file that takes nearly four hours to arrive" {
   set_time_limit(2m)
   with_server(() => {
     key = add_lab("ann").new_key()
-    pieces = ["--edge\r\ncontent-disposition: form-data; name=\"file\"; filename=\"a\"\r\n\r\n"]
-      + List.filled(280, "# more to come\n")
-      + [sound_file() + "\r\n--edge--\r\n"]
-    head = "POST /uploads?release=v1 HTTP/1.1\r\nhost: 127.0.0.1\r\n"
-      + "authorization: Bearer {key.secret}\r\ncontent-length: {pieces.join("").size}\r\n"
-      + "content-type: multipart/form-data; boundary=edge\r\n\r\n"
+    comments = List.filled(281, "# more to come\n")
+    file = comments.join("") + sound_file()
+    (head, ending) = key.raw_request("v1", file.size)
 
     wait(each(1m, 3h))
     _ = scenarios.write("slow", head, 0s)
-    for piece in pieces {
+    for piece in comments + [sound_file() + ending] {
       wait(50s)
       _ = scenarios.write("slow", piece, 0s)
     }
 
     wait(1m)
-    retry = key.upload("v1", "# more to come\n".repeat(280) + sound_file())
+    retry = key.upload("v1", file)
     expect retry.status() == 200 and retry.text_at("status") == "accepted"
   })
 }
@@ -209,7 +206,7 @@ test "a sweep spares the file of an upload that waits all day" {
 
     last = key.upload("last", sound_file())
     wait(9h, jumps: 1_000)
-    expect key.client.get("/uploads/{last.text_at("id")}").text_at("status") == "checking"
+    expect key.status_of(last) == "checking"
     wait(day, jumps: 3_000)
     expect key.outcome_of(last).text_at("status") == "accepted"
   })

@@ -68,7 +68,7 @@ test "a gene or a transcript is known by its type's ending, and keeps the type a
 }
 
 test "a type is 1 to 255 bytes of printable UTF-8, whatever its ending" {
-  start = each(concat(["x".repeat(255)]), [0x01], [0x7f], [0xff])
+  start = each("x".repeat(255).into_bytes(), [0x01], [0x7f], [0xff])
   line = concat(["c\t.\t", start, each("_gene", "RNA", "x"), "\t1\t9\t.\t+\t.\tID=g"])
   expect parse_line(line)?.broken == [:unknown_type]
 }

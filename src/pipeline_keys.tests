@@ -1,7 +1,9 @@
 import random
 import tasks
 import server/scenarios { checkpoint, day, Reply, wait }
-import ./scenes { add_curator, add_lab, ask_for_key, log_in, sign_up, TestLab, with_server }
+import ./scenes {
+  add_curator, add_lab, ask_for_key, is_conflict, log_in, sign_up, TestLab, with_server,
+}
 
 with scenarios
 
@@ -50,7 +52,10 @@ test "a lab can go on rotating past its limit of 100 keys" {
     var key = first
     for _ in 0..110 { key = lab.new_key(replaces: key.key_id) }
     expect not lab.staff.client.get("/labs/{lab.id}/keys").contains("\"{first.key_id}\"")
-    expect is_already_replaced(ask_for_key(lab.staff.client, lab.id, replaces: first.key_id))
+    expect is_conflict(
+      ask_for_key(lab.staff.client, lab.id, replaces: first.key_id),
+      "already_replaced",
+    )
     expect key.client.get("/labs").status() == 200
   })
 }
@@ -77,10 +82,6 @@ test "only a lab's staff and an admin manage its keys" {
   })
 }
 
-fn is_already_replaced(reply: Reply) -> Bool {
-  reply.status() == 409 and reply.text_at("error") == "already_replaced"
-}
-
 fn works(secret: Str) -> Bool {
   scenarios.anonymous().with_header("authorization", "Bearer {secret}").get("/labs").status() == 200
 }
@@ -100,7 +101,7 @@ test "naming a key that's been replaced changes nothing, whoever asks" {
     (listed, since) = (ann.get("/labs/{lab.id}/keys").body, checkpoint())
     for stale in [first, second] {
       for member in [ann, bo] {
-        expect is_already_replaced(ask_for_key(member, lab.id, replaces: stale.key_id))
+        expect is_conflict(ask_for_key(member, lab.id, replaces: stale.key_id), "already_replaced")
       }
     }
 
@@ -120,7 +121,8 @@ test "of one member's requests that race to replace a key, one does" {
     })
 
     winner = if replies[0].status() == 201 { 0 } else { 1 }
-    expect is_already_replaced(replies[1 - winner]) and works(replies[winner].text_at("key"))
+    expect is_conflict(replies[1 - winner], "already_replaced")
+      and works(replies[winner].text_at("key"))
   })
 }
 
@@ -153,7 +155,7 @@ test "in any history, a key works until it's named, and is replaced at most once
               keys[at].fate = :replaced
               keys.push(key_in(reply))
             }
-            :replaced => expect is_already_replaced(reply)
+            :replaced => expect is_conflict(reply, "already_replaced")
             :revoked => expect reply.status() == 404
           }
         }
@@ -188,11 +190,11 @@ test "a bad label or a repeated request is told so, even if it names a replaced 
       expect ann.delete("/labs/{lab.id}/keys/{stale}").status() == 204
     }
 
-    expect ask_for_key(repeater, lab.id, replaces: stale).text_at("error") == "already_done"
+    expect is_conflict(ask_for_key(repeater, lab.id, replaces: stale), "already_done")
     body = json.object().put("label", "x".repeat(201)).put("password", "ann password")
     refusal = ann.post("/labs/{lab.id}/keys", body.put("replaces", stale).finish())
     expect refusal.text_at("error") == "bad_label"
-    expect is_already_replaced(ask_for_key(ann, lab.id, replaces: stale))
+    expect is_conflict(ask_for_key(ann, lab.id, replaces: stale), "already_replaced")
   })
 }
 

@@ -6,7 +6,7 @@ import server/scenarios { Reply, TestClient }
 import ./samples {
   changed_pipeline_file, gff, pipeline_file, pipeline_lines, sound_file, three_line_file,
 }
-import ./scenes { add_curator, add_lab, Pipeline, with_server }
+import ./scenes { add_curator, add_lab, is_retry_of, Pipeline, with_server }
 
 with scenarios
 
@@ -123,9 +123,9 @@ test "a packed release is checked through all of its members, and kept as it was
     expect original.bytes() == file and original.header("content-type") == "application/gzip"
     expect original.header("content-disposition").contains(`"r6.gff3.gz"`)
 
-    for again in [file, concat([plain]), gzip.compress(plain)] {
+    for again in [file, plain.into_bytes(), gzip.compress(plain)] {
       retry = key.upload("r6", again)
-      expect retry.status() == 200 and retry.body == outcome.body
+      expect is_retry_of(retry, outcome)
     }
   })
 }
@@ -152,7 +152,7 @@ test "one byte of the signature doesn't make a file packed" {
 
 test "a file that's cut in mid-line is rejected, and none of its genes is found" {
   text = three_line_file() + gff(["c1 x gene 1 90 . + . ID=g2;Name=Ldh"]).trim_suffix("dh\n")
-  file = each(concat([text]), gzip.compress(text))
+  file = each(text.into_bytes(), gzip.compress(text))
   with_server(() => {
     (cy, key) = (add_curator("cy").client, add_lab("ann").new_key())
     expect report_of(key, key.upload("v1", file)) == ["4 no_line_ending"]

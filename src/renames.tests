@@ -3,7 +3,10 @@ import gzip
 import tasks
 import server/scenarios { checkpoint, power_loss, Reply, start, wait }
 import ./samples { faulty_file, sound_file, three_line_file, two_batch_file }
-import ./scenes { add_curator, add_lab, log_in, Pipeline, rename, sign_up, TestLab, with_server }
+import ./scenes {
+  add_curator, add_lab, finds_upload, is_conflict, is_retry_of, log_in, Pipeline, rename, sign_up,
+  TestLab, with_server,
+}
 
 with scenarios
 
@@ -20,10 +23,6 @@ fn fly_lab(file: [u8] = sound_file()) -> Fly {
 
 fn Fly.rename_to(self, release: Str) -> Reply { rename(@lab.staff.client, @id, release) }
 fn Fly.shown(self) -> Reply { @key.client.get("/uploads/{@id}") }
-
-fn is_conflict(reply: Reply, code: Str) -> Bool {
-  reply.status() == 409 and reply.text_at("error") == code
-}
 
 test "the new name shows everywhere and nothing else changes, even after a power loss" {
   (file, ending) =
@@ -86,7 +85,7 @@ test "a rejected upload can't be renamed, and neither it nor another lab holds a
     expect fly.rename_to("r6.2").status() == 200
     expect is_conflict(rename(fly.lab.staff.client, rejected, each("r7", "r6.2")), "not_accepted")
     expect paths.map(path => fly.key.client.get(path).body) == before
-    expect fly.key.upload("r6.2", faulty_file()).text_at("id") == rejected
+    expect finds_upload(fly.key.upload("r6.2", faulty_file()), rejected)
   })
 }
 
@@ -187,14 +186,14 @@ test "a retry finds its release after any renames, even once another file has th
     for name in ["r6.2", "nightly-0105", "r6.3", "r6.4"] {
       renamed = fly.rename_to(name)
       retry = fly.key.upload("nightly-0105", sound_file())
-      expect retry.status() == 200 and retry.body == renamed.body
+      expect is_retry_of(retry, renamed)
     }
 
     b = fly.key.submit("nightly-0105", sound_file(name: "Ldh"))
     power_loss()
     start([])
-    expect fly.key.upload("nightly-0105", sound_file()).text_at("id") == fly.id
-    expect fly.key.upload("nightly-0105", sound_file(name: "Ldh")).text_at("id") == b.text_at("id")
+    expect finds_upload(fly.key.upload("nightly-0105", sound_file()), fly.id)
+    expect finds_upload(fly.key.upload("nightly-0105", sound_file(name: "Ldh")), b.text_at("id"))
     expect fly.key.upload_count() == 2
   })
 }
@@ -207,17 +206,17 @@ test "a release's own file finds it under its new name, and is a retry from then
       only: [],
       () => tasks.map_index(2, _ => fly.key.upload("r6.2", sound_file())),
     ) {
-      expect sent.status() == 200 and sent.body == renamed.body
+      expect is_retry_of(sent, renamed)
     }
 
     renamed_again = fly.rename_to("r6.3")
     power_loss()
     start([])
     retry = fly.key.upload("r6.2", sound_file())
-    expect retry.status() == 200 and retry.body == renamed_again.body
+    expect is_retry_of(retry, renamed_again)
 
     expect fly.key.submit("r6.2", sound_file(name: "Ldh")).text_at("status") == "accepted"
-    expect fly.key.upload("r6.2", sound_file()).body == renamed_again.body
+    expect is_retry_of(fly.key.upload("r6.2", sound_file()), renamed_again)
     expect fly.key.upload_count() == 2
     expect scenarios.count_files_containing("ID=g1;Name=Adh") == 1
     expect add_lab("worm").new_key().upload("r6.2", sound_file()).status() == 202
@@ -240,8 +239,8 @@ test "two releases of one file can swap names, and each retry finds its own" {
       expect rename(fly.lab.staff.client, id, name).status() == 200
     }
 
-    expect fly.key.upload("nightly-0105", sound_file()).text_at("id") == fly.id
-    expect fly.key.upload("twin", sound_file()).text_at("id") == twin
+    expect finds_upload(fly.key.upload("nightly-0105", sound_file()), fly.id)
+    expect finds_upload(fly.key.upload("twin", sound_file()), twin)
   })
 }
 
@@ -254,7 +253,7 @@ test "whatever fails, a retry that races a rename imports nothing, and a rename 
     })
 
     if renamed.end is :status(200) { expect fly.shown().text_at("release") == "r6.2" }
-    expect fly.key.upload("nightly-0105", sound_file()).text_at("id") == fly.id
+    expect finds_upload(fly.key.upload("nightly-0105", sound_file()), fly.id)
     expect fly.key.upload_count() == 1
   })
 }

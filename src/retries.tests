@@ -4,7 +4,9 @@ import random
 import tasks
 import server/scenarios { kill, Reply, start }
 import ./samples { faulty_file, sound_file }
-import ./scenes { add_curator, add_lab, Pipeline, rename, with_server }
+import ./scenes {
+  add_curator, add_lab, finds_upload, is_conflict, is_retry_of, Pipeline, rename, with_server,
+}
 
 with scenarios
 
@@ -19,13 +21,9 @@ fn packed_in_two(text: [u8]) -> List<u8> { gzip.compress(text[..20]) + gzip.comp
 
 fn cut_short(file: [u8]) -> List<u8> { copy file[..file.size - 4] }
 
-fn is_retry_of(reply: Reply, first: Reply) -> Bool {
-  reply.status() == 200 and reply.body == first.body
-}
-
 test "the same text is a retry however it's packed, before and after a rename" {
   (text, file) = (sound_file(), gzip.compress(sound_file()))
-  repacked = [packed_later(text), packed_in_two(text), concat([text])]
+  repacked = [packed_later(text), packed_in_two(text), text.into_bytes()]
   with_server(() => {
     (cy, lab) = (add_curator("cy").client, add_lab("ann"))
     key = lab.new_key()
@@ -41,7 +39,7 @@ test "the same text is a retry however it's packed, before and after a rename" {
 
     expect cy.get("/genes?name=Adh").int_at("items.size") == 1
     expect cy.get("/releases/{first.text_at("id")}/file").bytes() == file
-    expect key.upload("r6.2", sound_file("g2", "Ldh")).text_at("error") == "release_taken"
+    expect is_conflict(key.upload("r6.2", sound_file("g2", "Ldh")), "release_taken")
     another = key.upload("r7", text)
     expect another.status() == 202 and another.text_at("id") != first.text_at("id")
   })
@@ -58,12 +56,12 @@ test "a damaged file goes by its bytes, and one that's packed twice is unpacked 
     sent = key.upload("r6", whole)
     expect sent.status() == 202 and key.outcome_of(sent).text_at("status") == "accepted"
     expect is_retry_of(key.upload("r6", cut), rejected)
-    expect key.upload("r6", gzip.compress(whole)).text_at("error") == "release_taken"
+    expect is_conflict(key.upload("r6", gzip.compress(whole)), "release_taken")
   })
 }
 
 test "of a plain file and a packed one that race, one is saved" {
-  files = [concat([sound_file("g2", "Ldh")]), gzip.compress(sound_file("g2", "Ldh"))]
+  files = [sound_file().into_bytes(), gzip.compress(sound_file())]
   with_server(() => {
     key = add_lab("ann").new_key()
     replies = simulate(only: [], () => tasks.map_index(2, i => key.upload("r7", files[i])))
@@ -117,17 +115,17 @@ fn Model.send(edit self, edit rng: random.Rng, key: Pipeline, name: Text) {
   reply =
     key.upload(name, packing.apply([sound_file(), sound_file("g2", "Ldh"), faulty_file()][number]))
   if @sent.get((name, content)) is some(id) {
-    expect reply.status() == 200 and reply.text_at("id") == id
+    expect finds_upload(reply, id)
     return
   }
 
   if @holders.get(name) is some((id, held)) {
     if held != content {
-      expect reply.status() == 409
+      expect is_conflict(reply, "release_taken")
       return
     }
 
-    expect reply.status() == 200 and reply.text_at("id") == id
+    expect finds_upload(reply, id)
   } else {
     is_sound = content is (0 | 1, 0)
     expect reply.status() == 202

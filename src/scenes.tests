@@ -67,11 +67,26 @@ pub fn Pipeline.upload(self, release: Str, file: [u8]) -> Reply {
   @send_form(release, [:file("file", "genes.gff3", "text/plain", file)])
 }
 
+// Returns the bytes that come before and after a file of this size in an upload's request, for a
+// test that writes to the connection itself.
+pub fn Pipeline.raw_request(self, release: Str, file_size: Int) -> (Text, Text) {
+  form_start = "--edge\r\ncontent-disposition: form-data; name=\"file\"; filename=\"a\"\r\n\r\n"
+  form_end = "\r\n--edge--\r\n"
+  head = "POST /uploads?release={release} HTTP/1.1\r\nhost: 127.0.0.1\r\n"
+    + "authorization: Bearer {@secret}\r\n"
+    + "content-length: {form_start.size + file_size + form_end.size}\r\n"
+    + "content-type: multipart/form-data; boundary=edge\r\n\r\n"
+  (head + form_start, form_end)
+}
+
+pub fn Pipeline.status_of(self, sent: Reply) -> Text {
+  @client.get("/uploads/{sent.text_at("id")}").text_at("status")
+}
+
 // Waits for the upload's check to end, and returns what its lab is then told.
 pub fn Pipeline.outcome_of(self, sent: Reply) -> Reply {
-  path = "/uploads/{sent.text_at("id")}"
-  expect becomes_true(1h, () => @client.get(path).text_at("status") != "checking")
-  @client.get(path)
+  expect becomes_true(1h, () => @status_of(sent) != "checking")
+  @client.get("/uploads/{sent.text_at("id")}")
 }
 
 pub fn Pipeline.submit(self, release: Str, file: [u8]) -> Reply {
@@ -80,6 +95,20 @@ pub fn Pipeline.submit(self, release: Str, file: [u8]) -> Reply {
 
 pub fn rename(client: TestClient, upload: Str, release: Str) -> Reply {
   client.patch("/uploads/{upload}", json.object().put("release", release).finish())
+}
+
+pub fn is_conflict(reply: Reply, code: Str) -> Bool {
+  reply.status() == 409 and reply.text_at("error") == code
+}
+
+// Whether a file that was sent got this upload, and didn't become a new one.
+pub fn finds_upload(reply: Reply, id: Str) -> Bool {
+  reply.status() == 200 and reply.text_at("id") == id
+}
+
+// The same, where an earlier reply shows the upload just as it should be now.
+pub fn is_retry_of(reply: Reply, earlier: Reply) -> Bool {
+  finds_upload(reply, earlier.text_at("id")) and reply.body == earlier.body
 }
 
 // Counts all that the pipeline's lab has sent.
@@ -94,7 +123,7 @@ pub fn Pipeline.begin_import(self, file: Str = two_batch_file()) -> Reply {
   set_disk_fault(:slow(1s))
   sent = @upload("v1", file)
   expect becomes_true(1m, () => gene_rows_written() > rows_before)
-  expect @client.get("/uploads/{sent.text_at("id")}").text_at("status") == "checking"
+  expect @status_of(sent) == "checking"
   sent
 }
 

@@ -5,7 +5,7 @@ import server/scenarios {
   wait,
 }
 import ./samples { faulty_file, gff, sound_file, two_batch_file }
-import ./scenes { add_curator, add_lab, lose_working_copies, Pipeline, with_server }
+import ./scenes { add_curator, add_lab, lose_working_copies, with_server }
 
 with scenarios
 
@@ -97,9 +97,7 @@ test "a lab's huge release and its backlog take one worker, and don't stall anot
     set_disk_fault(:slow(100ms))  // Computing takes no simulated time, but saving 40 batches does.
     backlog = [ann.upload("huge", huge)] + tasks.map_index(4, i => ann.upload("v{i}", sound_file()))
     expect bo.submit("v1", sound_file()).text_at("status") == "accepted"
-    for sent in backlog {
-      expect ann.client.get("/uploads/{sent.text_at("id")}").text_at("status") == "checking"
-    }
+    for sent in backlog { expect ann.status_of(sent) == "checking" }
 
     expect backlog.all(sent => ann.outcome_of(sent).text_at("status") == "accepted")
   })
@@ -112,13 +110,9 @@ test "more labs than workers all get their answers, each in the order that it se
     _ = tasks.map(keys, key => {
       sent = [key.upload("v1", two_batch_file()), key.upload("v2", sound_file())]
       expect key.outcome_of(sent[1]).text_at("status") == "accepted"
-      expect key.client.get("/uploads/{sent[0].text_at("id")}").text_at("status") == "accepted"
+      expect key.status_of(sent[0]) == "accepted"
     })
   })
-}
-
-fn is_checking(key: Pipeline, sent: scenarios.Reply) -> Bool {
-  key.client.get("/uploads/{sent.text_at("id")}").text_at("status") == "checking"
 }
 
 test "when every worker is busy, waiting labs go in turn, before another lab's next upload" {
@@ -138,7 +132,7 @@ test "when every worker is busy, waiting labs go in turn, before another lab's n
     next = keys[0].upload("next", sound_file())
     _ = keys[5].upload("waited", sound_file())
     _ = keys[4].upload("waited-less", sound_file())
-    for i, sent in busy { expect is_checking(keys[i], sent) }
+    for i, sent in busy { expect keys[i].status_of(sent) == "checking" }
 
     // The other three workers are still busy at the end, so the one took these in this order.
     _ = keys[0].outcome_of(next)
@@ -161,7 +155,7 @@ test "labs whose checks keep failing hold no worker between tries" {
 
     wait(10s)
     expect keys[4].submit("v1", sound_file()).text_at("status") == "accepted"
-    for i, sent in stuck { expect is_checking(keys[i], sent) }
+    for i, sent in stuck { expect keys[i].status_of(sent) == "checking" }
     for i, sent in stuck {
       expect keys[i].outcome_of(sent).text_at("status") == "failed"
     }

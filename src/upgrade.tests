@@ -9,7 +9,9 @@ import tasks
 import server/scenarios { power_loss, start }
 import ./main
 import ./samples { example_file, pipeline_file }
-import ./scenes { log_in, Person, Pipeline, rename, TestLab }
+import ./scenes {
+  finds_upload, is_conflict, is_retry_of, log_in, Person, Pipeline, rename, TestLab,
+}
 
 with scenarios
 
@@ -58,7 +60,7 @@ test "a release that an earlier build accepted reads as it did" {
     expect original.header("content-disposition").contains(`"r7.gff3"`)
 
     retry = key.upload("r7", example_file)
-    expect retry.status() == 200 and retry.text_at("id") == r7
+    expect finds_upload(retry, r7)
     expect retry.json_at("skipped") == "\{}"
   })
 }
@@ -72,8 +74,8 @@ test "a release that an earlier build accepted can be renamed, and still answers
     power_loss()
     start([])
     retry = key.upload("r7", example_file)
-    expect retry.status() == 200 and retry.body == renamed.body
-    expect key.upload("r8", pipeline_file()).text_at("error") == "release_taken"
+    expect is_retry_of(retry, renamed)
+    expect is_conflict(key.upload("r8", pipeline_file()), "release_taken")
   })
 }
 
@@ -94,7 +96,7 @@ test "a file that an earlier build rejected gets the new rules, and its old repo
     power_loss()
     start([])
     retry = key.upload("r8", pipeline_file())
-    expect retry.status() == 200 and retry.text_at("id") == sent.text_at("id")
+    expect finds_upload(retry, sent.text_at("id"))
     expect paths.map(path => key.client.get(path).body) == before.map(reply => reply.body)
   })
 }
@@ -104,20 +106,20 @@ test "a file that the new rules reject too gets no third check" {
     sent = key.upload("faulty", "x\n")
     expect sent.status() == 202 and key.outcome_of(sent).text_at("status") == "rejected"
     retry = key.upload("faulty", "x\n")
-    expect retry.status() == 200 and retry.text_at("id") == sent.text_at("id")
+    expect finds_upload(retry, sent.text_at("id"))
   })
 }
 
 test "a file that an earlier build rejected can't take the name of its correction" {
   with_old_data(key => {
-    expect key.upload("corrected", pipeline_file()).text_at("error") == "release_taken"
+    expect is_conflict(key.upload("corrected", pipeline_file()), "release_taken")
   })
 }
 
 test "an upload that was waiting at the upgrade gets the new rules" {
   with_old_data(key => {
     retry = key.upload("waiting", pipeline_file())
-    expect retry.status() == 200 and retry.text_at("id") == waiting
+    expect finds_upload(retry, waiting)
     expect key.outcome_of(retry).int_at("skipped.chromosome") == 1
   })
 }

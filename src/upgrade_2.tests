@@ -7,7 +7,7 @@
 import gzip
 import server/scenarios { wait }
 import ./samples { three_line_file }
-import ./scenes { TestLab }
+import ./scenes { finds_upload, is_conflict, TestLab }
 import ./upgrade
 
 with scenarios
@@ -24,14 +24,14 @@ fn with_old_data(scene: fn(TestLab)) { upgrade.with_data(old_data, lab_id, scene
 test "releases with no last line feed or only a gene_name read as they did, and answer retries" {
   with_old_data(lab => {
     (admin, key) = (lab.staff.client, lab.new_key())
-    releases = [
-      (r5, "r5", three_line_file().trim_suffix("\n") + "", `"name":"Adh",`),
+    releases: List<(Str, Str, Text, Str)> = [
+      (r5, "r5", three_line_file().trim_suffix("\n"), `"name":"Adh",`),
       (r6, "r6", three_line_file().replace("Name=Adh", "gene_name=TP53"), ""),
     ]
 
     for (id, name, file, gene_name) in releases {
       retry = key.upload(name, file)
-      expect retry.status() == 200 and retry.text_at("id") == id
+      expect finds_upload(retry, id)
       expect retry.text_at("status") == "accepted"
       expect admin.get("/releases/{id}/file").body == file
       expect admin.get("/releases/{id}/genes").json_at("items")
@@ -49,7 +49,7 @@ test "an earlier packed release answers its bytes under each name that they were
     (file, key) = (lab.staff.client.get("/releases/{nightly}/file").bytes(), lab.new_key())
     for name in ["nightly", "r7", "r8"] {
       retry = key.upload(name, file)
-      expect retry.status() == 200 and retry.text_at("id") == nightly
+      expect finds_upload(retry, nightly)
     }
   })
 }
@@ -57,15 +57,15 @@ test "an earlier packed release answers its bytes under each name that they were
 test "an earlier release goes by its bytes alone, even once a later one has its text" {
   with_old_data(lab => {
     (file, key) = (lab.staff.client.get("/releases/{nightly}/file").bytes(), lab.new_key())
-    for other in [concat([three_line_file()]), gzip.compress(file)] {
-      expect key.upload("r8", other).text_at("error") == "release_taken"
+    for other in [three_line_file().into_bytes(), gzip.compress(file)] {
+      expect is_conflict(key.upload("r8", other), "release_taken")
     }
 
     for name in ["nightly", "r7"] {
       expect key.upload(name, gzip.compress(file)).status() == 202
       wait(1m)
       expect key.submit(name, three_line_file()).text_at("id") != nightly
-      expect key.upload(name, file).text_at("id") == nightly
+      expect finds_upload(key.upload(name, file), nightly)
     }
   })
 }

@@ -25,10 +25,7 @@ type Steps = List<Step> where it.size <= 12
 
 // Begins an upload that never ends.
 fn send_half(key: Pipeline, connection: Str) {
-  head = "POST /uploads?release=half HTTP/1.1\r\nhost: 127.0.0.1\r\n"
-    + "authorization: Bearer {key.secret}\r\ncontent-length: 9999\r\n"
-    + "content-type: multipart/form-data; boundary=edge\r\n\r\n"
-    + "--edge\r\ncontent-disposition: form-data; name=\"file\"; filename=\"a\"\r\n\r\n"
+  (head, _) = key.raw_request("half", file_size: 9_999)
   _ = scenarios.write(connection, head + sound_file(), 0s)
   wait(1s)
 }
