@@ -1,37 +1,14 @@
-import io
 import multipart
 import tasks
 import server/attachments { File }
 import server/saved_state { Tx }
-import server/scenarios { count_files_containing, day, kill, set_disk_fault, start, wait }
+import server/scenarios { count_files_containing, wait }
 import ./renames { set_name }
-import ./samples { faulty_file, sound_file, two_batch_file }
-import ./scenes { add_lab, finds_upload, is_conflict, lose_working_copies, Pipeline, with_server }
+import ./samples { sound_file }
+import ./scenes { add_lab, is_conflict, Pipeline, with_server }
 import ./state { Acceptance, Fingerprint, Rejection, Upload }
 
 with scenarios
-
-test "a retry finds the first upload, even days later with a new key" {
-  with_server(() => {
-    lab = add_lab("ann")
-    old_key = lab.new_key()
-    first = old_key.upload("v1", sound_file())
-    expect first.status() == 202 and first.int_at("size") == sound_file().size
-
-    kill()
-    start([])
-    wait(day * 3, jumps: 5)
-    new_key = lab.new_key(replaces: old_key.key_id)
-    expect old_key.upload("v1", sound_file()).status() == 401
-    for key in [new_key, lab.new_key()] {
-      retry = key.upload("v1", sound_file())
-      expect finds_upload(retry, first.text_at("id"))
-    }
-
-    wait(1m)
-    expect new_key.upload_count() == 1 and count_files_containing("ID=g1;Name=Adh") == 1
-  })
-}
 
 test "a release's name is one file's, within one lab" {
   with_server(() => {
@@ -138,76 +115,4 @@ test "a release can take the name under which its own file was rejected" {
 
   arrival = plain_arrival("v2", file)
   expect answer(edit state, edit tx, arrival).status == 200 and state.aliases_by_bytes.size() == 0
-}
-
-test "no working copy outlives its check, or a refusal" {
-  with_server(() => {
-    key = add_lab("ann").new_key()
-    _ = key.submit("v1", sound_file())
-    _ = key.submit("v2", faulty_file())
-    expect key.upload("v1", sound_file()).status() == 200
-    expect is_conflict(key.upload("v1", sound_file("g2")), "release_taken")
-    wait(1s)
-    expect io.list_names("data/working").is_empty()
-  })
-}
-
-test "an upload that a disk error refused leaves no working copy" {
-  with_server(() => {
-    key = add_lab("ann").new_key()
-    set_disk_fault(:error_after(each(1..4)))
-    expect key.upload("v1", sound_file()).status() >= 500
-    set_disk_fault(:ok)
-    wait(day)
-    expect key.upload_count() == 0 and io.list_names("data/working") == []
-  })
-}
-
-test "whatever fails, no working copy is left a day later" {
-  set_time_limit(5m)
-  with_server(() => {
-    key = add_lab("ann").new_key()
-    _ = simulate(() => [key.upload("v1", sound_file()), key.upload("v1", sound_file())])
-    wait(day)
-    expect io.list_names("data/working") == []
-  })
-}
-
-test "a sweep spares a file that takes nearly four hours to arrive" {
-  set_time_limit(2m)
-  with_server(() => {
-    key = add_lab("ann").new_key()
-    comments = List.filled(281, "# more to come\n")
-    file = comments.join("") + sound_file()
-    (head, ending) = key.raw_request("v1", file.size)
-
-    wait(each(1m, 3h))
-    _ = scenarios.write("slow", head, 0s)
-    for piece in comments + [sound_file() + ending] {
-      wait(50s)
-      _ = scenarios.write("slow", piece, 0s)
-    }
-
-    wait(1m)
-    retry = key.upload("v1", file)
-    expect retry.status() == 200 and retry.text_at("status") == "accepted"
-  })
-}
-
-test "a sweep spares the file of an upload that waits all day" {
-  set_time_limit(2m)
-  with_server(() => {
-    key = add_lab("ann").new_key()
-    _ = key.import_half(two_batch_file())
-    for i in 0..150 {  // Each of these holds up the lab for some minutes.
-      _ = key.upload("lost{i}", sound_file())
-      lose_working_copies()
-    }
-
-    last = key.upload("last", sound_file())
-    wait(9h, jumps: 1_000)
-    expect key.status_of(last) == "checking"
-    wait(day, jumps: 3_000)
-    expect key.outcome_of(last).text_at("status") == "accepted"
-  })
 }

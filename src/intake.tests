@@ -1,16 +1,14 @@
 import server/scenarios { count_files_containing, wait }
 import ./samples { example_file, faulty_file, gff, sound_file }
-import ./scenes { add_lab, is_conflict, is_retry_of, with_server }
+import ./scenes { add_lab, with_server }
 
 with scenarios
 
-test "a sound upload is accepted, and a retry says so" {
+test "a sound upload is accepted, and has no report" {
   with_server(() => {
     key = add_lab("ann").new_key()
     outcome = key.submit("v1", sound_file())
     expect outcome.text_at("status") == "accepted" and outcome.int_at("gene_count") == 1
-    expect is_retry_of(key.upload("v1", sound_file()), outcome)
-    expect is_conflict(key.upload("v1", sound_file("g2")), "release_taken")
     expect key.client.get("/uploads/{outcome.text_at("id")}/report").status() == 404
   })
 }
@@ -38,15 +36,6 @@ test "a faulty upload gets a report, and its file isn't kept" {
 
     wait(1m)
     expect count_files_containing("ID=g1;Name=Adh") == 0
-  })
-}
-
-test "a rejected release can be corrected, and a late retry doesn't undo that" {
-  with_server(() => {
-    key = add_lab("ann").new_key()
-    rejected = key.submit("v1", faulty_file())
-    expect key.submit("v1", sound_file()).text_at("status") == "accepted"
-    expect is_retry_of(key.upload("v1", faulty_file()), rejected)
   })
 }
 

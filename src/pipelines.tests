@@ -6,7 +6,7 @@ import server/scenarios { Reply, TestClient }
 import ./samples {
   changed_pipeline_file, gff, pipeline_file, pipeline_lines, sound_file, three_line_file,
 }
-import ./scenes { add_curator, add_lab, is_retry_of, Pipeline, with_server }
+import ./scenes { add_curator, add_lab, Pipeline, with_server }
 
 with scenarios
 
@@ -122,11 +122,6 @@ test "a packed release is checked through all of its members, and kept as it was
     original = cy.get("/releases/{outcome.text_at("id")}/file")
     expect original.bytes() == file and original.header("content-type") == "application/gzip"
     expect original.header("content-disposition").contains(`"r6.gff3.gz"`)
-
-    for again in [file, plain.into_bytes(), gzip.compress(plain)] {
-      retry = key.upload("r6", again)
-      expect is_retry_of(retry, outcome)
-    }
   })
 }
 

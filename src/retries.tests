@@ -1,14 +1,56 @@
-// A retry is known by its text, however that's packed.
+// A retry is known by its text, however that's packed. renames.tests has more on those that follow
+// a rename.
 import gzip
 import random
 import tasks
-import server/scenarios { kill, Reply, start }
-import ./samples { faulty_file, sound_file }
+import server/scenarios { count_files_containing, day, kill, start, wait }
+import ./samples { faulty_file, pipeline_file, sound_file }
 import ./scenes {
   add_curator, add_lab, finds_upload, is_conflict, is_retry_of, Pipeline, rename, with_server,
 }
 
 with scenarios
+
+test "a retry finds the first upload, even days later with a new key" {
+  with_server(() => {
+    lab = add_lab("ann")
+    old_key = lab.new_key()
+    first = old_key.upload("v1", sound_file())
+    expect first.status() == 202 and first.int_at("size") == sound_file().size
+
+    kill()
+    start([])
+    wait(day * 3, jumps: 5)
+    new_key = lab.new_key(replaces: old_key.key_id)
+    expect old_key.upload("v1", sound_file()).status() == 401
+    for key in [new_key, lab.new_key()] {
+      retry = key.upload("v1", sound_file())
+      expect finds_upload(retry, first.text_at("id"))
+    }
+
+    wait(1m)
+    expect new_key.upload_count() == 1 and count_files_containing("ID=g1;Name=Adh") == 1
+  })
+}
+
+test "a retry of an accepted upload says so, and another file can't have its name" {
+  with_server(() => {
+    key = add_lab("ann").new_key()
+    outcome = key.submit("v1", sound_file())
+    expect outcome.text_at("status") == "accepted"
+    expect is_retry_of(key.upload("v1", sound_file()), outcome)
+    expect is_conflict(key.upload("v1", sound_file("g2")), "release_taken")
+  })
+}
+
+test "a rejected release can be corrected, and a late retry doesn't undo that" {
+  with_server(() => {
+    key = add_lab("ann").new_key()
+    rejected = key.submit("v1", faulty_file())
+    expect key.submit("v1", sound_file()).text_at("status") == "accepted"
+    expect is_retry_of(key.upload("v1", faulty_file()), rejected)
+  })
+}
 
 // Packs the text as gzip would a second later.
 fn packed_later(text: [u8]) -> List<u8> {
@@ -42,6 +84,18 @@ test "the same text is a retry however it's packed, before and after a rename" {
     expect is_conflict(key.upload("r6.2", sound_file("g2", "Ldh")), "release_taken")
     another = key.upload("r7", text)
     expect another.status() == 202 and another.text_at("id") != first.text_at("id")
+  })
+}
+
+test "a file that was packed as two members has the same retries as its text" {
+  (text, file) = (pipeline_file(), packed_in_two(pipeline_file()))
+  with_server(() => {
+    key = add_lab("ann").new_key()
+    outcome = key.submit("r6", file)
+    expect outcome.text_at("status") == "accepted"
+    for again in [file, text.into_bytes(), gzip.compress(text)] {
+      expect is_retry_of(key.upload("r6", again), outcome)
+    }
   })
 }
 

@@ -1,9 +1,83 @@
 import io
-import server/scenarios { day, kill, power_loss, read_file, start, wait, write_file }
-import ./samples { sound_file }
-import ./scenes { add_lab, Pipeline, with_server }
+import server/scenarios {
+  day, kill, power_loss, read_file, set_disk_fault, start, wait, write_file,
+}
+import ./samples { faulty_file, sound_file, two_batch_file }
+import ./scenes { add_lab, is_conflict, lose_working_copies, Pipeline, with_server }
 
 with scenarios
+
+test "no working copy outlives its check, or a refusal" {
+  with_server(() => {
+    key = add_lab("ann").new_key()
+    _ = key.submit("v1", sound_file())
+    _ = key.submit("v2", faulty_file())
+    expect key.upload("v1", sound_file()).status() == 200
+    expect is_conflict(key.upload("v1", sound_file("g2")), "release_taken")
+    wait(1s)
+    expect io.list_names("data/working").is_empty()
+  })
+}
+
+test "an upload that a disk error refused leaves no working copy" {
+  with_server(() => {
+    key = add_lab("ann").new_key()
+    set_disk_fault(:error_after(each(1..4)))
+    expect key.upload("v1", sound_file()).status() >= 500
+    set_disk_fault(:ok)
+    wait(day)
+    expect key.upload_count() == 0 and io.list_names("data/working") == []
+  })
+}
+
+test "whatever fails, no working copy is left a day later" {
+  set_time_limit(5m)
+  with_server(() => {
+    key = add_lab("ann").new_key()
+    _ = simulate(() => [key.upload("v1", sound_file()), key.upload("v1", sound_file())])
+    wait(day)
+    expect io.list_names("data/working") == []
+  })
+}
+
+test "a sweep spares a file that takes nearly four hours to arrive" {
+  set_time_limit(2m)
+  with_server(() => {
+    key = add_lab("ann").new_key()
+    comments = List.filled(281, "# more to come\n")
+    file = comments.join("") + sound_file()
+    (head, ending) = key.raw_request("v1", file.size)
+
+    wait(each(1m, 3h))
+    _ = scenarios.write("slow", head, 0s)
+    for piece in comments + [sound_file() + ending] {
+      wait(50s)
+      _ = scenarios.write("slow", piece, 0s)
+    }
+
+    wait(1m)
+    retry = key.upload("v1", file)
+    expect retry.status() == 200 and retry.text_at("status") == "accepted"
+  })
+}
+
+test "a sweep spares the file of an upload that waits all day" {
+  set_time_limit(2m)
+  with_server(() => {
+    key = add_lab("ann").new_key()
+    _ = key.import_half(two_batch_file())
+    for i in 0..150 {  // Each of these holds up the lab for some minutes.
+      _ = key.upload("lost{i}", sound_file())
+      lose_working_copies()
+    }
+
+    last = key.upload("last", sound_file())
+    wait(9h, jumps: 1_000)
+    expect key.status_of(last) == "checking"
+    wait(day, jumps: 3_000)
+    expect key.outcome_of(last).text_at("status") == "accepted"
+  })
+}
 
 test "files that the service didn't make stay in its working folder" {
   names = ["r6.2.gff3", "0123456789abcdef0123456789abcdef", "notes/todo.txt"]
