@@ -93,6 +93,42 @@ pub fn Pipeline.submit(self, release: Str, file: [u8]) -> Reply {
   @outcome_of(@upload(release, file))
 }
 
+// Returns each row's line and rule, or no rows if the upload was accepted.
+pub fn report_of(key: Pipeline, sent: Reply) -> List<Text> {
+  if key.outcome_of(sent).text_at("status") == "accepted" { return [] }
+
+  rows = key.client.get("/uploads/{sent.text_at("id")}/report").body
+    .lines()[1..]
+    .map(row => row.split('\t').list())
+  rows.map(row => "{row[0]} {row[1]}")
+}
+
+// Sends the file to a new server.
+pub fn expect_report(file: [u8], expected: [Text]) {
+  with_server(() => {
+    key = add_lab("ann").new_key()
+    expect report_of(key, key.upload("v1", file)) == expected
+  })
+}
+
+// Expects all of `pipeline_file()` to have been accepted.
+pub fn expect_pipeline_release(curator: TestClient, outcome: Reply) {
+  id = outcome.text_at("id")
+  for shown in [outcome, curator.get("/releases/{id}")] {
+    expect shown.int_at("gene_count") == 2
+    expect shown.json_at("skipped") == `{"chromosome":1,"five_prime_UTR":1,"start_codon":1}`
+  }
+
+  expect curator.get("/releases/{id}/genes").text_at("items.1.type") == "ncRNA_gene"
+  expect curator.get("/genes?name=g2").text_at("items.0.gene.type") == "ncRNA_gene"
+  expect curator.get("/releases/{id}/genes/g1").int_at("transcripts.0.coding.size") == 2
+
+  gene = curator.get("/releases/{id}/genes/g2")
+  expect gene.text_at("type") == "ncRNA_gene" and gene.text_at("transcripts.0.type") == "lnc_RNA"
+  expect gene.int_at("transcripts.0.exons.size") == 1
+  expect gene.int_at("transcripts.0.coding.size") == 0
+}
+
 pub fn rename(client: TestClient, upload: Str, release: Str) -> Reply {
   client.patch("/uploads/{upload}", json.object().put("release", release).finish())
 }
