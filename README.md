@@ -177,11 +177,11 @@ Lists are only tested, and so is letting the right people in.
 - Packing changes no verdict, report or gene. Each of those generated files is checked packed too.
   Nor does it change what's a retry, in generated histories of uploads, renames and restarts.
 - Data from before other features were skipped still opens and reads as it did, and its rejected files
-  get the new rules. src/upgrade.tests runs on a store that the earlier build wrote. That build won't
+  get the new rules. src/data_before_skipped_types.tests runs on a store that the earlier build wrote. That build won't
   start on the data once this one has decided an upload, so going back takes a backup. A release from
   that store can be renamed. No build from before renames will start once one has been.
 - Data from before retries went by the text reads as it did too, and answers the same bytes as a retry.
-  src/upgrade_2.tests runs on such a store. That build won't start once this one has saved an upload or
+  src/data_before_text_retries.tests runs on such a store. That build won't start once this one has saved an upload or
   a rotation.
 - Of renames and uploads that race for a name, one gets it. A rename that got 200 outlasts a crash.
 - Every upload gets an answer, a retry finds the first, and curators never see part of a release,

@@ -13,6 +13,19 @@ pub fn with_server(scene: fn()) {
   scenarios.run(main.main, settings: ["ADMIN_NAME=admin", "ADMIN_PASSWORD=admin password"], scene)
 }
 
+// Starts the server on these files, which an earlier build saved. An admin stands in for the lab's
+// staff.
+pub fn with_data(saved: [(Str, [u8])], lab_id: Str, scene: fn(TestLab)) {
+  paths = saved.map(((name, _)) => "data/{name}")
+  files = List.filled_by(paths.size, i => (paths[i][..], saved[i].1))
+  scenarios.run(
+    main.main,
+    settings: ["ADMIN_NAME=root", "ADMIN_PASSWORD=root password"],
+    files: files,
+    () => scene(TestLab { id: lab_id, staff: Person { id: "", client: log_in("root") } }),
+  )
+}
+
 pub data Person { id: Text, client: TestClient }
 
 pub fn sign_up(name: Str) -> Person {

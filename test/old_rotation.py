@@ -1,12 +1,12 @@
 #!/usr/bin/env python3
-"""The admin who replaced a key in test/old_data_2 names it again. A scene can't log in as them."""
+"""The admin who replaced a key in test/data_before_text_retries names it again. A scene can't log in as them."""
 import json
 import shutil
 from pathlib import Path
 
 from largest import PASSWORD, Server, ask, call
 
-shutil.copytree(Path(__file__).with_name("old_data_2"), "data")
+shutil.copytree(Path(__file__).with_name("data_before_text_retries"), "data")
 server = Server()
 try:
     [lab] = ask("GET", "/labs", server.admin)["items"]

@@ -1,5 +1,5 @@
-// Runs this build on test/old_data, which the last build to refuse other features wrote. Its one
-// lab sent these, where R is `pipeline_file()`:
+// Runs this build on test/data_before_skipped_types, which the last build to refuse other features
+// wrote. Its one lab sent these, where R is `pipeline_file()`:
 // - r7: example.gff3, which was accepted
 // - r8: R, which was rejected
 // - faulty: "x\n", which was rejected
@@ -7,15 +7,12 @@
 // - waiting: R, which hadn't been checked
 import tasks
 import server/scenarios { power_loss, start }
-import ./main
 import ./samples { example_file, pipeline_file }
-import ./scenes {
-  finds_upload, is_conflict, is_retry_of, log_in, Person, Pipeline, rename, TestLab,
-}
+import ./scenes { finds_upload, is_conflict, is_retry_of, log_in, Pipeline, rename, with_data }
 
 with scenarios
 
-const old_data = embed "../test/old_data/"
+const old_data = embed "../test/data_before_skipped_types/"
 
 const lab = "06647bd3f60a4037de14936d322fd35a"
 const r7 = "06647bd3f65091df164584fe95383cea"
@@ -23,18 +20,6 @@ const r8 = "06647bd3f673b8b6005428f448547769"
 const waiting = "06647bd3fe8a085dfdcae920ded29781"
 
 fn with_old_data(scene: fn(Pipeline)) { with_data(old_data, lab, it => scene(it.new_key())) }
-
-// Starts the server on these files. An admin stands in for the lab's staff.
-pub fn with_data(saved: [(Str, [u8])], lab_id: Str, scene: fn(TestLab)) {
-  paths = saved.map(((name, _)) => "data/{name}")
-  files = List.filled_by(paths.size, i => (paths[i][..], saved[i].1))
-  scenarios.run(
-    main.main,
-    settings: ["ADMIN_NAME=root", "ADMIN_PASSWORD=root password"],
-    files: files,
-    () => scene(TestLab { id: lab_id, staff: Person { id: "", client: log_in("root") } }),
-  )
-}
 
 test "a release that an earlier build accepted reads as it did" {
   with_old_data(key => {

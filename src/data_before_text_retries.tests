@@ -1,25 +1,24 @@
-// Runs this build on test/old_data_2, which the last build to know a retry by its bytes wrote. Its
-// admin replaced its one lab's first key, and the lab had these accepted, where A is
-// `three_line_file()`:
+// Runs this build on test/data_before_text_retries, which the last build to know a retry by its
+// bytes wrote. Its admin replaced its one lab's first key, and the lab had these accepted, where A
+// is `three_line_file()`:
 // - r5: A without its last line feed
 // - r6: A with gene_name=TP53 in place of its Name
 // - nightly: A packed, which was renamed r7, sent again as r7, and renamed r8
 import gzip
 import server/scenarios { wait }
 import ./samples { three_line_file }
-import ./scenes { finds_upload, is_conflict, TestLab }
-import ./upgrade
+import ./scenes { finds_upload, is_conflict, TestLab, with_data }
 
 with scenarios
 
-const old_data = embed "../test/old_data_2/"
+const old_data = embed "../test/data_before_text_retries/"
 
 const lab_id = "06648020213a8095f892999aeaa9b821"
 const r5 = "0664802021fdd11a0ab053ed56b5bcdf"
 const r6 = "06648020226f18c80454331ef4e8e7da"
 const nightly = "06648020230b5860162573ce0e2f43a7"
 
-fn with_old_data(scene: fn(TestLab)) { upgrade.with_data(old_data, lab_id, scene) }
+fn with_old_data(scene: fn(TestLab)) { with_data(old_data, lab_id, scene) }
 
 test "releases with no last line feed or only a gene_name read as they did, and answer retries" {
   with_old_data(lab => {
