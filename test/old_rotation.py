@@ -4,7 +4,7 @@ import json
 import shutil
 from pathlib import Path
 
-from largest import PASSWORD, Server, ask, call
+from helpers import PASSWORD, Server, ask, call
 
 shutil.copytree(Path(__file__).with_name("data_before_text_retries"), "data")
 server = Server()

@@ -5,7 +5,7 @@ import shutil
 from contextlib import contextmanager
 from pathlib import Path
 
-from largest import Server, outcome, row, upload
+from helpers import Server, outcome, row, upload
 
 SCRATCH = Path("scratch").resolve()
 OTHERS = {"assembly.fa": b">c1\n", "0123456789abcdef0123456789abcdef": b"x", "notes/todo.txt": b"y"}
