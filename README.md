@@ -13,7 +13,7 @@ browse it by gene. If it isn't, the service stores none of its genes, and gives 
 offending line and the rule that it broke.
 
 ## Running it
-Build the service and start it. It creates the admin's account if that doesn't exist yet.
+Build the service and start it. The first start creates the admin's account.
 
 ```sh
 stet build

@@ -1,5 +1,5 @@
-// A slow model of the checker, and files to try it on. It's written from SPEC.md and NOTES.md,
-// works base by base, and calls nothing of the program's.
+// A slow model of the checker, and files to try it on. It's written from SPEC.md, README.md and
+// NOTES.md, works base by base, and calls nothing of the program's.
 import json
 import random
 

@@ -124,7 +124,8 @@ test "of a plain file and a packed one that race, one is saved" {
   })
 }
 
-// The rest plays drawn histories against a model of NOTES.md's rules, which never sees any bytes.
+// The rest plays drawn histories against a model of the rules in README.md and NOTES.md, which
+// never sees any bytes.
 
 // Files with the same text and `group` are the same to a retry. Only the first group is readable.
 table Packing | group: Int {
